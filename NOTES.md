@@ -1,0 +1,20 @@
+# Notes
+
+## Open questions about the spec
+- **What if a revision spreads forward, and the open periods have no weight?** The money can neither
+  go to a paused period nor vanish, so the revision is refused. The caller can catch up instead.
+- **Where does a catch-up go if the first open period is paused?** It goes there anyway, marked as
+  a correction. That's how "an explicit correction" is read here.
+- **What do overlapping busy stretches mean?** They could add, multiply or replace each other, so
+  they're refused. A pause may overlap anything, and wins.
+- **Which way does a half round?** Away from zero, so that a refund mirrors its charge.
+
+## Rules that must always hold
+1. The periods add up to the current amount, exactly.
+2. Dividing one period in two never changes any other period's share.
+3. A closed period never changes, and never opens again.
+4. A fully paused period gets nothing, except a correction that's marked as one.
+5. Until a revision, the running total at each boundary is the exact one, rounded to the nearest
+   whole number. So rounding never drifts, and a charge never turns into a credit.
+6. Catching up puts the running total back where the new terms would have had it from the start.
+   Spreading forward makes no correction, and divides what's left by the weight that's left.
