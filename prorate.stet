@@ -8,6 +8,8 @@ import ./plan { Plan }
 import ./terms
 
 pub type Span = terms.Span
+pub type Weight = terms.Weight
+pub type Stretch = terms.Stretch
 pub type Terms = terms.Terms
 pub type Problem = terms.Problem
 
@@ -20,7 +22,7 @@ pub type Schedule { plan: Plan, pub readonly periods: List<Period> }
 pub fn Schedule.new(take terms: Terms, boundaries: [Int]) -> Schedule fails Problem {
   check_boundaries(boundaries)
   plan = Plan.new(terms)
-  span = plan.terms.span
+  span = plan.curve.terms.span
   if span.start < boundaries[0] or span.end > boundaries[boundaries.size - 1] {
     fail :span_not_covered
   }
@@ -39,7 +41,7 @@ pub fn Schedule.new(take terms: Terms, boundaries: [Int]) -> Schedule fails Prob
   Schedule { plan, periods }
 }
 
-pub fn Schedule.terms(self) -> read Terms { @plan.terms }
+pub fn Schedule.terms(self) -> read Terms { @plan.curve.terms }
 
 // Returns what each period receives, in order.
 pub fn Schedule.shares(self) -> List<Int> { @periods.map(period => period.share) }

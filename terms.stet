@@ -8,10 +8,26 @@ Span is Shown {
   fn text(self) -> Text { "{@start}..{@end}" }
 }
 
-pub data Terms { amount: Int, span: Span }
+// How much each unit of time counts. Only the ratios between weights matter.
+pub type Weight = Int where it >= 0
+
+// Time that's busier or quieter than usual.
+pub data Stretch { span: Span, weight: Weight }
+
+// Stretches and pauses may be in any order, and may reach outside the span. Stretches can't overlap
+// each other. A pause can overlap anything, and its time has no weight.
+pub data Terms {
+  amount: Int,
+  span: Span,
+  stretches: List<Stretch> = [],
+  pauses: List<Span> = [],
+  // The weight of time that's in no stretch. By default, a stretch's weight is a percentage.
+  usual_weight: Weight = 100,
+}
 
 pub type Problem =
   | backward_span(Span)
+  | stretches_overlap(Span, Span)
   | too_few_boundaries
   | boundary_out_of_order(Int)
   | span_not_covered
@@ -21,6 +37,7 @@ pub Problem is Shown {
   fn text(self) -> Text {
     match self {
       :backward_span(span) => "{span} ends before it starts"
+      :stretches_overlap(first, second) => "the stretches {first} and {second} overlap"
       :too_few_boundaries => "a schedule needs at least two boundaries"
       :boundary_out_of_order(at) => "the boundary at {at} isn't later than the one before it"
       :span_not_covered => "part of the span is outside the periods"
