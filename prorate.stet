@@ -13,38 +13,78 @@ pub type Stretch = terms.Stretch
 pub type Terms = terms.Terms
 pub type Problem = terms.Problem
 
-pub data Period { span: Span, share: Int }
+// `share` is all that the period receives. `correction` is the part of it that makes up for closed
+// periods, after a revision that caught up.
+pub data Period { span: Span, share: Int, correction: Int = 0 }
 
-pub type Schedule { plan: Plan, pub readonly periods: List<Period> }
+// The first `closed_count` periods are closed, and the rest are open.
+pub type Schedule {
+  plan: Plan,
+  pub readonly boundaries: List<Int>,
+  pub readonly periods: List<Period>,
+  pub readonly closed_count: Size,
+}
 
-// Spreads an amount over the periods between `boundaries`, which have to rise and to cover its
-// span.
+// Spreads an amount over the periods between `boundaries`, which have to rise and cover its span.
 pub fn Schedule.new(take terms: Terms, boundaries: [Int]) -> Schedule fails Problem {
-  check_boundaries(boundaries)
-  plan = Plan.new(terms)
-  span = plan.curve.terms.span
-  if span.start < boundaries[0] or span.end > boundaries[boundaries.size - 1] {
-    fail :span_not_covered
-  }
+  schedule = lay_out(Plan.new(terms), boundaries, [])
+  if schedule.terms().span.start < boundaries[0] { fail :span_not_covered }
+  schedule
+}
 
-  var periods = List<Period>(), total = 0
-  for i in 1..boundaries.size {
-    due = plan.due_by(boundaries[i])
-    periods.push(Period {
-      span: Span { start: boundaries[i - 1], end: boundaries[i] },
-      share: due - total,
-    })
+// Returns the schedule with every period closed that has ended by `time`. It never reopens one.
+pub fn Schedule.closed_through(take self, time: Int) -> Schedule {
+  var count = @closed_count
+  while count < @periods.size and @periods[count].span.end <= time { count += 1 }
+  Schedule { ..self, closed_count: count }
+}
 
-    total = due
-  }
-
-  Schedule { plan, periods }
+// Returns a schedule for new terms, with the same closed periods. The first open period gets a
+// correction, which brings the running total to where the new terms would have had it.
+pub fn Schedule.revised(self, take terms: Terms) -> Schedule fails Problem {
+  lay_out(Plan.new(terms), @boundaries, @closed_periods())
 }
 
 pub fn Schedule.terms(self) -> read Terms { @plan.curve.terms }
 
 // Returns what each period receives, in order.
 pub fn Schedule.shares(self) -> List<Int> { @periods.map(period => period.share) }
+
+pub fn Schedule.closed_periods(self) -> [Period] { @periods[..@closed_count] }
+
+// Returns the time at which the closed periods end, and the open ones start.
+pub fn Schedule.closed_until(self) -> Int { @boundaries[@closed_count] }
+
+// Returns what the closed periods have received.
+pub fn Schedule.closed_total(self) -> Int { total_of(@closed_periods()) }
+
+// Every schedule is made here. It keeps the closed periods, and gives each open one what it takes
+// to bring the running total up to the plan's.
+fn lay_out(take plan: Plan, boundaries: [Int], closed: [Period]) -> Schedule fails Problem {
+  check_boundaries(boundaries)
+  if plan.curve.terms.span.end > boundaries[boundaries.size - 1] { fail :span_not_covered }
+
+  var periods = copy closed, total = total_of(closed)
+  if closed.size == boundaries.size - 1 and total != plan.curve.terms.amount { fail :all_closed }
+
+  var correction = difference(plan.due_by(boundaries[closed.size]), total)
+  for i in closed.size..boundaries.size - 1 {
+    span = Span { start: boundaries[i], end: boundaries[i + 1] }
+    due = plan.due_by(span.end)
+    periods.push(Period { span, share: difference(due, total), correction })
+    total = due
+    correction = 0
+  }
+
+  Schedule { plan, boundaries, periods, closed_count: closed.size }
+}
+
+fn total_of(periods: [Period]) -> Int { periods.sum(period => period.share) }
+
+// This can only overflow after a revision, between huge totals of opposite signs.
+fn difference(due: Int, total: Int) -> Int fails Problem {
+  due.checked_sub(total) else fail :too_large
+}
 
 fn check_boundaries(boundaries: [Int]) fails Problem {
   if boundaries.size < 2 { fail :too_few_boundaries }

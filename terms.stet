@@ -32,6 +32,8 @@ pub type Problem =
   | boundary_out_of_order(Int)
   | span_not_covered
   | no_weight
+  | all_closed
+  | too_large
 
 pub Problem is Shown {
   fn text(self) -> Text {
@@ -42,6 +44,8 @@ pub Problem is Shown {
       :boundary_out_of_order(at) => "the boundary at {at} isn't later than the one before it"
       :span_not_covered => "part of the span is outside the periods"
       :no_weight => "there's an amount to spread, but no time with any weight to spread it over"
+      :all_closed => "every period is closed, so there's none to take the difference"
+      :too_large => "a period's share or correction doesn't fit in an Int"
     }
   }
 }

@@ -1,4 +1,4 @@
-import prorate { Span, Stretch, Terms, Weight }
+import prorate { Schedule, Span, Stretch, Terms, Weight }
 
 pub fn span(start: Int, end: Int) -> Span { Span { start, end } }
 
@@ -7,4 +7,13 @@ pub fn even(amount: Int, start: Int, end: Int) -> Terms { Terms { amount, span: 
 
 pub fn stretch(start: Int, end: Int, weight: Weight) -> Stretch {
   Stretch { span: span(start, end), weight }
+}
+
+// Returns four periods of 10 units and 100 each, of which the first two are closed.
+pub fn half_closed() -> Schedule {
+  Schedule.new(even(400, 0, 40), [0, 10, 20, 30, 40]).closed_through(20)
+}
+
+pub fn corrections(schedule: Schedule) -> List<Int> {
+  schedule.periods.map(period => period.correction)
 }
