@@ -18,3 +18,12 @@
    whole number. So rounding never drifts, and a charge never turns into a credit.
 6. Catching up puts the running total back where the new terms would have had it from the start.
    Spreading forward makes no correction, and divides what's left by the weight that's left.
+
+## Other rules
+- A closed period keeps its share even if a revision pauses its time.
+- A revision may start the span before the first period, and treats that time as closed.
+- A revision replaces any correction that's still in an open period.
+- Spreading forward rounds afresh from the first open period, so it can move a unit between open
+  periods even if the terms are the same. If the closed periods hold more than the new amount, the
+  open ones get negative shares.
+- An empty pause or stretch has no effect. An empty or fully paused span can only hold an amount of 0.

@@ -4,19 +4,32 @@
 import ./curve { Curve }
 import ./terms { Problem, Terms }
 
-pub type Plan { pub readonly curve: Curve }
+// The point from which a plan spreads what's left: a time, and the running total at that time.
+pub data Origin { time: Int, total: Int }
 
-pub fn Plan.new(take terms: Terms) -> Plan fails Problem {
+pub type Plan { pub readonly curve: Curve, pub readonly origin: Origin, skipped_weight: i128 }
+
+// Returns a plan that spreads the whole amount over the whole span.
+pub fn Plan.whole(take terms: Terms) -> Plan fails Problem {
+  origin = Origin { time: terms.span.start, total: 0 }
+  Plan.from(origin, terms)
+}
+
+// Returns a plan that spreads the rest of the amount over the part of the span after `origin`.
+pub fn Plan.from(origin: Origin, take terms: Terms) -> Plan fails Problem {
   curve = Curve.new(terms)
-  if curve.total == 0 and curve.terms.amount != 0 { fail :no_weight }
-  Plan { curve }
+  skipped_weight = curve.weight_before(origin.time)
+  if skipped_weight == curve.total and origin.total != curve.terms.amount { fail :no_weight }
+  Plan { curve, origin, skipped_weight }
 }
 
 // Returns the running total at `time`, rounded to the nearest whole number.
 pub fn Plan.due_by(self, time: Int) -> Int {
-  if @curve.total == 0 { return 0 }
+  elapsed = @curve.weight_before(time) - @skipped_weight
+  if elapsed <= 0 { return @origin.total }
 
-  due = i128(@curve.terms.amount).mul_div(@curve.weight_before(time), @curve.total, :half_up)
-    else panic("a part of the amount is no larger than the amount")
-  Int(due)
+  rest = i128(@curve.terms.amount) - @origin.total
+  part = rest.mul_div(elapsed, @curve.total - @skipped_weight, :half_up)
+    else panic("a part of the rest is no larger than the rest")
+  Int(part + @origin.total)
 }

@@ -4,7 +4,7 @@
 
 pub module
 
-import ./plan { Plan }
+import ./plan { Origin, Plan }
 import ./terms
 
 pub type Span = terms.Span
@@ -17,6 +17,11 @@ pub type Problem = terms.Problem
 // periods, after a revision that caught up.
 pub data Period { span: Span, share: Int, correction: Int = 0 }
 
+// How a revision makes up for closed periods that the new terms would have given other shares.
+// - `catch_up` corrects them at once, in the first open period, even if that one is paused.
+// - `spread_forward` divides what's left of the amount by the weight that's left in the span.
+pub type Method = catch_up | spread_forward
+
 // The first `closed_count` periods are closed, and the rest are open.
 pub type Schedule {
   plan: Plan,
@@ -27,7 +32,7 @@ pub type Schedule {
 
 // Spreads an amount over the periods between `boundaries`, which have to rise and cover its span.
 pub fn Schedule.new(take terms: Terms, boundaries: [Int]) -> Schedule fails Problem {
-  schedule = lay_out(Plan.new(terms), boundaries, [])
+  schedule = lay_out(Plan.whole(terms), boundaries, [])
   if schedule.terms().span.start < boundaries[0] { fail :span_not_covered }
   schedule
 }
@@ -39,10 +44,14 @@ pub fn Schedule.closed_through(take self, time: Int) -> Schedule {
   Schedule { ..self, closed_count: count }
 }
 
-// Returns a schedule for new terms, with the same closed periods. The first open period gets a
-// correction, which brings the running total to where the new terms would have had it.
-pub fn Schedule.revised(self, take terms: Terms) -> Schedule fails Problem {
-  lay_out(Plan.new(terms), @boundaries, @closed_periods())
+// Returns a schedule for new terms, with the same closed periods.
+pub fn Schedule.revised(self, take terms: Terms, method: Method) -> Schedule fails Problem {
+  plan = match method {
+    :catch_up => Plan.whole(terms)
+    :spread_forward => Plan.from(Origin { time: @closed_until(), total: @closed_total() }, terms)
+  }
+
+  lay_out(plan, @boundaries, @closed_periods())
 }
 
 pub fn Schedule.terms(self) -> read Terms { @plan.curve.terms }
