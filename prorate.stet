@@ -54,6 +54,24 @@ pub fn Schedule.revised(self, take terms: Terms, method: Method) -> Schedule fai
   lay_out(plan, @boundaries, @closed_periods())
 }
 
+// Returns the schedule with an open period divided in two at `time`. The first part keeps any
+// correction. If `time` is already a boundary, there's nothing to divide and nothing changes.
+pub fn Schedule.divided_at(self, time: Int) -> Schedule fails Problem {
+  index = @boundaries.partition_point(boundary => boundary < time)
+  if @boundaries.get(index) == time { return self }
+  if index <= @closed_count or index == @boundaries.size { fail :not_in_open_period(time) }
+
+  var boundaries = copy @boundaries
+  boundaries.insert(index, time)
+  lay_out(@plan, boundaries, @closed_periods())
+}
+
+// Returns the schedule with more periods after its last, which end at `ends`. They get nothing
+// until a revision lengthens the span or needs an open period for its correction.
+pub fn Schedule.extended(self, ends: [Int]) -> Schedule fails Problem {
+  lay_out(@plan, @boundaries + ends, @closed_periods())
+}
+
 pub fn Schedule.terms(self) -> read Terms { @plan.curve.terms }
 
 // Returns what each period receives, in order.

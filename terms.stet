@@ -33,6 +33,7 @@ pub type Problem =
   | span_not_covered
   | no_weight
   | all_closed
+  | not_in_open_period(Int)
   | too_large
 
 pub Problem is Shown {
@@ -45,6 +46,7 @@ pub Problem is Shown {
       :span_not_covered => "part of the span is outside the periods"
       :no_weight => "there's an amount to spread, but no time with any weight to spread it over"
       :all_closed => "every period is closed, so there's none to take the difference"
+      :not_in_open_period(time) => "{time} isn't in an open period"
       :too_large => "a period's share or correction doesn't fit in an Int"
     }
   }
