@@ -1,11 +1,12 @@
 // Says how much of an amount is due by any time. A plan knows nothing about periods, which is why
 // dividing one period can't affect another.
 
+import json { Json }
 import ./curve { Curve }
 import ./terms { Problem, Terms }
 
 // The point from which a plan spreads what's left: a time, and the running total at that time.
-pub data Origin { time: Int, total: Int }
+pub data Origin is Json { time: Int, total: Int }
 
 pub type Plan { pub readonly curve: Curve, pub readonly origin: Origin, skipped_weight: i128 }
 

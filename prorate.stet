@@ -4,6 +4,9 @@
 
 pub module
 
+part saved
+
+import json { Json }
 import ./plan { Origin, Plan }
 import ./terms
 
@@ -15,7 +18,7 @@ pub type Problem = terms.Problem
 
 // `share` is all that the period receives. `correction` is the part of it that makes up for closed
 // periods, after a revision that caught up.
-pub data Period { span: Span, share: Int, correction: Int = 0 }
+pub data Period is Json { span: Span, share: Int, correction: Int = 0 }
 
 // How a revision makes up for closed periods that the new terms would have given other shares.
 // - `catch_up` corrects them at once, in the first open period, even if that one is paused.
@@ -106,7 +109,7 @@ fn lay_out(take plan: Plan, boundaries: [Int], closed: [Period]) -> Schedule fai
   Schedule { plan, boundaries, periods, closed_count: closed.size }
 }
 
-fn total_of(periods: [Period]) -> Int { periods.sum(period => period.share) }
+fn total_of(periods: [Period]) -> Int { Int(periods.sum(period => i128(period.share))) }
 
 // This can only overflow after a revision, between huge totals of opposite signs.
 fn difference(due: Int, total: Int) -> Int fails Problem {

@@ -1,8 +1,10 @@
 // What a caller asks to have spread, and the reasons why that can be refused.
 
+import json { Json }
+
 // The time from `start` up to, but not including, `end`. The unit is the caller's: days, seconds or
 // anything else that can be counted.
-pub data Span { start: Int, end: Int }
+pub data Span is Json { start: Int, end: Int }
 
 Span is Shown {
   fn text(self) -> Text { "{@start}..{@end}" }
@@ -12,11 +14,11 @@ Span is Shown {
 pub type Weight = Int where it >= 0
 
 // Time that's busier or quieter than usual.
-pub data Stretch { span: Span, weight: Weight }
+pub data Stretch is Json { span: Span, weight: Weight }
 
 // Stretches and pauses may be in any order, and may reach outside the span. Stretches can't overlap
 // each other. A pause can overlap anything, and its time has no weight.
-pub data Terms {
+pub data Terms is Json {
   amount: Int,
   span: Span,
   stretches: List<Stretch> = [],
