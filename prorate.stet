@@ -4,9 +4,10 @@
 
 pub module
 
-part saved
+part calendar, saved
 
 import json { Json }
+import time { Date }
 import ./plan { Origin, Plan }
 import ./terms
 

@@ -27,6 +27,46 @@ pub data Terms is Json {
   usual_weight: Weight = 100,
 }
 
+pub spec fn Span.holds(self, time: Int) -> Bool { @start <= time < @end }
+
+// Says whether `time` is outside the span or in a pause.
+pub spec fn Terms.is_idle_at(self, time: Int) -> Bool {
+  not @span.holds(time) or any pause in @pauses { pause.holds(time) }
+}
+
+// The weight of the one unit of time that starts at `time`.
+pub spec fn Terms.weight_at(self, time: Int) -> Int {
+  claim result >= 0
+
+  if @is_idle_at(time) { return 0 }
+  index = @stretches.find_where(stretch => stretch.span.holds(time)) else return @usual_weight
+  @stretches[index].weight
+}
+
+// The weight of all the time before `time`, added up one unit at a time.
+pub spec fn Terms.weight_before(self, time: Int) -> Int {
+  claim result >= 0
+  decreases time - @span.start
+
+  if time <= @span.start { 0 } else { @weight_before(time - 1) + @weight_at(time - 1) }
+}
+
+pub proof fn weight_only_grows(terms: Terms, early: Int, late: Int) {
+  require early <= late
+  claim terms.weight_before(early) <= terms.weight_before(late)
+  decreases late - early
+
+  if early < late { weight_only_grows(terms, early, late - 1) }
+}
+
+pub proof fn steady_weight_multiplies(terms: Terms, start: Int, end: Int, weight: Int) {
+  require start <= end, every time in start..end { terms.weight_at(time) == weight }
+  claim terms.weight_before(end) == terms.weight_before(start) + (end - start) * weight
+  decreases end - start
+
+  if start < end { steady_weight_multiplies(terms, start, end - 1, weight) }
+}
+
 pub type Problem =
   | backward_span(Span)
   | stretches_overlap(Span, Span)
