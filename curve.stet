@@ -1,6 +1,6 @@
 // Adds up the weight of a span's time, with its stretches and pauses.
 
-import ./terms { Problem, Span, Stretch, Terms, Weight, steady_weight_multiplies }
+import ./terms { Problem, Span, Stretch, Terms, Weight, are_apart, steady_weight_multiplies }
 
 // An i128 holds the largest weight times the longest span, so no total needs a limit.
 type Piece { stretch: Stretch, weight_before: i128 }
@@ -39,6 +39,7 @@ spec fn have_ended(stretches: [Stretch], count: Int, time: Int) -> Bool {
 }
 
 pub fn Curve.new(take terms: Terms) -> Curve fails Problem {
+  claim succeeds == terms.is_well_formed()
   claim if succeeds { result.terms == old terms }
 
   check_spans(terms)
@@ -102,6 +103,7 @@ fn check_span(span: Span) fails Problem {
 // Returns the stretches that hold any time, in order. Two that overlap are refused, since their
 // weights could be meant to add, to multiply or to replace each other.
 fn sorted_stretches(stretches: [Stretch]) -> List<Stretch> fails Problem {
+  claim succeeds == are_apart(stretches)
   claim if succeeds { is_in_order(result) }
   claim if succeeds {
     every stretch in result { stretches.has(stretch) }

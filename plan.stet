@@ -3,12 +3,51 @@
 
 import json { Json }
 import ./curve { Curve }
-import ./terms { Problem, Terms }
+import ./terms { Problem, Terms, weight_is_at_most_the_whole }
 
 // The point from which a plan spreads what's left: a time, and the running total at that time.
 pub data Origin is Json { time: Int, total: Int }
 
 pub type Plan { pub readonly curve: Curve, pub readonly origin: Origin, skipped_weight: i128 }
+  claim @skipped_weight == @curve.terms.weight_before(@origin.time)
+  claim can_spread(@curve.terms, @origin)
+
+// Says that some weight is left after the origin, or that no amount is.
+pub spec fn can_spread(terms: Terms, origin: Origin) -> Bool {
+  terms.weight_before(origin.time) < terms.weight_before(terms.span.end)
+    or origin.total == terms.amount
+}
+
+pub spec fn Plan.due_at(self, time: Int) -> Int { due(@curve.terms, @origin, time) }
+
+// The running total at `time`, by the rule that `Plan.due_by` has to follow.
+pub spec fn due(terms: Terms, origin: Origin, time: Int) -> Int {
+  elapsed = terms.weight_before(time) - terms.weight_before(origin.time)
+  whole = terms.weight_before(terms.span.end) - terms.weight_before(origin.time)
+  if elapsed <= 0 or whole <= 0 { return origin.total }
+  origin.total + nearest((terms.amount - origin.total) * elapsed, whole)
+}
+
+// The whole number that's nearest to a fraction. A half goes away from zero.
+spec fn nearest(numerator: Int, denominator: Int) -> Int {
+  if denominator <= 0 { return 0 }
+  if numerator >= 0 {
+    (2 * numerator + denominator) / (2 * denominator)
+  } else {
+    -((denominator - 2 * numerator) / (2 * denominator))
+  }
+}
+
+proof fn nearest_is_unique(numerator: Int, denominator: Int, rounded: Int) {
+  require denominator > 0
+  require if numerator >= 0 {
+    -denominator < 2 * (rounded * denominator - numerator) <= denominator
+  } else {
+    -denominator <= 2 * (rounded * denominator - numerator) < denominator
+  }
+
+  claim rounded == nearest(numerator, denominator)
+}
 
 // Returns a plan that spreads the whole amount over the whole span.
 pub fn Plan.whole(take terms: Terms) -> Plan fails Problem {
@@ -18,7 +57,11 @@ pub fn Plan.whole(take terms: Terms) -> Plan fails Problem {
 
 // Returns a plan that spreads the rest of the amount over the part of the span after `origin`.
 pub fn Plan.from(origin: Origin, take terms: Terms) -> Plan fails Problem {
+  claim succeeds == (terms.is_well_formed() and can_spread(terms, origin))
+  claim if succeeds { result.curve.terms == terms and result.origin == origin }
+
   curve = Curve.new(terms)
+  proof weight_is_at_most_the_whole(curve.terms, origin.time)
   skipped_weight = curve.weight_before(origin.time)
   if skipped_weight == curve.total and origin.total != curve.terms.amount { fail :no_weight }
   Plan { curve, origin, skipped_weight }
@@ -26,11 +69,18 @@ pub fn Plan.from(origin: Origin, take terms: Terms) -> Plan fails Problem {
 
 // Returns the running total at `time`, rounded to the nearest whole number.
 pub fn Plan.due_by(self, time: Int) -> Int {
+  claim result == due(@curve.terms, @origin, time)
+  claim if time >= @curve.terms.span.end { result == @curve.terms.amount }
+  claim min(@origin.total, @curve.terms.amount) <= result <= max(@origin.total, @curve.terms.amount)
+
+  proof weight_is_at_most_the_whole(@curve.terms, time)
+  proof weight_is_at_most_the_whole(@curve.terms, @origin.time)
   elapsed = @curve.weight_before(time) - @skipped_weight
   if elapsed <= 0 { return @origin.total }
 
   rest = i128(@curve.terms.amount) - @origin.total
   part = rest.mul_div(elapsed, @curve.total - @skipped_weight, :half_up)
     else panic("a part of the rest is no larger than the rest")
+  proof nearest_is_unique(rest * elapsed, @curve.total - @skipped_weight, part)
   Int(part + @origin.total)
 }

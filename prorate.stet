@@ -33,9 +33,43 @@ pub type Schedule {
   pub readonly periods: List<Period>,
   pub readonly closed_count: Size,
 }
+  claim @closed_count <= @periods.size and @periods.size == @boundaries.size - 1
+  claim are_rising(@boundaries) and are_between(@periods, @boundaries)
+
+  // The periods add up to the current amount.
+  claim @periods.sum(period => period.share) == @plan.curve.terms.amount
+
+  // The running total at the end of each open period is the plan's.
+  claim every i in @closed_count..@periods.size {
+    @periods[..i + 1].sum(period => period.share) == @plan.due_at(@boundaries[i + 1])
+  }
+
+  // Apart from its correction, an open period's share depends only on the plan and its own span.
+  claim every i in @closed_count..@periods.size { follows(@plan, @periods[i]) }
+
+  // Only the first open period can have a correction.
+  claim every i in @closed_count + 1..@periods.size { @periods[i].correction == 0 }
+
+spec fn are_rising(boundaries: [Int]) -> Bool {
+  boundaries.size >= 2 and every i in 1..boundaries.size { boundaries[i - 1] < boundaries[i] }
+}
+
+spec fn are_between(periods: [Period], boundaries: [Int]) -> Bool {
+  periods.size < boundaries.size and every i in 0..periods.size {
+    periods[i].span.start == boundaries[i] and periods[i].span.end == boundaries[i + 1]
+  }
+}
+
+spec fn follows(plan: Plan, period: Period) -> Bool {
+  period.share - period.correction == plan.due_at(period.span.end) - plan.due_at(period.span.start)
+}
 
 // Spreads an amount over the periods between `boundaries`, which have to rise and cover its span.
 pub fn Schedule.new(take terms: Terms, boundaries: [Int]) -> Schedule fails Problem {
+  claim if succeeds {
+    result.terms() == terms and result.boundaries == boundaries and result.closed_count == 0
+  }
+
   schedule = lay_out(Plan.whole(terms), boundaries, [])
   if schedule.terms().span.start < boundaries[0] { fail :span_not_covered }
   schedule
@@ -43,6 +77,11 @@ pub fn Schedule.new(take terms: Terms, boundaries: [Int]) -> Schedule fails Prob
 
 // Returns the schedule with every period closed that has ended by `time`. It never reopens one.
 pub fn Schedule.closed_through(take self, time: Int) -> Schedule {
+  claim result.periods == @periods and result.terms() == @terms()
+  claim every i in 0..@periods.size {
+    (i < result.closed_count) == (i < @closed_count or @periods[i].span.end <= time)
+  }
+
   var count = @closed_count
   while count < @periods.size and @periods[count].span.end <= time { count += 1 }
   Schedule { ..self, closed_count: count }
@@ -50,6 +89,12 @@ pub fn Schedule.closed_through(take self, time: Int) -> Schedule {
 
 // Returns a schedule for new terms, with the same closed periods.
 pub fn Schedule.revised(self, take terms: Terms, method: Method) -> Schedule fails Problem {
+  claim if succeeds {
+    result.closed_periods() == @closed_periods() and result.terms() == terms
+  }
+
+  claim if succeeds { result.boundaries == @boundaries }
+
   plan = match method {
     :catch_up => Plan.whole(terms)
     :spread_forward => Plan.from(Origin { time: @closed_until(), total: @closed_total() }, terms)
@@ -61,6 +106,10 @@ pub fn Schedule.revised(self, take terms: Terms, method: Method) -> Schedule fai
 // Returns the schedule with an open period divided in two at `time`. The first part keeps any
 // correction. If `time` is already a boundary, there's nothing to divide and nothing changes.
 pub fn Schedule.divided_at(self, time: Int) -> Schedule fails Problem {
+  claim if succeeds {
+    result.closed_periods() == @closed_periods() and result.terms() == @terms()
+  }
+
   index = @boundaries.partition_point(boundary => boundary < time)
   if @boundaries.get(index) == time { return self }
   if index <= @closed_count or index == @boundaries.size { fail :not_in_open_period(time) }
@@ -73,6 +122,10 @@ pub fn Schedule.divided_at(self, time: Int) -> Schedule fails Problem {
 // Returns the schedule with more periods after its last, which end at `ends`. They get nothing
 // until a revision lengthens the span or needs an open period for its correction.
 pub fn Schedule.extended(self, ends: [Int]) -> Schedule fails Problem {
+  claim if succeeds {
+    result.closed_periods() == @closed_periods() and result.terms() == @terms()
+  }
+
   lay_out(@plan, @boundaries + ends, @closed_periods())
 }
 
@@ -92,6 +145,15 @@ pub fn Schedule.closed_total(self) -> Int { total_of(@closed_periods()) }
 // Every schedule is made here. It keeps the closed periods, and gives each open one what it takes
 // to bring the running total up to the plan's.
 fn lay_out(take plan: Plan, boundaries: [Int], closed: [Period]) -> Schedule fails Problem {
+  proved require are_between(closed, boundaries) or closed.size == 0
+  claim if succeeds {
+    identical(result.plan, plan) and result.boundaries == boundaries
+  }
+
+  claim if succeeds {
+    result.closed_count == closed.size and result.closed_periods() == closed
+  }
+
   check_boundaries(boundaries)
   if plan.curve.terms.span.end > boundaries[boundaries.size - 1] { fail :span_not_covered }
 
@@ -100,6 +162,20 @@ fn lay_out(take plan: Plan, boundaries: [Int], closed: [Period]) -> Schedule fai
 
   var correction = difference(plan.due_by(boundaries[closed.size]), total)
   for i in closed.size..boundaries.size - 1 {
+    invariant periods.size == i
+      and periods[..closed.size] == closed
+      and are_between(periods, boundaries)
+    invariant total == periods.sum(period => period.share)
+    invariant total + correction == plan.due_at(boundaries[i])
+    invariant i == closed.size or correction == 0
+    invariant if i == boundaries.size - 1 { total == plan.curve.terms.amount }
+    invariant every j in closed.size..i {
+      periods[..j + 1].sum(period => period.share) == plan.due_at(boundaries[j + 1])
+    }
+
+    invariant every j in closed.size..i { follows(plan, periods[j]) }
+    invariant every j in closed.size + 1..i { periods[j].correction == 0 }
+
     span = Span { start: boundaries[i], end: boundaries[i + 1] }
     due = plan.due_by(span.end)
     periods.push(Period { span, share: difference(due, total), correction })

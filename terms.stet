@@ -29,6 +29,22 @@ pub data Terms is Json {
 
 pub spec fn Span.holds(self, time: Int) -> Bool { @start <= time < @end }
 
+// Says that no span runs backward, and that no two stretches share any time.
+pub spec fn Terms.is_well_formed(self) -> Bool {
+  @span.start <= @span.end
+    and (every pause in @pauses { pause.start <= pause.end })
+    and (every stretch in @stretches { stretch.span.start <= stretch.span.end })
+    and are_apart(@stretches)
+}
+
+pub spec fn are_apart(stretches: [Stretch]) -> Bool {
+  every j in 0..stretches.size {
+    every i in 0..j { not stretches[i].span.overlaps(stretches[j].span) }
+  }
+}
+
+spec fn Span.overlaps(self, other: Span) -> Bool { max(@start, other.start) < min(@end, other.end) }
+
 // Says whether `time` is outside the span or in a pause.
 pub spec fn Terms.is_idle_at(self, time: Int) -> Bool {
   not @span.holds(time) or any pause in @pauses { pause.holds(time) }
@@ -65,6 +81,19 @@ pub proof fn steady_weight_multiplies(terms: Terms, start: Int, end: Int, weight
   decreases end - start
 
   if start < end { steady_weight_multiplies(terms, start, end - 1, weight) }
+}
+
+pub proof fn weight_is_at_most_the_whole(terms: Terms, time: Int) {
+  claim terms.weight_before(time) <= terms.weight_before(terms.span.end)
+  claim if time >= terms.span.end {
+    terms.weight_before(time) == terms.weight_before(terms.span.end)
+  }
+
+  if time >= terms.span.end {
+    steady_weight_multiplies(terms, terms.span.end, time, 0)
+  } else {
+    weight_only_grows(terms, time, terms.span.end)
+  }
 }
 
 pub type Problem =
