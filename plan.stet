@@ -3,7 +3,7 @@
 
 import json { Json }
 import ./curve { Curve }
-import ./terms { Problem, Terms, weight_is_at_most_the_whole }
+import ./terms { Problem, Terms, weight_is_at_most_the_whole, weight_only_grows }
 
 // The point from which a plan spreads what's left: a time, and the running total at that time.
 pub data Origin is Json { time: Int, total: Int }
@@ -83,4 +83,32 @@ pub fn Plan.due_by(self, time: Int) -> Int {
     else panic("a part of the rest is no larger than the rest")
   proof nearest_is_unique(rest * elapsed, @curve.total - @skipped_weight, part)
   Int(part + @origin.total)
+}
+
+// The running total goes from the origin's to the amount, and never turns back.
+pub proof fn due_moves_one_way(plan: Plan, early: Int, late: Int) {
+  require early <= late
+  claim if plan.origin.total <= plan.curve.terms.amount {
+    plan.origin.total <= plan.due_at(early) <= plan.due_at(late) <= plan.curve.terms.amount
+  } else {
+    plan.origin.total >= plan.due_at(early) >= plan.due_at(late) >= plan.curve.terms.amount
+  }
+
+  terms = plan.curve.terms
+  weight_only_grows(terms, early, late)
+  weight_is_at_most_the_whole(terms, late)
+  rest = terms.amount - plan.origin.total
+  whole = plan.curve.total - plan.skipped_weight
+  first = terms.weight_before(early) - plan.skipped_weight
+  second = terms.weight_before(late) - plan.skipped_weight
+  if second > 0 { nearest_keeps_order(rest, max(first, 0), second, whole) }
+}
+
+proof fn nearest_keeps_order(rest: Int, first: Int, second: Int, whole: Int) {
+  require 0 <= first <= second <= whole, whole > 0
+  claim if rest >= 0 {
+    0 <= nearest(rest * first, whole) <= nearest(rest * second, whole) <= rest
+  } else {
+    0 >= nearest(rest * first, whole) >= nearest(rest * second, whole) >= rest
+  }
 }

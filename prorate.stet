@@ -4,11 +4,12 @@
 
 pub module
 
-part calendar, saved
+part calendar, laws, saved
 
 import json { Json }
 import time { Date }
-import ./plan { Origin, Plan }
+import ./plan { Origin, Plan, due_moves_one_way }
+import ./terms { steady_weight_multiplies, weight_is_at_most_the_whole, weight_only_grows }
 import ./terms
 
 pub type Span = terms.Span
@@ -50,6 +51,13 @@ pub type Schedule {
   // Only the first open period can have a correction.
   claim every i in @closed_count + 1..@periods.size { @periods[i].correction == 0 }
 
+spec fn origin_for(schedule: Schedule, terms: Terms, method: Method) -> Origin {
+  match method {
+    :catch_up => Origin { time: terms.span.start, total: 0 }
+    :spread_forward => Origin { time: schedule.closed_until(), total: schedule.closed_total() }
+  }
+}
+
 spec fn are_rising(boundaries: [Int]) -> Bool {
   boundaries.size >= 2 and every i in 1..boundaries.size { boundaries[i - 1] < boundaries[i] }
 }
@@ -68,6 +76,10 @@ spec fn follows(plan: Plan, period: Period) -> Bool {
 pub fn Schedule.new(take terms: Terms, boundaries: [Int]) -> Schedule fails Problem {
   claim if succeeds {
     result.terms() == terms and result.boundaries == boundaries and result.closed_count == 0
+  }
+
+  claim if succeeds {
+    result.plan.origin == Origin { time: terms.span.start, total: 0 }
   }
 
   schedule = lay_out(Plan.whole(terms), boundaries, [])
@@ -94,6 +106,8 @@ pub fn Schedule.revised(self, take terms: Terms, method: Method) -> Schedule fai
   }
 
   claim if succeeds { result.boundaries == @boundaries }
+
+  claim if succeeds { result.plan.origin == origin_for(self, terms, method) }
 
   plan = match method {
     :catch_up => Plan.whole(terms)
