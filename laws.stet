@@ -107,3 +107,89 @@ pub proof fn spreading_forward_divides_what_is_left(schedule: Schedule, terms: T
     due_is_fair(revised.plan, schedule.boundaries[i + 1])
   }
 }
+
+// Says that two schedules have the same terms and the same books, whatever their other boundaries.
+spec fn are_in_step(a: Schedule, b: Schedule) -> Bool {
+  a.terms() == b.terms()
+    and a.plan.origin == b.plan.origin
+    and a.closed_until() == b.closed_until()
+    and a.running_total(a.closed_count) == b.running_total(b.closed_count)
+}
+
+// The next five laws show that dividing a period changes no other, whenever it's done. Schedules
+// that are in step agree on each open period that both have. They're in step if they differ only in
+// their inner boundaries, and stay so as they're revised and closed.
+pub proof fn schedules_in_step_agree(a: Schedule, b: Schedule, i: Int, j: Int) {
+  require are_in_step(a, b)
+  require a.closed_count <= i < a.periods.size, b.closed_count <= j < b.periods.size
+  require a.periods[i].span == b.periods[j].span
+  claim a.periods[i] == b.periods[j]
+
+  boundaries_keep_order(a.boundaries, a.closed_count, i)
+  boundaries_keep_order(b.boundaries, b.closed_count, j)
+  prove (i == a.closed_count) == (j == b.closed_count)
+}
+
+pub proof fn new_schedules_are_in_step(terms: Terms, coarse: [Int], fine: [Int]) {
+  require coarse.first() == fine.first()
+  claim if Schedule.new(terms, coarse) returns a and Schedule.new(terms, fine) returns b {
+    are_in_step(a, b)
+  }
+}
+
+pub proof fn dividing_stays_in_step(schedule: Schedule, time: Int) {
+  claim if schedule.divided_at(time) returns divided { are_in_step(schedule, divided) }
+}
+
+pub proof fn revising_stays_in_step(a: Schedule, b: Schedule, terms: Terms, method: Method) {
+  require are_in_step(a, b)
+  claim if a.revised(terms, method) returns new_a and b.revised(terms, method) returns new_b {
+    are_in_step(new_a, new_b)
+  }
+}
+
+pub proof fn closing_stays_in_step(a: Schedule, b: Schedule, time: Int) {
+  require are_in_step(a, b)
+  claim if a.closed_through(time) returns new_a and b.closed_through(time) returns new_b {
+    if new_a.closed_until() == new_b.closed_until() { are_in_step(new_a, new_b) }
+  }
+
+  if a.closed_through(time) returns new_a and b.closed_through(time) returns new_b {
+    boundaries_keep_order(a.boundaries, a.closed_count, new_a.closed_count)
+    boundaries_keep_order(b.boundaries, b.closed_count, new_b.closed_count)
+    prove (new_a.closed_count == a.closed_count and new_a.closed_until() == new_b.closed_until())
+      == (new_b.closed_count == b.closed_count and new_a.closed_until() == new_b.closed_until())
+  }
+}
+
+// The same rule for one call, by position: period `i` is divided, and `other` is any other one.
+pub proof fn dividing_changes_no_other_period(schedule: Schedule, time: Int, i: Int, other: Int) {
+  require 0 <= i < schedule.periods.size, 0 <= other < schedule.periods.size, other != i
+  require schedule.boundaries[i] < time < schedule.boundaries[i + 1]
+  claim if schedule.divided_at(time) returns divided {
+    divided.periods.size == schedule.periods.size + 1
+      and divided.boundaries[i + 1] == time
+      and divided.periods[if other < i { other } else { other + 1 }] == schedule.periods[other]
+  }
+
+  prove every j in 0..schedule.boundaries.size {
+    (schedule.boundaries[j] < time) == (j <= i) and schedule.boundaries[j] != time
+  } by {
+    if j <= i {
+      boundaries_keep_order(schedule.boundaries, j, i)
+    } else {
+      boundaries_keep_order(schedule.boundaries, i + 1, j)
+    }
+  }
+
+  if schedule.divided_at(time) returns divided and other >= schedule.closed_count {
+    prove divided.boundaries == schedule.boundaries[..i + 1] + [time] + schedule.boundaries[i + 1..]
+    dividing_stays_in_step(schedule, time)
+    schedules_in_step_agree(schedule, divided, other, if other < i { other } else { other + 1 })
+  }
+}
+
+proof fn boundaries_keep_order(boundaries: [Int], i: Int, j: Int) {
+  require are_rising(boundaries), 0 <= i <= j < boundaries.size
+  claim i == j or boundaries[i] < boundaries[j]
+}

@@ -89,7 +89,7 @@ pub fn Schedule.new(take terms: Terms, boundaries: [Int]) -> Schedule fails Prob
 
 // Returns the schedule with every period closed that has ended by `time`. It never reopens one.
 pub fn Schedule.closed_through(take self, time: Int) -> Schedule {
-  claim result.periods == @periods and result.terms() == @terms()
+  claim identical(result, Schedule { ..self, closed_count: result.closed_count })
   claim every i in 0..@periods.size {
     (i < result.closed_count) == (i < @closed_count or @periods[i].span.end <= time)
   }
@@ -124,6 +124,14 @@ pub fn Schedule.divided_at(self, time: Int) -> Schedule fails Problem {
     result.closed_periods() == @closed_periods() and result.terms() == @terms()
   }
 
+  claim if succeeds { identical(result.plan, @plan) }
+  claim if succeeds and not @boundaries.has(time) {
+    any i in @closed_count + 1..@boundaries.size {
+      @boundaries[i - 1] < time < @boundaries[i]
+        and result.boundaries == @boundaries[..i] + [time] + @boundaries[i..]
+    }
+  }
+
   index = @boundaries.partition_point(boundary => boundary < time)
   if @boundaries.get(index) == time { return self }
   if index <= @closed_count or index == @boundaries.size { fail :not_in_open_period(time) }
@@ -139,6 +147,8 @@ pub fn Schedule.extended(self, ends: [Int]) -> Schedule fails Problem {
   claim if succeeds {
     result.closed_periods() == @closed_periods() and result.terms() == @terms()
   }
+
+  claim if succeeds { result.boundaries == @boundaries + ends }
 
   lay_out(@plan, @boundaries + ends, @closed_periods())
 }
