@@ -52,6 +52,7 @@ pub fn Curve.new(take terms: Terms) -> Curve fails Problem {
     invariant terms.span.start <= time <= terms.span.end
     invariant covers(terms, pieces, time) and total == terms.weight_before(time)
     invariant have_ended(stretches, next_stretch, time) and have_ended(pauses, next_pause, time)
+    invariant total <= (time - terms.span.start) * Int.max_value()
     decreases terms.span.end - time
 
     next_stretch = skip_ended(stretches, next_stretch, time)
@@ -66,6 +67,7 @@ pub fn Curve.new(take terms: Terms) -> Curve fails Problem {
 
     prove is_steady(terms, stretch)
     proof steady_weight_multiplies(terms, time, stretch.span.end, stretch.weight)
+    prove (stretch.span.end - time) * stretch.weight <= (stretch.span.end - time) * Int.max_value()
     pieces.push(Piece { stretch, weight_before: total })
     total += (i128(stretch.span.end) - time) * stretch.weight
     time = stretch.span.end

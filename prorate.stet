@@ -4,6 +4,8 @@
 
 pub module
 
+must only panic explicitly
+
 part calendar, laws, saved
 
 import json { Json }
@@ -36,6 +38,8 @@ pub type Schedule {
 }
   claim @closed_count <= @periods.size and @periods.size == @boundaries.size - 1
   claim are_rising(@boundaries) and are_between(@periods, @boundaries)
+
+  claim Int.min_value() <= @periods[..@closed_count].sum(period => period.share) <= Int.max_value()
 
   // The periods add up to the current amount.
   claim @periods.sum(period => period.share) == @plan.curve.terms.amount
@@ -82,6 +86,13 @@ pub fn Schedule.new(take terms: Terms, boundaries: [Int]) -> Schedule fails Prob
     result.plan.origin == Origin { time: terms.span.start, total: 0 }
   }
 
+  claim succeeds
+    == (terms.is_well_formed()
+      and are_rising(boundaries)
+      and boundaries[0] <= terms.span.start
+      and terms.span.end <= boundaries[boundaries.size - 1]
+      and (terms.amount == 0 or terms.weight_before(terms.span.end) > 0))
+
   schedule = lay_out(Plan.whole(terms), boundaries, [])
   if schedule.terms().span.start < boundaries[0] { fail :span_not_covered }
   schedule
@@ -96,6 +107,11 @@ pub fn Schedule.closed_through(take self, time: Int) -> Schedule {
 
   var count = @closed_count
   while count < @periods.size and @periods[count].span.end <= time { count += 1 }
+  proof if count > @closed_count {
+    due_moves_one_way(@plan, @boundaries[count], @boundaries[count])
+    prove @periods[..count].sum(period => period.share) == @plan.due_at(@boundaries[count])
+  }
+
   Schedule { ..self, closed_count: count }
 }
 
@@ -169,7 +185,16 @@ pub fn Schedule.closed_total(self) -> Int { total_of(@closed_periods()) }
 // Every schedule is made here. It keeps the closed periods, and gives each open one what it takes
 // to bring the running total up to the plan's.
 fn lay_out(take plan: Plan, boundaries: [Int], closed: [Period]) -> Schedule fails Problem {
+  proved require Int.min_value() <= closed.sum(period => period.share) <= Int.max_value()
   proved require are_between(closed, boundaries) or closed.size == 0
+  claim if succeeds { plan.curve.terms.span.end <= boundaries[boundaries.size - 1] }
+  claim if closed.size == 0
+      and plan.origin.total == 0
+      and are_rising(boundaries)
+      and plan.curve.terms.span.end <= boundaries[boundaries.size - 1] {
+    succeeds
+  }
+
   claim if succeeds {
     identical(result.plan, plan) and result.boundaries == boundaries
   }
@@ -202,6 +227,7 @@ fn lay_out(take plan: Plan, boundaries: [Int], closed: [Period]) -> Schedule fai
 
     span = Span { start: boundaries[i], end: boundaries[i + 1] }
     due = plan.due_by(span.end)
+    proof due_moves_one_way(plan, span.start, span.end)
     periods.push(Period { span, share: difference(due, total), correction })
     total = due
     correction = 0
@@ -210,7 +236,11 @@ fn lay_out(take plan: Plan, boundaries: [Int], closed: [Period]) -> Schedule fai
   Schedule { plan, boundaries, periods, closed_count: closed.size }
 }
 
-fn total_of(periods: [Period]) -> Int { Int(periods.sum(period => i128(period.share))) }
+fn total_of(periods: [Period]) -> Int {
+  proved require Int.min_value() <= periods.sum(period => period.share) <= Int.max_value()
+
+  Int(periods.sum(period => i128(period.share)))
+}
 
 // This can only overflow after a revision, between huge totals of opposite signs.
 fn difference(due: Int, total: Int) -> Int fails Problem {
