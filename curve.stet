@@ -81,10 +81,6 @@ pub fn Curve.weight_before(self, time: Int) -> i128 {
   claim result == @terms.weight_before(time)
 
   index = @pieces.partition_point(piece => piece.stretch.span.end <= time)
-  proof if index == @pieces.size and time >= @terms.span.end {
-    steady_weight_multiplies(@terms, @terms.span.end, time, 0)
-  }
-
   piece = @pieces.get(index) else return @total
   start = piece.stretch.span.start
   if time <= start { return piece.weight_before }

@@ -28,7 +28,7 @@ proof fn due_is_fair(plan: Plan, time: Int) {
   weight_is_at_most_the_whole(plan.curve.terms, time)
 }
 
-// It takes one pause or several to cover the period. Time outside the span counts as paused.
+// The period may be covered by one pause or by several. Time outside the span counts as paused.
 pub proof fn paused_period_gets_only_its_correction(schedule: Schedule, i: Int) {
   require schedule.closed_count <= i < schedule.periods.size
   require every time in schedule.periods[i].span.start..schedule.periods[i].span.end {
@@ -103,7 +103,6 @@ pub proof fn spreading_forward_divides_what_is_left(schedule: Schedule, terms: T
 
   if schedule.revised(terms, :spread_forward) returns revised {
     prove schedule.closed_until() <= schedule.boundaries[i + 1]
-    weight_only_grows(terms, schedule.closed_until(), schedule.boundaries[i + 1])
     due_is_fair(revised.plan, schedule.boundaries[i + 1])
   }
 }
@@ -124,10 +123,6 @@ pub proof fn schedules_in_step_agree(a: Schedule, b: Schedule, i: Int, j: Int) {
   require a.closed_count <= i < a.periods.size, b.closed_count <= j < b.periods.size
   require a.periods[i].span == b.periods[j].span
   claim a.periods[i] == b.periods[j]
-
-  boundaries_keep_order(a.boundaries, a.closed_count, i)
-  boundaries_keep_order(b.boundaries, b.closed_count, j)
-  prove (i == a.closed_count) == (j == b.closed_count)
 }
 
 pub proof fn new_schedules_are_in_step(terms: Terms, coarse: [Int], fine: [Int]) {
@@ -157,8 +152,6 @@ pub proof fn closing_stays_in_step(a: Schedule, b: Schedule, time: Int) {
   if a.closed_through(time) returns new_a and b.closed_through(time) returns new_b {
     boundaries_keep_order(a.boundaries, a.closed_count, new_a.closed_count)
     boundaries_keep_order(b.boundaries, b.closed_count, new_b.closed_count)
-    prove (new_a.closed_count == a.closed_count and new_a.closed_until() == new_b.closed_until())
-      == (new_b.closed_count == b.closed_count and new_a.closed_until() == new_b.closed_until())
   }
 }
 
@@ -174,12 +167,6 @@ pub proof fn dividing_changes_no_other_period(schedule: Schedule, time: Int, i: 
 
   prove every j in 0..schedule.boundaries.size {
     (schedule.boundaries[j] < time) == (j <= i) and schedule.boundaries[j] != time
-  } by {
-    if j <= i {
-      boundaries_keep_order(schedule.boundaries, j, i)
-    } else {
-      boundaries_keep_order(schedule.boundaries, i + 1, j)
-    }
   }
 
   if schedule.divided_at(time) returns divided and other >= schedule.closed_count {

@@ -3,7 +3,7 @@
 
 import json { Json }
 import ./curve { Curve }
-import ./terms { Problem, Terms, weight_is_at_most_the_whole, weight_only_grows }
+import ./terms { Problem, Terms, weight_is_at_most_the_whole }
 
 // The point from which a plan spreads what's left: a time, and the running total at that time.
 pub data Origin is Json { time: Int, total: Int }
@@ -61,7 +61,6 @@ pub fn Plan.from(origin: Origin, take terms: Terms) -> Plan fails Problem {
   claim if succeeds { result.curve.terms == terms and result.origin == origin }
 
   curve = Curve.new(terms)
-  proof weight_is_at_most_the_whole(curve.terms, origin.time)
   skipped_weight = curve.weight_before(origin.time)
   if skipped_weight == curve.total and origin.total != curve.terms.amount { fail :no_weight }
   Plan { curve, origin, skipped_weight }
@@ -74,7 +73,6 @@ pub fn Plan.due_by(self, time: Int) -> Int {
   claim min(@origin.total, @curve.terms.amount) <= result <= max(@origin.total, @curve.terms.amount)
 
   proof weight_is_at_most_the_whole(@curve.terms, time)
-  proof weight_is_at_most_the_whole(@curve.terms, @origin.time)
   elapsed = @curve.weight_before(time) - @skipped_weight
   if elapsed <= 0 { return @origin.total }
 
@@ -95,8 +93,6 @@ pub proof fn due_moves_one_way(plan: Plan, early: Int, late: Int) {
   }
 
   terms = plan.curve.terms
-  weight_only_grows(terms, early, late)
-  weight_is_at_most_the_whole(terms, late)
   rest = terms.amount - plan.origin.total
   whole = plan.curve.total - plan.skipped_weight
   first = terms.weight_before(early) - plan.skipped_weight

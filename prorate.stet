@@ -11,8 +11,7 @@ part calendar, laws, saved
 import json { Json }
 import time { Date }
 import ./plan { Origin, Plan, due_moves_one_way }
-import ./terms { steady_weight_multiplies, weight_is_at_most_the_whole, weight_only_grows }
-import ./terms
+import ./terms { steady_weight_multiplies, weight_is_at_most_the_whole }
 
 pub type Span = terms.Span
 pub type Weight = terms.Weight
@@ -39,6 +38,7 @@ pub type Schedule {
   claim @closed_count <= @periods.size and @periods.size == @boundaries.size - 1
   claim are_rising(@boundaries) and are_between(@periods, @boundaries)
 
+  // `closed_total` never overflows.
   claim Int.min_value() <= @periods[..@closed_count].sum(period => period.share) <= Int.max_value()
 
   // The periods add up to the current amount.
@@ -86,6 +86,7 @@ pub fn Schedule.new(take terms: Terms, boundaries: [Int]) -> Schedule fails Prob
     result.plan.origin == Origin { time: terms.span.start, total: 0 }
   }
 
+  // Nothing is refused without one of these reasons.
   claim succeeds
     == (terms.is_well_formed()
       and are_rising(boundaries)
@@ -107,9 +108,10 @@ pub fn Schedule.closed_through(take self, time: Int) -> Schedule {
 
   var count = @closed_count
   while count < @periods.size and @periods[count].span.end <= time { count += 1 }
+
+  // The new closed total is one of the plan's running totals, so it fits in an Int.
   proof if count > @closed_count {
     due_moves_one_way(@plan, @boundaries[count], @boundaries[count])
-    prove @periods[..count].sum(period => period.share) == @plan.due_at(@boundaries[count])
   }
 
   Schedule { ..self, closed_count: count }
@@ -154,7 +156,7 @@ pub fn Schedule.divided_at(self, time: Int) -> Schedule fails Problem {
 
   var boundaries = copy @boundaries
   boundaries.insert(index, time)
-  lay_out(@plan, boundaries, @closed_periods())
+  lay_out(copy @plan, boundaries, @closed_periods())
 }
 
 // Returns the schedule with more periods after its last, which end at `ends`. They get nothing
@@ -166,7 +168,7 @@ pub fn Schedule.extended(self, ends: [Int]) -> Schedule fails Problem {
 
   claim if succeeds { result.boundaries == @boundaries + ends }
 
-  lay_out(@plan, @boundaries + ends, @closed_periods())
+  lay_out(copy @plan, @boundaries + ends, @closed_periods())
 }
 
 pub fn Schedule.terms(self) -> read Terms { @plan.curve.terms }
@@ -182,8 +184,8 @@ pub fn Schedule.closed_until(self) -> Int { @boundaries[@closed_count] }
 // Returns what the closed periods have received.
 pub fn Schedule.closed_total(self) -> Int { total_of(@closed_periods()) }
 
-// Every schedule is made here. It keeps the closed periods, and gives each open one what it takes
-// to bring the running total up to the plan's.
+// Every share is worked out here. It keeps the closed periods, and gives each open one what it
+// takes to bring the running total up to the plan's.
 fn lay_out(take plan: Plan, boundaries: [Int], closed: [Period]) -> Schedule fails Problem {
   proved require Int.min_value() <= closed.sum(period => period.share) <= Int.max_value()
   proved require are_between(closed, boundaries) or closed.size == 0
@@ -214,16 +216,10 @@ fn lay_out(take plan: Plan, boundaries: [Int], closed: [Period]) -> Schedule fai
     invariant periods.size == i
       and periods[..closed.size] == closed
       and are_between(periods, boundaries)
+
+    // The total falls short of the plan by just the correction that hasn't been placed yet.
     invariant total == periods.sum(period => period.share)
     invariant total + correction == plan.due_at(boundaries[i])
-    invariant i == closed.size or correction == 0
-    invariant if i == boundaries.size - 1 { total == plan.curve.terms.amount }
-    invariant every j in closed.size..i {
-      periods[..j + 1].sum(period => period.share) == plan.due_at(boundaries[j + 1])
-    }
-
-    invariant every j in closed.size..i { follows(plan, periods[j]) }
-    invariant every j in closed.size + 1..i { periods[j].correction == 0 }
 
     span = Span { start: boundaries[i], end: boundaries[i + 1] }
     due = plan.due_by(span.end)

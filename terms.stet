@@ -67,14 +67,6 @@ pub spec fn Terms.weight_before(self, time: Int) -> Int {
   if time <= @span.start { 0 } else { @weight_before(time - 1) + @weight_at(time - 1) }
 }
 
-pub proof fn weight_only_grows(terms: Terms, early: Int, late: Int) {
-  require early <= late
-  claim terms.weight_before(early) <= terms.weight_before(late)
-  decreases late - early
-
-  if early < late { weight_only_grows(terms, early, late - 1) }
-}
-
 pub proof fn steady_weight_multiplies(terms: Terms, start: Int, end: Int, weight: Int) {
   require start <= end, every time in start..end { terms.weight_at(time) == weight }
   claim terms.weight_before(end) == terms.weight_before(start) + (end - start) * weight
@@ -89,11 +81,7 @@ pub proof fn weight_is_at_most_the_whole(terms: Terms, time: Int) {
     terms.weight_before(time) == terms.weight_before(terms.span.end)
   }
 
-  if time >= terms.span.end {
-    steady_weight_multiplies(terms, terms.span.end, time, 0)
-  } else {
-    weight_only_grows(terms, time, terms.span.end)
-  }
+  if time >= terms.span.end { steady_weight_multiplies(terms, terms.span.end, time, 0) }
 }
 
 pub type Problem =
