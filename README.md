@@ -1,2 +1,91 @@
 # prorate
-A Stet package that spreads a whole amount over periods. SPEC.md says what it's for.
+A Stet package that spreads a whole amount, such as an annual fee in cents, over periods of any
+lengths. It goes by elapsed time or a weighting curve, passes over pauses, and can revise the amount
+or the span without touching closed periods. It rounds the running total at each boundary and takes
+the differences.
+
+Add it to a program with `stet add DIR acme/prorate`, where DIR is this folder and `acme` is any
+scope that you like.
+
+```stet
+import acme/prorate { Schedule, Terms, days, month_boundaries }
+import time { Date }
+
+fn date(text: Str) -> Date { Date.read(text) else panic("that isn't a date") }
+
+fn main() {
+  // $1,000.00 from January to April, with February paused.
+  (first, last) = (date("2027-01-01"), date("2027-04-30"))
+  february = days(date("2027-02-01"), date("2027-02-28"))
+  terms = Terms { amount: 100_000, span: days(first, last), pauses: [february] }
+  schedule = Schedule.new(terms, month_boundaries(first, last))
+  Console.print("{schedule.shares()}")  // [33696, 0, 33695, 32609]
+
+  // January and February are closed, and then the fee rises.
+  closed = schedule.closed_through(february.end)
+  raised = Terms { ..terms, amount: 130_000 }
+  Console.print("{closed.revised(raised, :catch_up).shares()}")  // [33696, 0, 53913, 42391]
+  Console.print("{closed.revised(raised, :spread_forward).shares()}")  // [33696, 0, 48941, 47363]
+}
+```
+
+demo/main.stet is a longer example, with a busy season.
+
+## Terms
+Amounts and times are Ints, in units that you choose. An amount may be negative. A
+`Span { start, end }` includes its start and not its end. For dates, `days(first, last)` includes
+both days, and `month_boundaries(first, last)` gives the months that hold them. Both count in
+`Date.day_number()`.
+
+| Field of `Terms` | What it is |
+|-|-|
+| `amount`, `span` | What to spread, and over what time. |
+| `stretches` | Optional. Each `Stretch { span, weight }` sets the weight of every unit of time in it, so 200 is twice as busy as usual. They can't overlap each other. |
+| `pauses` | Optional spans that have no weight. They can overlap anything. |
+| `usual_weight` | The weight of all other time, which is 100 unless you set it. |
+
+## Schedules
+Each call returns a new schedule, or fails with a `Problem` that says why.
+
+| Call | What it does |
+|-|-|
+| `Schedule.new(terms, boundaries)` | Makes a period between each boundary and the next. They have to rise, and cover the span. |
+| `closed_through(time)` | Closes every period that has ended by `time`. |
+| `revised(terms, :catch_up)` | Gives the open periods their shares under the new terms, and puts a correction for the closed ones in the first open period. |
+| `revised(terms, :spread_forward)` | Spreads what the closed periods haven't received over the rest of the span. |
+| `divided_at(time)` | Divides an open period in two. The first part keeps any correction. |
+| `extended(ends)` | Adds periods at the end. Do this first if a revision runs past the last period, or if all are closed. |
+
+Read one with `periods`, `shares()`, `boundaries`, `terms()`, `closed_count`, `closed_periods()`,
+`closed_until()` and `closed_total()`. A period has a `span`, a `share` and a `correction`. **The
+share includes the correction.** To keep a schedule for later, use `json.encode(schedule)` and
+`json.decode<Schedule>(text)`.
+
+Closing takes time only for the periods that it closes, if you don't keep the old schedule. The
+other changes work out the whole schedule again, in O(n log n) for n periods, stretches and pauses.
+
+## What's proved
+The claims are in prorate.stet and laws.stet. They hold for every input and any series of calls.
+- The periods add up to the current amount exactly.
+- Dividing a period changes no other period. The periods that two schedules share go on agreeing
+  through later revisions, as long as both are closed up to the same times.
+- Revising, dividing and extending never change a closed period, and closing never reopens one.
+- An open period that's fully paused gets nothing but its correction. Only the first open period
+  can have one, and neither a new schedule nor spreading forward makes any.
+- In a new schedule, and in the open periods after catching up, each running total is within a half
+  of the exact one. After spreading forward, that holds for what was left. The exact one is defined
+  by adding up the weights one unit of time at a time.
+- In a new schedule, no share has the opposite sign to the amount.
+- `Schedule.new` refuses only a backward span, overlapping stretches, boundaries that are too few,
+  don't rise or don't cover the span, or an amount with no weight to go to.
+- No arithmetic overflows unnoticed. A revision whose share wouldn't fit in an Int is refused.
+
+## What's only tested
+- Just when revising, dividing and extending are refused, and that new periods start with nothing.
+  Generated histories are compared with a slow model for those, and for all the shares.
+- Which `Problem` is reported, the date helpers, and that a schedule reads back from JSON.
+- A million periods, stretches and pauses go through every call in a few seconds (test/large.stet).
+
+A schedule that's read from JSON is checked as it's read, and refused unless its open periods follow
+from its terms and its closed total. That can't detect every edit, such as money moved between two
+closed periods.
