@@ -26,4 +26,5 @@
 - Spreading forward rounds afresh from the first open period, so it can move a unit between open
   periods even if the terms are the same. If the closed periods hold more than the new amount, the
   open ones get negative shares.
-- An empty pause or stretch has no effect. An empty or fully paused span can only hold an amount of 0.
+- An empty pause or stretch has no effect. An empty or fully paused span can only hold an amount
+  of 0.

@@ -39,6 +39,7 @@ spec fn have_ended(stretches: [Stretch], count: Int, time: Int) -> Bool {
 }
 
 pub fn Curve.new(take terms: Terms) -> Curve fails Problem {
+  claim terminates
   claim succeeds == terms.is_well_formed()
   claim if succeeds { result.terms == old terms }
 

@@ -68,6 +68,7 @@ pub fn Plan.from(origin: Origin, take terms: Terms) -> Plan fails Problem {
 
 // Returns the running total at `time`, rounded to the nearest whole number.
 pub fn Plan.due_by(self, time: Int) -> Int {
+  claim never panics
   claim result == due(@curve.terms, @origin, time)
   claim if time >= @curve.terms.span.end { result == @curve.terms.amount }
   claim min(@origin.total, @curve.terms.amount) <= result <= max(@origin.total, @curve.terms.amount)
@@ -77,8 +78,8 @@ pub fn Plan.due_by(self, time: Int) -> Int {
   if elapsed <= 0 { return @origin.total }
 
   rest = i128(@curve.terms.amount) - @origin.total
-  part = rest.mul_div(elapsed, @curve.total - @skipped_weight, :half_up)
-    else panic("a part of the rest is no larger than the rest")
+  size = rest.abs().mul_div(elapsed, @curve.total - @skipped_weight, :half_up) else never
+  part = if rest < 0 { -size } else { size }
   proof nearest_is_unique(rest * elapsed, @curve.total - @skipped_weight, part)
   Int(part + @origin.total)
 }
