@@ -1,3 +1,4 @@
+import json
 import prorate { Schedule, Span, Stretch, Terms, Weight }
 
 pub fn span(start: Int, end: Int) -> Span { Span { start, end } }
@@ -17,3 +18,5 @@ pub fn half_closed() -> Schedule {
 pub fn corrections(schedule: Schedule) -> List<Int> {
   schedule.periods.map(period => period.correction)
 }
+
+pub fn reloaded(schedule: Schedule) -> Schedule { json.decode<Schedule>(json.encode(schedule)) }

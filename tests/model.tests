@@ -2,10 +2,11 @@
 // none of the package's code.
 
 import prorate { Method, Period, Schedule, Span, Terms }
-import ./helpers { span, stretch }
+import ./helpers { reloaded, span, stretch }
 
 // The world is small, so that spans, pauses and boundaries often meet.
-type Time = Int where 0 <= it <= 24
+type Time = Int where -4 <= it <= 32
+type Cut = Int where 0 <= it <= 24
 type Length = Int where 0 <= it <= 8
 type Small = Int where 0 <= it <= 3
 type Amount = Int where -1_000_000 <= it <= 1_000_000
@@ -19,7 +20,12 @@ data Draft {
   usual_weight: Small,
 }
 
-type Step = close(Time) | revise(Draft, Method) | divide(Time) | extend(Length)
+// Moves a revised span's start to before the first period, or its end to near the last boundary,
+// wherever extending has put that.
+type Overrun = Int where -6 <= it <= 2
+data Reach { before_first: Length? = none, past_last: Overrun? = none }
+
+type Step = close(Time) | revise(Draft, Reach, Method) | divide(Time) | extend([Length?; 2]) | save
 
 // Returns terms whose span is inside 0..20.
 fn Draft.terms(self) -> Terms {
@@ -32,7 +38,21 @@ fn Draft.terms(self) -> Terms {
   }
 }
 
-fn boundaries_at(cuts: [Time]) -> List<Int> {
+fn Draft.reaching(self, reach: Reach, last: Int) -> Terms {
+  var terms = @terms()
+  if reach.before_first is some(length) { terms.span.start = -length }
+  if reach.past_last is some(length) { terms.span.end = last + length }
+  terms
+}
+
+// Returns the ends of periods with these lengths, the first of which starts at `last`.
+fn ends_after(last: Int, lengths: [Length?]) -> List<Int> {
+  var ends = List<Int>()
+  for length in lengths.filter_map(length => length) { ends.push((ends.last() else last) + length) }
+  ends
+}
+
+fn boundaries_at(cuts: [Cut]) -> List<Int> {
   var boundaries: List<Int> = [0, 20]
   for cut in cuts { boundaries.push_unique(cut) }
   boundaries.sorted()
@@ -51,20 +71,22 @@ fn weight(terms: Terms, from: Int, to: Int) -> Int {
 }
 
 fn has_overlap(terms: Terms) -> Bool {
-  for time in 0..40 {
+  for time in -4..40 {
     if terms.stretches.count(it => holds(it.span, time)) > 1 { return true }
   }
 
   false
 }
 
+const long_ago = -9  // This is before any span starts.
+
 // Whatever wasn't given out before `since` is spread over the time after it.
-data Model { terms: Terms, boundaries: List<Int>, closed: List<Period> = [], since: Int = 0 }
+data Model { terms: Terms, boundaries: List<Int>, closed: List<Period> = [], since: Int = long_ago }
 
 fn Model.due_by(self, time: Int) -> Int {
   given = @closed.filter(period => period.span.end <= @since).sum(period => period.share)
   rest = @terms.amount - given
-  whole = weight(@terms, @since, 20)
+  whole = weight(@terms, @since, @terms.span.end)
   if whole == 0 { return given }
   given + rest.sign() * ((2 * rest.abs() * weight(@terms, @since, time) + whole) / (2 * whole))
 }
@@ -81,27 +103,33 @@ fn Model.periods(self) -> List<Period> {
   periods
 }
 
-// A model is refused if its weights are ambiguous, or the amount has nowhere to go.
+fn Model.last(self) -> Int { @boundaries[@boundaries.size - 1] }
+
+// A model is refused if its weights are ambiguous, or the amount or the span has nowhere to go.
 fn Model.is_possible(self) -> Bool {
   not has_overlap(@terms)
-    and @due_by(20) == @terms.amount
+    and @terms.span.end <= @last()
+    and @due_by(@last()) == @terms.amount
     and @periods().sum(period => period.share) == @terms.amount
 }
 
 fn Model.after(self, step: Step) -> Model? {
   open_from = @boundaries[@closed.size]
-  last = @boundaries[@boundaries.size - 1]
+  last = @last()
   next = match step {
     :close(time) => {
       Model { ..self, closed: @periods().filter(it => it.span.end <= max(time, open_from)) }
     }
-    :revise(draft, :catch_up) => Model { ..self, terms: draft.terms(), since: 0 }
-    :revise(draft, :spread_forward) => Model { ..self, terms: draft.terms(), since: open_from }
+    :revise(draft, reach, method) => {
+      since = if method == :catch_up { long_ago } else { open_from }
+      Model { ..self, terms: draft.reaching(reach, last), since }
+    }
     :divide(time) if @boundaries.has(time) => self
     :divide(time) if time < open_from or time > last => return none
     :divide(time) => Model { ..self, boundaries: (@boundaries + [Int(time)]).sorted() }
-    :extend(0) => return none
-    :extend(length) => Model { ..self, boundaries: @boundaries + [last + length] }
+    :extend(lengths) if lengths.any(length => length == 0) => return none
+    :extend(lengths) => Model { ..self, boundaries: @boundaries + ends_after(last, lengths) }
+    :save => self
   }
 
   if next.is_possible() { next } else { none }
@@ -111,15 +139,28 @@ fn after(schedule: Schedule, step: Step) -> Schedule? {
   last = schedule.boundaries[schedule.periods.size]
   match step {
     :close(time) => schedule.closed_through(time)
-    :revise(draft, method) => schedule.revised(draft.terms(), method)
+    :revise(draft, reach, method) => schedule.revised(draft.reaching(reach, last), method)
     :divide(time) => schedule.divided_at(time)
-    :extend(length) => schedule.extended([last + length])
+    :extend(lengths) => schedule.extended(ends_after(last, lengths))
+    :save => reloaded(schedule)
   } catch _ {
     return none
   }
 }
 
-test "every history agrees with the model" (draft: Draft, cuts: [Time], steps: [Step]) {
+// Takes a step in both, and returns them if it was accepted.
+fn after_both(schedule: Schedule, model: Model, step: Step) -> (Schedule, Model)? {
+  next = after(schedule, step)
+  next_model = model.after(step)
+  expect (next is none) == (next_model is none)
+
+  (actual, expected) = (try next, try next_model)
+  expect actual.periods == expected.periods() and actual.closed_periods() == expected.closed
+  expect actual.terms() == expected.terms and actual.boundaries == expected.boundaries
+  (actual, expected)
+}
+
+test "every history agrees with the model" (draft: Draft, cuts: [Cut], steps: [Step]) {
   var model = Model { terms: draft.terms(), boundaries: boundaries_at(cuts) }
   var schedule = Schedule.new(model.terms, model.boundaries) catch _ {
     expect not model.is_possible()
@@ -128,20 +169,46 @@ test "every history agrees with the model" (draft: Draft, cuts: [Time], steps: [
 
   expect model.is_possible() and schedule.periods == model.periods()
   for step in steps {
-    next = after(schedule, step)
-    next_model = model.after(step)
-    expect (next is none) == (next_model is none)
-    schedule = next else continue
-    model = next_model else continue
-    expect schedule.periods == model.periods() and schedule.closed_periods() == model.closed
-    expect schedule.terms() == model.terms
+    (schedule, model) = after_both(schedule, model, step) else continue
   }
+}
+
+// Tries every series of `count` steps, and passes over those that follow a refusal.
+fn explore(schedule: Schedule, model: Model, steps: [Step], count: Int) {
+  if count == 0 { return }
+  for step in steps {
+    (next, next_model) = after_both(schedule, model, step) else continue
+    explore(next, next_model, steps, count - 1)
+  }
+}
+
+// Generated steps seldom line up, as in extending, revising into the new period, closing and
+// saving.
+test "every short history of chosen steps agrees with the model" {
+  draft = Draft {
+    amount: 1_001,
+    start: 2,
+    cut_short: 1,
+    stretches: [(-2, 6, 3), (18, 5, 2), none],
+    pauses: [(7, 6), none, none],
+    usual_weight: 0,
+  }
+
+  var steps: List<Step> = [:close(7), :close(20), :divide(15), :extend([4, none]), :save]
+  for method in Method.all {
+    steps.push(:revise(Draft { ..draft, amount: 77 }, Reach { before_first: 3 }, method))
+    steps.push(:revise(Draft { ..draft, amount: -503 }, Reach { past_last: -1 }, method))
+    steps.push(:revise(draft, Reach { past_last: 1 }, method))
+  }
+
+  model = Model { terms: draft.terms(), boundaries: boundaries_at([7, 13]) }
+  explore(Schedule.new(model.terms, model.boundaries), model, steps, 4)
 }
 
 test "a period that was divided from the start changes no other, in any history" (
   draft: Draft,
-  cuts: [Time],
-  extra_cut: Time,
+  cuts: [Cut],
+  extra_cut: Cut,
   steps: [Step],
 ) {
   var whole = Schedule.new(draft.terms(), boundaries_at(cuts + [24])) catch _ { return }
@@ -164,7 +231,7 @@ test "a period that was divided from the start changes no other, in any history"
   }
 }
 
-// The model can't count this high, so this looks only for a panic or a wrong total.
+// The model can't count this high, so this looks only for a panic, a wrong total or a bad save.
 test "numbers of any size add up or are refused" (
   first: Terms,
   second: Terms,
@@ -179,4 +246,5 @@ test "numbers of any size add up or are refused" (
 
   revised = schedule.closed_through(time).revised(second, method) catch _ { return }
   expect revised.periods.sum(period => i128(period.share)) == second.amount
+  expect reloaded(revised).periods == revised.periods and reloaded(revised).terms() == second
 }

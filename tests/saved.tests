@@ -1,8 +1,6 @@
 import json
 import prorate { Method, Schedule, Terms }
-import ./helpers { even, half_closed, span, stretch }
-
-fn reloaded(schedule: Schedule) -> Schedule { json.decode<Schedule>(json.encode(schedule)) }
+import ./helpers { even, half_closed, reloaded, span, stretch }
 
 // Callers have this in their databases, so later versions have to go on reading it.
 const saved = `{"terms":{"amount":30,"span":{"start":0,"end":2},"stretches":[],"pauses":[],`
