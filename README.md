@@ -87,5 +87,6 @@ The claims are in prorate.stet and laws.stet. They hold for every input and any 
 - A million periods, stretches and pauses go through every call in a few seconds (test/large.stet).
 
 A schedule that's read from JSON is checked as it's read, and refused unless its open periods follow
-from its terms and its closed total. That can't detect every edit, such as money moved between two
-closed periods.
+from its terms and its closed periods. They have to be what catching up gives, or what spreading
+forward gives from the running total at a closed boundary. That can't detect every edit, such as
+money moved between two closed periods.

@@ -55,6 +55,21 @@ pub type Schedule {
   // Only the first open period can have a correction.
   claim every i in @closed_count + 1..@periods.size { @periods[i].correction == 0 }
 
+  // The plan starts where a revision could have started it, even in a schedule that was read back.
+  claim is_anchored(@plan, @boundaries, @periods[..@closed_count])
+
+// Says that the plan spreads the whole amount over the whole span, or else that it spreads forward:
+// it starts from the running total at a closed boundary, and leaves nothing to correct.
+spec fn is_anchored(plan: Plan, boundaries: [Int], closed: [Period]) -> Bool {
+  if plan.origin == (Origin { time: plan.curve.terms.span.start, total: 0 }) { return true }
+  closed.size < boundaries.size
+    and closed.sum(period => period.share) == plan.due_at(boundaries[closed.size])
+    and any count in 0..=closed.size {
+      boundaries[count] == plan.origin.time
+        and closed[..count].sum(period => period.share) == plan.origin.total
+    }
+}
+
 spec fn origin_for(schedule: Schedule, terms: Terms, method: Method) -> Origin {
   match method {
     :catch_up => Origin { time: terms.span.start, total: 0 }
@@ -189,6 +204,7 @@ pub fn Schedule.closed_total(self) -> Int { total_of(@closed_periods()) }
 fn lay_out(take plan: Plan, boundaries: [Int], closed: [Period]) -> Schedule fails Problem {
   proved require Int.min_value() <= closed.sum(period => period.share) <= Int.max_value()
   proved require are_between(closed, boundaries) or closed.size == 0
+  proved require is_anchored(plan, boundaries, closed)
   claim if succeeds { plan.curve.terms.span.end <= boundaries[boundaries.size - 1] }
   claim if closed.size == 0
       and plan.origin.total == 0
@@ -235,8 +251,10 @@ fn lay_out(take plan: Plan, boundaries: [Int], closed: [Period]) -> Schedule fai
 fn total_of(periods: [Period]) -> Int {
   proved require Int.min_value() <= periods.sum(period => period.share) <= Int.max_value()
 
-  Int(periods.sum(period => i128(period.share)))
+  Int(wide_total_of(periods))
 }
+
+fn wide_total_of(periods: [Period]) -> i128 { periods.sum(period => i128(period.share)) }
 
 // This can only overflow after a revision, between huge totals of opposite signs.
 fn difference(due: Int, total: Int) -> Int fails Problem {

@@ -29,11 +29,22 @@ fn restore(saved: Saved) -> Schedule? {
 
   if saved.closed_count > saved.periods.size { return none }
   closed = saved.periods[..saved.closed_count]
-  if Int.of(closed.sum(period => i128(period.share))) is none { return none }
+  if Int.of(wide_total_of(closed)) is none { return none }
 
-  schedule = lay_out(Plan.from(saved.origin, saved.terms), boundaries, closed) catch _ {
-    return none
-  }
+  plan = Plan.from(saved.origin, saved.terms) catch _ { return none }
+  if not has_real_origin(plan, boundaries, closed) { return none }
 
+  schedule = lay_out(plan, boundaries, closed) catch _ { return none }
   if schedule.periods == saved.periods { schedule } else { none }
+}
+
+// Any other origin would move money between the open periods, and still add up.
+fn has_real_origin(plan: Plan, boundaries: [Int], closed: [Period]) -> Bool {
+  proved require closed.size < boundaries.size
+  claim if result { is_anchored(plan, boundaries, closed) }
+
+  if plan.origin == (Origin { time: plan.curve.terms.span.start, total: 0 }) { return true }
+  count = boundaries[..closed.size + 1].find(plan.origin.time) else return false
+  wide_total_of(closed[..count]) == plan.origin.total
+    and wide_total_of(closed) == plan.due_by(boundaries[closed.size])
 }

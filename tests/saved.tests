@@ -1,5 +1,5 @@
 import json
-import prorate { Method, Schedule, Terms }
+import prorate { Method, Period, Schedule, Terms }
 import ./helpers { even, half_closed, reloaded, span, stretch }
 
 // Callers have this in their databases, so later versions have to go on reading it.
@@ -46,4 +46,57 @@ test "closed shares that overflow are refused" {
     .replace(`"share":10`, `"share":9223372036854775807`)
     .replace(`"closed_count":1`, `"closed_count":2`)
   expect json.decode<Schedule>(huge) fails json.Error { .. }
+}
+
+// Returns what would be saved for an amount over 0..40, in four periods of 10.
+fn written(
+  amount: Int,
+  origin: (Int, Int),
+  shares: [Int],
+  closed_count: Int,
+  correction: Int = 0,
+) -> Text {
+  periods = List.filled_by(shares.size, i => Period {
+    span: span(10 * i, 10 * i + 10),
+    share: shares[i],
+    correction: if i == closed_count { correction } else { 0 },
+  })
+
+  `{"terms":`
+    + json.encode(even(amount, 0, 40))
+    + `,"origin":{"time":`
+    + "{origin.0}"
+    + `,"total":`
+    + "{origin.1}"
+    + `},"periods":`
+    + json.encode(periods)
+    + `,"closed_count":`
+    + "{closed_count}"
+    + `}`
+}
+
+test "the format is fixed after spreading forward, and after closing more" {
+  count = each(2, 3, 4)
+  spread = half_closed().revised(even(600, 0, 40), :spread_forward).closed_through(10 * count)
+  text = written(600, (20, 200), [100, 100, 200, 200], count)
+  expect json.encode(spread) == text and json.decode<Schedule>(text).periods == spread.periods
+}
+
+// Each of these adds up, and has the open periods that its origin gives.
+test "an origin that no revision could have left is refused" {
+  text = each(
+    written(400, (30, 300), [300, 0, 0, 100], 0, correction: 300),  // It's in the open periods.
+    written(400, (30, 200), [100, 100, 0, 200], 2),  // So is this, with no correction to show it.
+    written(400, (15, 150), [100, 100, 100, 100], 2),  // It isn't at a boundary.
+    written(400, (-10, 0), [100, 100, 100, 100], 0),  // It's before the first one.
+    written(400, (0, 40), [130, 90, 90, 90], 0, correction: 40),  // Nothing had been given by then.
+    written(400, (10, 160), [100, 140, 80, 80], 2),  // Only 100 had been given by then.
+    written(400, (10, 100), [100, 90, 110, 100], 2, correction: 10),  // Spreading never corrects.
+  )
+  expect json.decode<Schedule>(text) fails json.Error { .. }
+}
+
+test "a schedule with no periods, or with too few for its span, is refused" {
+  text = each(written(0, (0, 0), [], 0), written(400, (0, 0), [100, 100, 200], 2))
+  expect json.decode<Schedule>(text) fails json.Error { .. }
 }
