@@ -78,11 +78,16 @@ The claims are in prorate.stet and laws.stet. They hold for every input and any 
 - In a new schedule, no share has the opposite sign to the amount.
 - `Schedule.new` refuses only a backward span, overlapping stretches, boundaries that are too few,
   don't rise or don't cover the span, or an amount with no weight to go to.
+- `revised` refuses only a backward span, overlapping stretches, a span that ends after the last
+  period, an amount with no weight or no open period to go to, or a share or a correction that
+  wouldn't fit in an Int.
+- `divided_at` accepts every boundary and every time in an open period, and `extended` accepts any
+  ends that go on rising. Neither accepts anything else.
 - No arithmetic overflows unnoticed. A revision whose share wouldn't fit in an Int is refused.
 
 ## What's only tested
-- Just when revising, dividing and extending are refused, and that new periods start with nothing.
-  Generated histories are compared with a slow model for those, and for all the shares.
+- That new periods start with nothing. Generated histories are compared with a slow model for that,
+  and for all the shares.
 - Which `Problem` is reported, the date helpers, and that a schedule reads back from JSON.
 - A million periods, stretches and pauses go through every call in a few seconds (test/large.stet).
 

@@ -84,6 +84,17 @@ pub fn Plan.due_by(self, time: Int) -> Int {
   Int(part + @origin.total)
 }
 
+pub proof fn all_is_due_by_the_end(plan: Plan, time: Int) {
+  require time >= plan.curve.terms.span.end
+  claim plan.due_at(time) == plan.curve.terms.amount
+
+  terms = plan.curve.terms
+  weight_is_at_most_the_whole(terms, time)
+  whole = plan.curve.total - plan.skipped_weight
+  rest = terms.amount - plan.origin.total
+  if whole > 0 { nearest_is_unique(rest * whole, whole, rest) }
+}
+
 // The running total goes from the origin's to the amount, and never turns back.
 pub proof fn due_moves_one_way(plan: Plan, early: Int, late: Int) {
   require early <= late

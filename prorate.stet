@@ -6,11 +6,11 @@ pub module
 
 must only panic explicitly
 
-part calendar, laws, saved
+part calendar, fitting, laws, saved
 
 import json { Json }
 import time { Date }
-import ./plan { Origin, Plan, due_moves_one_way }
+import ./plan { Origin, Plan, all_is_due_by_the_end, can_spread, due, due_moves_one_way }
 import ./terms { steady_weight_multiplies, weight_is_at_most_the_whole }
 
 pub type Span = terms.Span
@@ -37,6 +37,7 @@ pub type Schedule {
 }
   claim @closed_count <= @periods.size and @periods.size == @boundaries.size - 1
   claim are_rising(@boundaries) and are_between(@periods, @boundaries)
+  claim @plan.curve.terms.span.end <= @boundaries[@periods.size]
 
   // `closed_total` never overflows.
   claim Int.min_value() <= @periods[..@closed_count].sum(period => period.share) <= Int.max_value()
@@ -76,6 +77,16 @@ spec fn origin_for(schedule: Schedule, terms: Terms, method: Method) -> Origin {
     :spread_forward => Origin { time: schedule.closed_until(), total: schedule.closed_total() }
   }
 }
+
+// Says that the correction and each open share would fit in an Int. `open` has the boundaries of
+// the open periods, and `given` is what the closed ones hold.
+spec fn shares_fit(terms: Terms, origin: Origin, open: [Int], given: Int) -> Bool {
+  open.size > 0 and fits(due(terms, origin, open[0]) - given) and every i in 1..open.size {
+    fits(due(terms, origin, open[i]) - if i == 1 { given } else { due(terms, origin, open[i - 1]) })
+  }
+}
+
+spec fn fits(number: Int) -> Bool { Int.min_value() <= number <= Int.max_value() }
 
 spec fn are_rising(boundaries: [Int]) -> Bool {
   boundaries.size >= 2 and every i in 1..boundaries.size { boundaries[i - 1] < boundaries[i] }
@@ -142,6 +153,19 @@ pub fn Schedule.revised(self, take terms: Terms, method: Method) -> Schedule fai
 
   claim if succeeds { result.plan.origin == origin_for(self, terms, method) }
 
+  // Nothing is refused without one of these reasons.
+  claim succeeds
+    == (terms.is_well_formed()
+      and can_spread(terms, origin_for(self, terms, method))
+      and terms.span.end <= @boundaries[@periods.size]
+      and (@closed_count < @periods.size or terms.amount == @closed_total())
+      and shares_fit(
+        terms,
+        origin_for(self, terms, method),
+        @boundaries[@closed_count..],
+        @closed_total(),
+      ))
+
   plan = match method {
     :catch_up => Plan.whole(terms)
     :spread_forward => Plan.from(Origin { time: @closed_until(), total: @closed_total() }, terms)
@@ -157,6 +181,10 @@ pub fn Schedule.divided_at(self, time: Int) -> Schedule fails Problem {
     result.closed_periods() == @closed_periods() and result.terms() == @terms()
   }
 
+  // Any time in an open period is accepted, however large the shares are.
+  claim succeeds
+    == (@boundaries.has(time) or @boundaries[@closed_count] < time < @boundaries[@periods.size])
+
   claim if succeeds { identical(result.plan, @plan) }
   claim if succeeds and not @boundaries.has(time) {
     any i in @closed_count + 1..@boundaries.size {
@@ -171,6 +199,7 @@ pub fn Schedule.divided_at(self, time: Int) -> Schedule fails Problem {
 
   var boundaries = copy @boundaries
   boundaries.insert(index, time)
+  proof divided_shares_fit(self, index, time, boundaries)
   lay_out(copy @plan, boundaries, @closed_periods())
 }
 
@@ -182,7 +211,9 @@ pub fn Schedule.extended(self, ends: [Int]) -> Schedule fails Problem {
   }
 
   claim if succeeds { result.boundaries == @boundaries + ends }
+  claim succeeds == are_rising(@boundaries + ends)
 
+  proof extended_shares_fit(self, ends)
   lay_out(copy @plan, @boundaries + ends, @closed_periods())
 }
 
@@ -205,13 +236,12 @@ fn lay_out(take plan: Plan, boundaries: [Int], closed: [Period]) -> Schedule fai
   proved require Int.min_value() <= closed.sum(period => period.share) <= Int.max_value()
   proved require are_between(closed, boundaries) or closed.size == 0
   proved require is_anchored(plan, boundaries, closed)
-  claim if succeeds { plan.curve.terms.span.end <= boundaries[boundaries.size - 1] }
-  claim if closed.size == 0
-      and plan.origin.total == 0
-      and are_rising(boundaries)
-      and plan.curve.terms.span.end <= boundaries[boundaries.size - 1] {
-    succeeds
-  }
+  spec given = closed.sum(period => period.share)
+  claim succeeds
+    == (are_rising(boundaries)
+      and plan.curve.terms.span.end <= boundaries[boundaries.size - 1]
+      and (closed.size < boundaries.size - 1 or given == plan.curve.terms.amount)
+      and shares_fit(plan.curve.terms, plan.origin, boundaries[closed.size..], given))
 
   claim if succeeds {
     identical(result.plan, plan) and result.boundaries == boundaries
@@ -236,12 +266,14 @@ fn lay_out(take plan: Plan, boundaries: [Int], closed: [Period]) -> Schedule fai
     // The total falls short of the plan by just the correction that hasn't been placed yet.
     invariant total == periods.sum(period => period.share)
     invariant total + correction == plan.due_at(boundaries[i])
+    invariant total == if i == closed.size { given } else { plan.due_at(boundaries[i]) }
+    invariant shares_fit(plan.curve.terms, plan.origin, boundaries[closed.size..i + 1], given)
 
     span = Span { start: boundaries[i], end: boundaries[i + 1] }
-    due = plan.due_by(span.end)
+    due_by_end = plan.due_by(span.end)
     proof due_moves_one_way(plan, span.start, span.end)
-    periods.push(Period { span, share: difference(due, total), correction })
-    total = due
+    periods.push(Period { span, share: difference(due_by_end, total), correction })
+    total = due_by_end
     correction = 0
   }
 
@@ -257,8 +289,8 @@ fn total_of(periods: [Period]) -> Int {
 fn wide_total_of(periods: [Period]) -> i128 { periods.sum(period => i128(period.share)) }
 
 // This can only overflow after a revision, between huge totals of opposite signs.
-fn difference(due: Int, total: Int) -> Int fails Problem {
-  due.checked_sub(total) else fail :too_large
+fn difference(owed: Int, total: Int) -> Int fails Problem {
+  owed.checked_sub(total) else fail :too_large
 }
 
 fn check_boundaries(boundaries: [Int]) fails Problem {

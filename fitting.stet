@@ -1,0 +1,66 @@
+// Lemmas that show that laying a schedule's own plan out again never overflows. None of it runs.
+
+part of prorate
+
+spec fn Schedule.fits_between(self, boundaries: [Int]) -> Bool {
+  @closed_count < boundaries.size
+    and shares_fit(
+      @plan.curve.terms,
+      @plan.origin,
+      boundaries[@closed_count..],
+      @periods[..@closed_count].sum(period => period.share),
+    )
+}
+
+// The shares that it would work out are those that the schedule already holds.
+proof fn own_shares_fit(schedule: Schedule) {
+  claim schedule.fits_between(schedule.boundaries)
+
+  first = schedule.closed_count
+  given = schedule.periods[..first].sum(period => period.share)
+  if first < schedule.periods.size {
+    prove schedule.periods[..first + 1].sum(period => period.share)
+      == given + schedule.periods[first].share
+    prove schedule.periods[first].share
+      == schedule.plan.due_at(schedule.boundaries[first + 1]) - given
+    prove schedule.periods[first].correction
+      == schedule.plan.due_at(schedule.boundaries[first]) - given
+    prove every i in first + 1..schedule.periods.size {
+      schedule.periods[i].share
+        == schedule.plan.due_at(schedule.boundaries[i + 1])
+          - schedule.plan.due_at(schedule.boundaries[i])
+    }
+  } else {
+    all_is_due_by_the_end(schedule.plan, schedule.boundaries[first])
+  }
+}
+
+// The running total at `time` is between those at its period's ends.
+proof fn divided_shares_fit(schedule: Schedule, index: Int, time: Int, divided: [Int]) {
+  require schedule.closed_count < index < schedule.boundaries.size
+  require schedule.boundaries[index - 1] < time < schedule.boundaries[index]
+  require divided == schedule.boundaries[..index] + [time] + schedule.boundaries[index..]
+  claim are_rising(divided) and schedule.fits_between(divided)
+
+  own_shares_fit(schedule)
+  due_moves_one_way(schedule.plan, schedule.boundaries[index - 1], time)
+  due_moves_one_way(schedule.plan, time, schedule.boundaries[index])
+}
+
+// The whole amount is due by the last boundary, so the new periods have nothing to hold.
+proof fn extended_shares_fit(schedule: Schedule, ends: [Int]) {
+  claim if are_rising(schedule.boundaries + ends) {
+    schedule.fits_between(schedule.boundaries + ends)
+  }
+
+  own_shares_fit(schedule)
+  all = schedule.boundaries + ends
+  if are_rising(all) {
+    prove every i in schedule.periods.size..all.size {
+      schedule.plan.due_at(all[i]) == schedule.plan.curve.terms.amount
+    } by {
+      boundaries_keep_order(all, schedule.periods.size, i)
+      all_is_due_by_the_end(schedule.plan, all[i])
+    }
+  }
+}
