@@ -80,7 +80,8 @@ The claims are in prorate.stet and laws.stet. They hold for every input and any 
   don't rise or don't cover the span, or an amount with no weight to go to.
 - `revised` refuses only a backward span, overlapping stretches, a span that ends after the last
   period, an amount with no weight or no open period to go to, or a share or a correction that
-  wouldn't fit in an Int.
+  wouldn't fit in an Int. That last can't happen while the new amount and the closed total are both
+  within 2^62 of zero.
 - `divided_at` accepts every boundary and every time in an open period, and `extended` accepts any
   ends that go on rising. Neither accepts anything else.
 - No arithmetic overflows unnoticed. A revision whose share wouldn't fit in an Int is refused.

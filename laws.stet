@@ -107,6 +107,34 @@ pub proof fn spreading_forward_divides_what_is_left(schedule: Schedule, terms: T
   }
 }
 
+// The exact claim on `revised` depends on the rounding rule. This one needs only what a caller
+// knows: the terms make sense, some open `time` has weight, and neither total is near the limits of
+// an Int.
+pub proof fn ordinary_revision_is_accepted(
+  schedule: Schedule,
+  terms: Terms,
+  method: Method,
+  time: Int,
+) {
+  require terms.is_well_formed(), terms.span.end <= schedule.boundaries[schedule.periods.size]
+  require time >= schedule.boundaries[schedule.closed_count], terms.weight_at(time) > 0
+  require terms.amount.abs() < 1 << 62,
+    schedule.running_total(schedule.closed_count).abs() < 1 << 62
+  claim not (schedule.revised(terms, method) fails _)
+
+  origin = origin_for(schedule, terms, method)
+  prove terms.weight_before(origin.time) <= terms.weight_before(time)
+  prove terms.weight_before(time) < terms.weight_before(time + 1)
+  weight_is_at_most_the_whole(terms, time + 1)
+  prove every boundary in schedule.boundaries {
+    min(origin.total, terms.amount)
+      <= due(terms, origin, boundary)
+      <= max(origin.total, terms.amount)
+  } by {
+    due_stays_in_range(terms, origin, boundary)
+  }
+}
+
 // Says that two schedules have the same terms and the same books, whatever their other boundaries.
 spec fn are_in_step(a: Schedule, b: Schedule) -> Bool {
   a.terms() == b.terms()

@@ -95,6 +95,19 @@ pub proof fn all_is_due_by_the_end(plan: Plan, time: Int) {
   if whole > 0 { nearest_is_unique(rest * whole, whole, rest) }
 }
 
+pub proof fn due_stays_in_range(terms: Terms, origin: Origin, time: Int) {
+  claim min(origin.total, terms.amount)
+    <= due(terms, origin, time)
+    <= max(origin.total, terms.amount)
+
+  weight_is_at_most_the_whole(terms, time)
+  elapsed = terms.weight_before(time) - terms.weight_before(origin.time)
+  whole = terms.weight_before(terms.span.end) - terms.weight_before(origin.time)
+  if elapsed > 0 {
+    nearest_keeps_order(terms.amount - origin.total, elapsed, elapsed, whole)
+  }
+}
+
 // The running total goes from the origin's to the amount, and never turns back.
 pub proof fn due_moves_one_way(plan: Plan, early: Int, late: Int) {
   require early <= late

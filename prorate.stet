@@ -10,7 +10,9 @@ part calendar, fitting, laws, saved
 
 import json { Json }
 import time { Date }
-import ./plan { Origin, Plan, all_is_due_by_the_end, can_spread, due, due_moves_one_way }
+import ./plan {
+  Origin, Plan, all_is_due_by_the_end, can_spread, due, due_moves_one_way, due_stays_in_range,
+}
 import ./terms { steady_weight_multiplies, weight_is_at_most_the_whole }
 
 pub type Span = terms.Span
