@@ -67,8 +67,12 @@ other changes work out the whole schedule again, in O(n log n) for n periods, st
 ## What's proved
 The claims are in prorate.stet and laws.stet. They hold for every input and any series of calls.
 - The periods add up to the current amount exactly.
-- Dividing a period changes no other period. The periods that two schedules share go on agreeing
-  through later revisions, as long as both are closed up to the same times.
+- Dividing a period changes no other period. The two parts add up to it, and the first keeps its
+  correction. Dividing at a boundary changes nothing.
+- Extending changes no period that was there, and the new ones start with nothing.
+- Take two schedules that start with the same terms and first boundary. The periods that they share
+  go on agreeing however each is divided or extended, as long as both take the same revisions and
+  are closed up to the same times.
 - Revising, dividing and extending never change a closed period, and closing never reopens one.
 - An open period that's fully paused gets nothing but its correction. Only the first open period
   can have one, and neither a new schedule nor spreading forward makes any.
@@ -87,8 +91,7 @@ The claims are in prorate.stet and laws.stet. They hold for every input and any 
 - No arithmetic overflows unnoticed. A revision whose share wouldn't fit in an Int is refused.
 
 ## What's only tested
-- That new periods start with nothing. Generated histories are compared with a slow model for that,
-  and for all the shares.
+- That the claims mean what was intended. Generated histories are compared with a slow model.
 - Which `Problem` is reported, the date helpers, and that a schedule reads back from JSON.
 - A million periods, stretches and pauses go through every call in a few seconds (test/large.stet).
 

@@ -143,9 +143,9 @@ spec fn are_in_step(a: Schedule, b: Schedule) -> Bool {
     and a.running_total(a.closed_count) == b.running_total(b.closed_count)
 }
 
-// The next five laws show that dividing a period changes no other, whenever it's done. Schedules
+// The next six laws show that dividing a period changes no other, whenever it's done. Schedules
 // that are in step agree on each open period that both have. They're in step if they differ only in
-// their inner boundaries, and stay so as they're revised and closed.
+// their inner boundaries, and stay so as they're divided, extended, revised and closed.
 pub proof fn schedules_in_step_agree(a: Schedule, b: Schedule, i: Int, j: Int) {
   require are_in_step(a, b)
   require a.closed_count <= i < a.periods.size, b.closed_count <= j < b.periods.size
@@ -164,6 +164,10 @@ pub proof fn dividing_stays_in_step(schedule: Schedule, time: Int) {
   claim if schedule.divided_at(time) returns divided { are_in_step(schedule, divided) }
 }
 
+pub proof fn extending_stays_in_step(schedule: Schedule, ends: [Int]) {
+  claim if schedule.extended(ends) returns extended { are_in_step(schedule, extended) }
+}
+
 pub proof fn revising_stays_in_step(a: Schedule, b: Schedule, terms: Terms, method: Method) {
   require are_in_step(a, b)
   claim if a.revised(terms, method) returns new_a and b.revised(terms, method) returns new_b {
@@ -171,13 +175,13 @@ pub proof fn revising_stays_in_step(a: Schedule, b: Schedule, terms: Terms, meth
   }
 }
 
-pub proof fn closing_stays_in_step(a: Schedule, b: Schedule, time: Int) {
+pub proof fn closing_stays_in_step(a: Schedule, b: Schedule, a_time: Int, b_time: Int) {
   require are_in_step(a, b)
-  claim if a.closed_through(time) returns new_a and b.closed_through(time) returns new_b {
+  claim if a.closed_through(a_time) returns new_a and b.closed_through(b_time) returns new_b {
     if new_a.closed_until() == new_b.closed_until() { are_in_step(new_a, new_b) }
   }
 
-  if a.closed_through(time) returns new_a and b.closed_through(time) returns new_b {
+  if a.closed_through(a_time) returns new_a and b.closed_through(b_time) returns new_b {
     boundaries_keep_order(a.boundaries, a.closed_count, new_a.closed_count)
     boundaries_keep_order(b.boundaries, b.closed_count, new_b.closed_count)
   }
@@ -193,14 +197,69 @@ pub proof fn dividing_changes_no_other_period(schedule: Schedule, time: Int, i: 
       and divided.periods[if other < i { other } else { other + 1 }] == schedule.periods[other]
   }
 
+  dividing_inserts_one_boundary(schedule, time, i)
+  if schedule.divided_at(time) returns divided and other >= schedule.closed_count {
+    dividing_stays_in_step(schedule, time)
+    schedules_in_step_agree(schedule, divided, other, if other < i { other } else { other + 1 })
+  }
+}
+
+pub proof fn parts_add_up_to_the_divided_period(schedule: Schedule, time: Int, i: Int) {
+  require 0 <= i < schedule.periods.size
+  require schedule.boundaries[i] < time < schedule.boundaries[i + 1]
+  claim if schedule.divided_at(time) returns divided {
+    divided.periods[i].share + divided.periods[i + 1].share == schedule.periods[i].share
+      and divided.periods[i].correction == schedule.periods[i].correction
+      and divided.periods[i + 1].correction == 0
+  }
+
+  dividing_inserts_one_boundary(schedule, time, i)
+  if schedule.divided_at(time) returns divided {
+    dividing_stays_in_step(schedule, time)
+    prove i >= schedule.closed_count
+    prove divided.boundaries[i] == schedule.boundaries[i]
+      and divided.boundaries[i + 2] == schedule.boundaries[i + 1]
+  }
+}
+
+proof fn dividing_inserts_one_boundary(schedule: Schedule, time: Int, i: Int) {
+  require 0 <= i < schedule.periods.size
+  require schedule.boundaries[i] < time < schedule.boundaries[i + 1]
+  claim if schedule.divided_at(time) returns divided {
+    i >= schedule.closed_count
+      and divided.boundaries == schedule.boundaries[..i + 1] + [time] + schedule.boundaries[i + 1..]
+  }
+
   prove every j in 0..schedule.boundaries.size {
     (schedule.boundaries[j] < time) == (j <= i) and schedule.boundaries[j] != time
   }
+}
 
-  if schedule.divided_at(time) returns divided and other >= schedule.closed_count {
-    prove divided.boundaries == schedule.boundaries[..i + 1] + [time] + schedule.boundaries[i + 1..]
-    dividing_stays_in_step(schedule, time)
-    schedules_in_step_agree(schedule, divided, other, if other < i { other } else { other + 1 })
+// That covers the open periods as well as the closed ones, with any correction.
+pub proof fn extending_changes_no_period(schedule: Schedule, ends: [Int], i: Int) {
+  require 0 <= i < schedule.periods.size
+  claim if schedule.extended(ends) returns extended {
+    extended.periods.size == schedule.periods.size + ends.size
+      and extended.periods[i] == schedule.periods[i]
+  }
+
+  if schedule.extended(ends) returns extended and i >= schedule.closed_count {
+    extending_stays_in_step(schedule, ends)
+    schedules_in_step_agree(schedule, extended, i, i)
+  }
+}
+
+pub proof fn added_periods_get_nothing(schedule: Schedule, ends: [Int], i: Int) {
+  require schedule.periods.size <= i < schedule.periods.size + ends.size
+  claim if schedule.extended(ends) returns extended {
+    extended.periods[i].share == 0 and extended.periods[i].correction == 0
+  }
+
+  if schedule.extended(ends) returns extended {
+    extending_stays_in_step(schedule, ends)
+    boundaries_keep_order(extended.boundaries, schedule.periods.size, i)
+    all_is_due_by_the_end(extended.plan, extended.boundaries[i])
+    all_is_due_by_the_end(extended.plan, extended.boundaries[i + 1])
   }
 }
 

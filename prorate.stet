@@ -188,6 +188,7 @@ pub fn Schedule.divided_at(self, time: Int) -> Schedule fails Problem {
     == (@boundaries.has(time) or @boundaries[@closed_count] < time < @boundaries[@periods.size])
 
   claim if succeeds { identical(result.plan, @plan) }
+  claim if succeeds and @boundaries.has(time) { identical(result, self) }
   claim if succeeds and not @boundaries.has(time) {
     any i in @closed_count + 1..@boundaries.size {
       @boundaries[i - 1] < time < @boundaries[i]
@@ -213,6 +214,7 @@ pub fn Schedule.extended(self, ends: [Int]) -> Schedule fails Problem {
   }
 
   claim if succeeds { result.boundaries == @boundaries + ends }
+  claim if succeeds { identical(result.plan, @plan) }
   claim succeeds == are_rising(@boundaries + ends)
 
   proof extended_shares_fit(self, ends)
