@@ -75,11 +75,13 @@ The claims are in prorate.stet and laws.stet. They hold for every input and any 
   are closed up to the same times.
 - Revising, dividing and extending never change a closed period, and closing never reopens one.
 - An open period that's fully paused gets nothing but its correction. Only the first open period
-  can have one, and neither a new schedule nor spreading forward makes any.
-- In a new schedule, and in the open periods after catching up, each running total is within a half
-  of the exact one. After spreading forward, that holds for what was left. The exact one is defined
+  can have one, and neither a new schedule nor spreading forward makes any. A correction is just
+  what the closed periods missed, to within a half.
+- Until the first revision, and in the open periods after catching up, each running total is within
+  a half of the exact one. After spreading forward, that holds for what was left. The exact one is defined
   by adding up the weights one unit of time at a time.
-- In a new schedule, no share has the opposite sign to the amount.
+- Until the first revision, no share has the opposite sign to the amount. A new schedule for a
+  refund mirrors the one for its charge.
 - `Schedule.new` refuses only a backward span, overlapping stretches, boundaries that are too few,
   don't rise or don't cover the span, or an amount with no weight to go to.
 - `revised` refuses only a backward span, overlapping stretches, a span that ends after the last

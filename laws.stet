@@ -70,6 +70,126 @@ pub proof fn charge_never_becomes_a_credit(terms: Terms, boundaries: [Int], i: I
   }
 }
 
+// Says that every period, closed or open, has what the whole plan gives it.
+spec fn Schedule.is_unrevised(self) -> Bool {
+  @plan.origin == (Origin { time: @plan.curve.terms.span.start, total: 0 })
+    and @plan.curve.terms.span.start >= @boundaries[0]
+    and every i in 0..@periods.size { @periods[i].correction == 0 and follows(@plan, @periods[i]) }
+}
+
+// The next three laws carry the last two through all that can happen before a first revision.
+pub proof fn new_schedule_is_unrevised(terms: Terms, boundaries: [Int]) {
+  claim if Schedule.new(terms, boundaries) returns schedule { schedule.is_unrevised() }
+}
+
+pub proof fn other_calls_leave_it_unrevised(schedule: Schedule, time: Int, ends: [Int]) {
+  require schedule.is_unrevised()
+  claim if schedule.closed_through(time) returns closed { closed.is_unrevised() }
+  claim if schedule.divided_at(time) returns divided { divided.is_unrevised() }
+  claim if schedule.extended(ends) returns extended { extended.is_unrevised() }
+
+  unrevised_total_is_due(schedule, schedule.closed_count)
+  if schedule.divided_at(time) returns divided { relaying_leaves_it_unrevised(schedule, divided) }
+  if schedule.extended(ends) returns extended { relaying_leaves_it_unrevised(schedule, extended) }
+}
+
+pub proof fn unrevised_schedule_is_fair(schedule: Schedule, i: Int) {
+  require schedule.is_unrevised(), 0 <= i < schedule.periods.size
+
+  spec terms = schedule.terms()
+  claim schedule.periods[i].correction == 0
+  claim min(terms.amount, 0) <= schedule.periods[i].share <= max(terms.amount, 0)
+  claim is_fair(
+    schedule.running_total(i + 1),
+    terms.amount,
+    terms,
+    terms.span.start,
+    schedule.boundaries[i + 1],
+  )
+
+  unrevised_total_is_due(schedule, i + 1)
+  due_is_fair(schedule.plan, schedule.boundaries[i + 1])
+  due_moves_one_way(schedule.plan, schedule.boundaries[i], schedule.boundaries[i + 1])
+}
+
+proof fn unrevised_total_is_due(schedule: Schedule, count: Int) {
+  require schedule.is_unrevised(), 0 <= count <= schedule.periods.size
+  claim schedule.running_total(count) == schedule.plan.due_at(schedule.boundaries[count])
+  decreases count
+
+  if count > 0 { unrevised_total_is_due(schedule, count - 1) }
+}
+
+proof fn relaying_leaves_it_unrevised(earlier: Schedule, later: Schedule) {
+  require earlier.is_unrevised(), identical(later.plan, earlier.plan)
+  require later.closed_periods() == earlier.closed_periods(),
+    later.boundaries[0] == earlier.boundaries[0]
+  claim later.is_unrevised()
+
+  unrevised_total_is_due(earlier, earlier.closed_count)
+  prove later.boundaries[later.closed_count] == earlier.boundaries[earlier.closed_count]
+  prove every i in 0..later.closed_count { later.periods[i] == earlier.periods[i] }
+  prove if later.closed_count < later.periods.size {
+    later.periods[later.closed_count].correction == 0
+  }
+}
+
+pub proof fn refund_mirrors_its_charge(charge: Terms, refund: Terms, boundaries: [Int], i: Int) {
+  require refund.amount == -charge.amount, refund == Terms { ..charge, amount: refund.amount }
+  require 0 <= i < boundaries.size - 1
+  claim if Schedule.new(charge, boundaries) returns a
+      and Schedule.new(refund, boundaries) returns b {
+    b.periods[i].share == -a.periods[i].share
+  }
+
+  due_mirrors(charge, refund, boundaries[i])
+  due_mirrors(charge, refund, boundaries[i + 1])
+  if Schedule.new(charge, boundaries) returns a and Schedule.new(refund, boundaries) returns b {
+    new_schedule_is_unrevised(charge, boundaries)
+    new_schedule_is_unrevised(refund, boundaries)
+    prove a.periods[i].share == a.plan.due_at(boundaries[i + 1]) - a.plan.due_at(boundaries[i])
+    prove b.periods[i].share == b.plan.due_at(boundaries[i + 1]) - b.plan.due_at(boundaries[i])
+  }
+}
+
+proof fn due_mirrors(charge: Terms, refund: Terms, time: Int) {
+  require refund.amount == -charge.amount, refund == Terms { ..charge, amount: refund.amount }
+
+  spec origin = Origin { time: charge.span.start, total: 0 }
+  claim due(refund, origin, time) == -due(charge, origin, time)
+
+  weights_ignore_the_amount(charge, refund, time)
+  weights_ignore_the_amount(charge, refund, charge.span.end)
+}
+
+proof fn weights_ignore_the_amount(a: Terms, b: Terms, time: Int) {
+  require b == Terms { ..a, amount: b.amount }
+  claim a.weight_before(time) == b.weight_before(time)
+  decreases time - a.span.start
+
+  if time > a.span.start { weights_ignore_the_amount(a, b, time - 1) }
+}
+
+// A correction is no more than what the closed periods missed, so none can hide a share in a pause.
+pub proof fn correction_is_what_the_closed_periods_missed(schedule: Schedule) {
+  require schedule.closed_count < schedule.periods.size
+
+  spec terms = schedule.terms()
+  spec correction = schedule.periods[schedule.closed_count].correction
+  claim correction == 0
+    or is_fair(
+      schedule.running_total(schedule.closed_count) + correction,
+      terms.amount,
+      terms,
+      terms.span.start,
+      schedule.boundaries[schedule.closed_count],
+    )
+
+  if schedule.plan.origin == (Origin { time: terms.span.start, total: 0 }) {
+    due_is_fair(schedule.plan, schedule.boundaries[schedule.closed_count])
+  }
+}
+
 pub proof fn catching_up_is_as_if_from_the_start(schedule: Schedule, terms: Terms, i: Int) {
   require schedule.closed_count <= i < schedule.periods.size
   claim if schedule.revised(terms, :catch_up) returns revised {

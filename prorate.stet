@@ -224,15 +224,34 @@ pub fn Schedule.extended(self, ends: [Int]) -> Schedule fails Problem {
 pub fn Schedule.terms(self) -> read Terms { @plan.curve.terms }
 
 // Returns what each period receives, in order.
-pub fn Schedule.shares(self) -> List<Int> { @periods.map(period => period.share) }
+pub fn Schedule.shares(self) -> List<Int> {
+  claim result.size == @periods.size
+    and every i in 0..result.size { result[i] == @periods[i].share }
+  claim result.sum() == @terms().amount
 
-pub fn Schedule.closed_periods(self) -> [Period] { @periods[..@closed_count] }
+  @periods.map(period => period.share)
+}
+
+pub fn Schedule.closed_periods(self) -> [Period] {
+  claim result.size == @closed_count and every i in 0..@closed_count { result[i] == @periods[i] }
+
+  @periods[..@closed_count]
+}
 
 // Returns the time at which the closed periods end, and the open ones start.
-pub fn Schedule.closed_until(self) -> Int { @boundaries[@closed_count] }
+pub fn Schedule.closed_until(self) -> Int {
+  claim if @closed_count > 0 { result == @periods[@closed_count - 1].span.end }
+  claim if @closed_count < @periods.size { result == @periods[@closed_count].span.start }
+
+  @boundaries[@closed_count]
+}
 
 // Returns what the closed periods have received.
-pub fn Schedule.closed_total(self) -> Int { total_of(@closed_periods()) }
+pub fn Schedule.closed_total(self) -> Int {
+  claim result == @running_total(@closed_count)
+
+  total_of(@closed_periods())
+}
 
 // Every share is worked out here. It keeps the closed periods, and gives each open one what it
 // takes to bring the running total up to the plan's.
