@@ -65,7 +65,7 @@ Closing takes time only for the periods that it closes, if you don't keep the ol
 other changes work out the whole schedule again, in O(n log n) for n periods, stretches and pauses.
 
 ## What's proved
-The claims are in prorate.stet and laws.stet. They hold for every input and any series of calls.
+The claims are in prorate.stet, laws.stet and saved.stet. They hold for every input and any series of calls.
 - The periods add up to the current amount exactly.
 - Dividing a period changes no other period. The two parts add up to it, and the first keeps its
   correction. Dividing at a boundary changes nothing.
@@ -90,11 +90,12 @@ The claims are in prorate.stet and laws.stet. They hold for every input and any 
   within 2^62 of zero.
 - `divided_at` accepts every boundary and every time in an open period, and `extended` accepts any
   ends that go on rising. Neither accepts anything else.
+- What's saved of any schedule passes the checks on reading, and gives the same schedule back.
 - No arithmetic overflows unnoticed. A revision whose share wouldn't fit in an Int is refused.
 
 ## What's only tested
 - That the claims mean what was intended. Generated histories are compared with a slow model.
-- Which `Problem` is reported, the date helpers, and that a schedule reads back from JSON.
+- Which `Problem` is reported, the date helpers, and the JSON text itself.
 - A million periods, stretches and pauses go through every call in a few seconds (test/large.stet).
 
 A schedule that's read from JSON is checked as it's read, and refused unless its open periods follow

@@ -9,6 +9,7 @@ type Piece { stretch: Stretch, weight_before: i128 }
 pub type Curve { pub readonly terms: Terms, pieces: List<Piece>, pub readonly total: i128 }
   claim @total == @terms.weight_before(@terms.span.end)
   claim covers(@terms, @pieces, @terms.span.end)
+  claim @terms.is_well_formed()
 
 // Says that the pieces run from the start of the span to `end`, with the weights that the terms
 // give.

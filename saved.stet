@@ -21,12 +21,10 @@ pub Schedule is StandIn {
 
 // The open periods are worked out again and compared, so that damage isn't mistaken for a revision.
 fn restore(saved: Saved) -> Schedule? {
-  first = try saved.periods.first()
-  boundaries = [first.span.start] + saved.periods.map(period => period.span.end)
-  for i, period in saved.periods {
-    if period.span.start != boundaries[i] { return none }
-  }
+  // Nothing is repaired: a schedule is read as it was written, or not at all.
+  claim if result is some(schedule) { is_saved_as(schedule, saved) }
 
+  boundaries = try boundaries_of(saved.periods)
   if saved.closed_count > saved.periods.size { return none }
   closed = saved.periods[..saved.closed_count]
   if Int.of(wide_total_of(closed)) is none { return none }
@@ -38,13 +36,70 @@ fn restore(saved: Saved) -> Schedule? {
   if schedule.periods == saved.periods { schedule } else { none }
 }
 
+// Returns none unless there's a period, and each starts where the one before it ends.
+fn boundaries_of(periods: [Period]) -> List<Int>? {
+  claim if result is some(boundaries) {
+    boundaries.size == periods.size + 1 and are_between(periods, boundaries)
+  }
+
+  claim (result is not none)
+    == (periods.size > 0
+      and every i in 1..periods.size { periods[i].span.start == periods[i - 1].span.end })
+
+  first = try periods.first()
+  for i in 1..periods.size {
+    if periods[i].span.start != periods[i - 1].span.end { return none }
+  }
+
+  [first.span.start] + periods.map(period => period.span.end)
+}
+
 // Any other origin would move money between the open periods, and still add up.
 fn has_real_origin(plan: Plan, boundaries: [Int], closed: [Period]) -> Bool {
   proved require closed.size < boundaries.size
   claim if result { is_anchored(plan, boundaries, closed) }
+  claim if are_rising(boundaries) and is_anchored(plan, boundaries, closed) { result }
 
   if plan.origin == (Origin { time: plan.curve.terms.span.start, total: 0 }) { return true }
   count = boundaries[..closed.size + 1].find(plan.origin.time) else return false
   wide_total_of(closed[..count]) == plan.origin.total
     and wide_total_of(closed) == plan.due_by(boundaries[closed.size])
+}
+
+spec fn is_saved_as(schedule: Schedule, saved: Saved) -> Bool {
+  schedule.plan.curve.terms == saved.terms
+    and schedule.plan.origin == saved.origin
+    and schedule.periods == saved.periods
+    and schedule.closed_count == saved.closed_count
+}
+
+// The checks never turn away a real schedule. This stops short of the JSON text itself.
+pub proof fn saved_schedule_reads_back(schedule: Schedule) {
+  claim if schedule.stand_in() returns saved and Schedule.from_stand_in(saved) returns read_back {
+    read_back is some(it)
+      and it.periods == schedule.periods
+      and it.boundaries == schedule.boundaries
+      and it.closed_count == schedule.closed_count
+      and are_in_step(schedule, it)
+  }
+
+  own_shares_fit(schedule)
+  all_is_due_by_the_end(schedule.plan, schedule.boundaries[schedule.periods.size])
+  closed = schedule.periods[..schedule.closed_count]
+  if boundaries_of(schedule.periods) returns some(boundaries) {
+    prove boundaries == schedule.boundaries
+    if Plan.from(schedule.plan.origin, schedule.terms()) returns plan {
+      prove is_anchored(plan, boundaries, closed)
+      if lay_out(plan, boundaries, closed) returns again {
+        prove are_in_step(schedule, again)
+        prove every i in schedule.closed_count..schedule.periods.size {
+          again.periods[i] == schedule.periods[i]
+        } by {
+          schedules_in_step_agree(schedule, again, i, i)
+        }
+
+        prove again.periods == schedule.periods
+      }
+    }
+  }
 }
