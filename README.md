@@ -91,12 +91,13 @@ The claims are in prorate.stet, laws.stet and saved.stet. They hold for every in
 - `divided_at` accepts every boundary and every time in an open period, and `extended` accepts any
   ends that go on rising. Neither accepts anything else.
 - What's saved of any schedule passes the checks on reading, and gives the same schedule back.
-- No arithmetic overflows unnoticed. A revision whose share wouldn't fit in an Int is refused.
+- Every call ends, and none panics or overflows.
 
 ## What's only tested
 - That the claims mean what was intended. Generated histories are compared with a slow model.
 - Which `Problem` is reported, the date helpers, and the JSON text itself.
 - A million periods, stretches and pauses go through every call in a few seconds (test/large.stet).
+- The example above runs in a program that has added the package (test/caller.sh).
 
 A schedule that's read from JSON is checked as it's read, and refused unless its open periods follow
 from its terms and its closed periods. They have to be what catching up gives, or what spreading

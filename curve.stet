@@ -157,8 +157,11 @@ fn skip_ended(stretches: [Stretch], from: Int, time: Int) -> Int {
 // `next` is the first of them that ends after `under` starts.
 fn overlay(under: Stretch, stretches: [Stretch], next: Int) -> Stretch {
   proved require is_in_order(stretches), have_ended(stretches, next, under.span.start)
-  proved require next == stretches.size or stretches[next].span.end > under.span.start
-  proved require under.span.start < under.span.end
+
+  // These are proved too. They're plain so that `stet add`, which leaves proofs out, can see that
+  // the sweep moves forward.
+  require next == stretches.size or stretches[next].span.end > under.span.start
+  require under.span.start < under.span.end
   claim under.span.start == result.span.start < result.span.end <= under.span.end
   claim if next < stretches.size and stretches[next].span.start <= under.span.start {
     result.weight == stretches[next].weight and result.span.end <= stretches[next].span.end

@@ -78,8 +78,10 @@ pub fn Plan.due_by(self, time: Int) -> Int {
   if elapsed <= 0 { return @origin.total }
 
   rest = i128(@curve.terms.amount) - @origin.total
-  size = rest.abs().mul_div(elapsed, @curve.total - @skipped_weight, :half_up) else never
-  part = if rest < 0 { -size } else { size }
+
+  // The distance between two Ints fits in a u64, and that keeps the sum below inside an i128.
+  size = u64(rest.abs().mul_div(elapsed, @curve.total - @skipped_weight, :half_up) else never)
+  part = if rest < 0 { -i128(size) } else { i128(size) }
   proof nearest_is_unique(rest * elapsed, @curve.total - @skipped_weight, part)
   Int(part + @origin.total)
 }

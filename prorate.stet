@@ -4,7 +4,8 @@
 
 pub module
 
-must only panic explicitly
+must not panic
+must terminate
 
 part calendar, fitting, laws, saved
 
