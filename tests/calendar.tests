@@ -25,3 +25,22 @@ test "dates in the wrong order are refused" {
   expect by_month(5, "2027-03-11", "2027-03-10") fails :backward_span(_)
   expect month_boundaries(date("2027-03-01"), date("2027-02-01")).size == 1
 }
+
+type Gap = Int where 0 <= it <= 800
+
+test "the months' boundaries are just the days that begin a month" (first: Date, gap: Gap) {
+  last = first.plus_days(gap) else return
+  dates = first.through(last)
+  whole = days(first, last)
+  expect whole.start == first.day_number() and whole.end == whole.start + dates.size
+
+  // They run from the start of the first month to the day after the end of the last.
+  var expected: List<Int> = [whole.start - (first.day - 1)]
+  for it in dates[1..] {
+    if it.day == 1 { expected.push(it.day_number()) }
+  }
+
+  var end = whole.end
+  while last.plus_days(end - whole.end + 1) is some(next) and next.day != 1 { end += 1 }
+  expect month_boundaries(first, last) == expected + [end]
+}
