@@ -21,8 +21,6 @@ proof fn own_shares_fit(schedule: Schedule) {
   if first < schedule.periods.size {
     prove schedule.periods[..first + 1].sum(period => period.share)
       == given + schedule.periods[first].share
-    prove schedule.periods[first].share
-      == schedule.plan.due_at(schedule.boundaries[first + 1]) - given
     prove schedule.periods[first].correction
       == schedule.plan.due_at(schedule.boundaries[first]) - given
     prove every i in first + 1..schedule.periods.size {
@@ -59,7 +57,6 @@ proof fn extended_shares_fit(schedule: Schedule, ends: [Int]) {
     prove every i in schedule.periods.size..all.size {
       schedule.plan.due_at(all[i]) == schedule.plan.curve.terms.amount
     } by {
-      boundaries_keep_order(all, schedule.periods.size, i)
       all_is_due_by_the_end(schedule.plan, all[i])
     }
   }

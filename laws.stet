@@ -77,7 +77,7 @@ spec fn Schedule.is_unrevised(self) -> Bool {
     and every i in 0..@periods.size { @periods[i].correction == 0 and follows(@plan, @periods[i]) }
 }
 
-// The next three laws carry the last two through all that can happen before a first revision.
+// The next three laws show that both of those still hold after closing, dividing and extending.
 pub proof fn new_schedule_is_unrevised(terms: Terms, boundaries: [Int]) {
   claim if Schedule.new(terms, boundaries) returns schedule { schedule.is_unrevised() }
 }
@@ -88,7 +88,6 @@ pub proof fn other_calls_leave_it_unrevised(schedule: Schedule, time: Int, ends:
   claim if schedule.divided_at(time) returns divided { divided.is_unrevised() }
   claim if schedule.extended(ends) returns extended { extended.is_unrevised() }
 
-  unrevised_total_is_due(schedule, schedule.closed_count)
   if schedule.divided_at(time) returns divided { relaying_leaves_it_unrevised(schedule, divided) }
   if schedule.extended(ends) returns extended { relaying_leaves_it_unrevised(schedule, extended) }
 }
@@ -108,7 +107,6 @@ pub proof fn unrevised_schedule_is_fair(schedule: Schedule, i: Int) {
   )
 
   unrevised_total_is_due(schedule, i + 1)
-  due_is_fair(schedule.plan, schedule.boundaries[i + 1])
   due_moves_one_way(schedule.plan, schedule.boundaries[i], schedule.boundaries[i + 1])
 }
 
@@ -157,17 +155,6 @@ proof fn due_mirrors(charge: Terms, refund: Terms, time: Int) {
 
   spec origin = Origin { time: charge.span.start, total: 0 }
   claim due(refund, origin, time) == -due(charge, origin, time)
-
-  weights_ignore_the_amount(charge, refund, time)
-  weights_ignore_the_amount(charge, refund, charge.span.end)
-}
-
-proof fn weights_ignore_the_amount(a: Terms, b: Terms, time: Int) {
-  require b == Terms { ..a, amount: b.amount }
-  claim a.weight_before(time) == b.weight_before(time)
-  decreases time - a.span.start
-
-  if time > a.span.start { weights_ignore_the_amount(a, b, time - 1) }
 }
 
 // A correction is no more than what the closed periods missed, so none can hide a share in a pause.
@@ -244,7 +231,6 @@ pub proof fn ordinary_revision_is_accepted(
 
   origin = origin_for(schedule, terms, method)
   prove terms.weight_before(origin.time) <= terms.weight_before(time)
-  prove terms.weight_before(time) < terms.weight_before(time + 1)
   weight_is_at_most_the_whole(terms, time + 1)
   prove every boundary in schedule.boundaries {
     min(origin.total, terms.amount)

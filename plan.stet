@@ -90,11 +90,7 @@ pub proof fn all_is_due_by_the_end(plan: Plan, time: Int) {
   require time >= plan.curve.terms.span.end
   claim plan.due_at(time) == plan.curve.terms.amount
 
-  terms = plan.curve.terms
-  weight_is_at_most_the_whole(terms, time)
-  whole = plan.curve.total - plan.skipped_weight
-  rest = terms.amount - plan.origin.total
-  if whole > 0 { nearest_is_unique(rest * whole, whole, rest) }
+  weight_is_at_most_the_whole(plan.curve.terms, time)
 }
 
 pub proof fn due_stays_in_range(terms: Terms, origin: Origin, time: Int) {
@@ -103,11 +99,6 @@ pub proof fn due_stays_in_range(terms: Terms, origin: Origin, time: Int) {
     <= max(origin.total, terms.amount)
 
   weight_is_at_most_the_whole(terms, time)
-  elapsed = terms.weight_before(time) - terms.weight_before(origin.time)
-  whole = terms.weight_before(terms.span.end) - terms.weight_before(origin.time)
-  if elapsed > 0 {
-    nearest_keeps_order(terms.amount - origin.total, elapsed, elapsed, whole)
-  }
 }
 
 // The running total goes from the origin's to the amount, and never turns back.

@@ -199,6 +199,14 @@ pub fn Schedule.divided_at(self, time: Int) -> Schedule fails Problem {
 
   index = @boundaries.partition_point(boundary => boundary < time)
   if @boundaries.get(index) == time { return self }
+
+  // The boundaries rise, so that was the only one that could be at `time`.
+  prove not @boundaries.has(time) by {
+    prove every i in index..@boundaries.size { @boundaries[i] > time } by {
+      boundaries_keep_order(@boundaries, index, i)
+    }
+  }
+
   if index <= @closed_count or index == @boundaries.size { fail :not_in_open_period(time) }
 
   var boundaries = copy @boundaries
@@ -291,7 +299,6 @@ fn lay_out(take plan: Plan, boundaries: [Int], closed: [Period]) -> Schedule fai
     invariant total == periods.sum(period => period.share)
     invariant total + correction == plan.due_at(boundaries[i])
     invariant total == if i == closed.size { given } else { plan.due_at(boundaries[i]) }
-    invariant shares_fit(plan.curve.terms, plan.origin, boundaries[closed.size..i + 1], given)
 
     span = Span { start: boundaries[i], end: boundaries[i + 1] }
     due_by_end = plan.due_by(span.end)

@@ -84,12 +84,10 @@ pub proof fn saved_schedule_reads_back(schedule: Schedule) {
   }
 
   own_shares_fit(schedule)
-  all_is_due_by_the_end(schedule.plan, schedule.boundaries[schedule.periods.size])
   closed = schedule.periods[..schedule.closed_count]
   if boundaries_of(schedule.periods) returns some(boundaries) {
     prove boundaries == schedule.boundaries
     if Plan.from(schedule.plan.origin, schedule.terms()) returns plan {
-      prove is_anchored(plan, boundaries, closed)
       if lay_out(plan, boundaries, closed) returns again {
         prove are_in_step(schedule, again)
         prove every i in schedule.closed_count..schedule.periods.size {

@@ -80,8 +80,6 @@ pub proof fn weight_is_at_most_the_whole(terms: Terms, time: Int) {
   claim if time >= terms.span.end {
     terms.weight_before(time) == terms.weight_before(terms.span.end)
   }
-
-  if time >= terms.span.end { steady_weight_multiplies(terms, terms.span.end, time, 0) }
 }
 
 pub type Problem =
