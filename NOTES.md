@@ -18,6 +18,10 @@
    whole number. So rounding never drifts, and a charge never turns into a credit.
 6. Catching up puts the running total back where the new terms would have had it from the start.
    Spreading forward makes no correction, and divides what's left by the weight that's left.
+7. Extending changes no period that was there, and the new ones get nothing until a revision.
+8. A call is refused only for a reason that README.md lists.
+9. Every schedule that's saved reads back as it was, in later versions too. One that's read keeps
+   rules 1 and 4, and has the open periods that rule 6 gives.
 
 ## Other rules
 - A closed period keeps its share even if a revision pauses its time.

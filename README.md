@@ -65,41 +65,56 @@ Closing takes time only for the periods that it closes, if you don't keep the ol
 other changes work out the whole schedule again, in O(n log n) for n periods, stretches and pauses.
 
 ## What's proved
-The claims are in prorate.stet, laws.stet and saved.stet. They hold for every input and any series of calls.
+The claims are in prorate.stet, laws.stet and saved.stet. They hold for every input and any series
+of calls.
+
+**The shares**
 - The periods add up to the current amount exactly.
+- Revising, dividing and extending never change a closed period. Closing changes no share, and never
+  reopens a period.
+- An open period that's fully paused gets nothing but its correction. Of the open periods, only the
+  first can have one, and neither a new schedule nor spreading forward makes any. A correction is
+  what was due before that period and hadn't been given, to within a half.
+- Until the first revision, and in the open periods after catching up, each running total is within
+  a half of the exact one. After spreading forward, that holds for what was left. The exact one is
+  defined by adding up the weights one unit of time at a time.
+- Until the first revision, no share has the opposite sign to the amount. A new schedule for a
+  refund mirrors the one for its charge.
+
+**Dividing and extending**
 - Dividing a period changes no other period. The two parts add up to it, and the first keeps its
   correction. Dividing at a boundary changes nothing.
 - Extending changes no period that was there, and the new ones start with nothing.
 - Take two schedules that start with the same terms and first boundary. The periods that they share
-  go on agreeing however each is divided or extended, as long as both take the same revisions and
+  go on agreeing however each is divided or extended, as long as both accept the same revisions and
   are closed up to the same times.
-- Revising, dividing and extending never change a closed period, and closing never reopens one.
-- An open period that's fully paused gets nothing but its correction. Only the first open period
-  can have one, and neither a new schedule nor spreading forward makes any. A correction is just
-  what the closed periods missed, to within a half.
-- Until the first revision, and in the open periods after catching up, each running total is within
-  a half of the exact one. After spreading forward, that holds for what was left. The exact one is defined
-  by adding up the weights one unit of time at a time.
-- Until the first revision, no share has the opposite sign to the amount. A new schedule for a
-  refund mirrors the one for its charge.
+
+**What's accepted**
 - `Schedule.new` refuses only a backward span, overlapping stretches, boundaries that are too few,
   don't rise or don't cover the span, or an amount with no weight to go to.
 - `revised` refuses only a backward span, overlapping stretches, a span that ends after the last
   period, an amount with no weight or no open period to go to, or a share or a correction that
-  wouldn't fit in an Int. That last can't happen while the new amount and the closed total are both
-  within 2^62 of zero.
+  wouldn't fit in an Int. Only the first three apply if some open time has weight, and the new
+  amount and the closed total are both less than 2^62 from zero.
 - `divided_at` accepts every boundary and every time in an open period, and `extended` accepts any
   ends that go on rising. Neither accepts anything else.
-- What's saved of any schedule passes the checks on reading, and gives the same schedule back.
-- Every call ends, and none panics or overflows.
+- The fields that are saved of any schedule pass the checks below, and give that schedule back. The
+  proof stops at those fields, short of the JSON text.
+- Every call ends, and none panics or overflows, as long as memory lasts.
+
+## What's checked at run time
+A schedule that's read from JSON is refused unless its open periods follow from its terms and its
+closed periods. They have to be what catching up gives, or what spreading forward gives from the
+running total at a closed boundary. It's proved that nothing else gets through. The check can't
+detect every edit, such as money moved between two closed periods, or a schedule that's replaced by
+another that's valid.
 
 ## What's only tested
-- That the claims mean what was intended. Generated histories are compared with a slow model.
-- Which `Problem` is reported, the date helpers, and the JSON text itself.
+- Which `Problem` is reported, and its message.
+- The date helpers, and the JSON text that's written and read.
+- That the claims mean what was intended. Generated histories are compared with a slow model that
+  shares no code with the package. They close, revise, divide, extend, and save and read back, and their
+  revised spans may start before the first period, or run into or past the added ones.
 - A million periods, stretches and pauses go through every call in a few seconds (test/large.stet).
-- The example above runs in a program that has added the package (test/caller.sh).
-
-A schedule that's read from JSON is checked as it's read, and refused unless its open periods follow
-from its terms and its closed periods. They have to be what catching up gives, or what spreading
-forward gives from the running total at a closed boundary. That can't detect every edit, such as
-money moved between two closed periods.
+- The example above runs in a program that has added the package, and `stet add` warns of no panic
+  or endless loop (test/caller.sh).
