@@ -100,3 +100,18 @@ test "a schedule with no periods, or with too few for its span, is refused" {
   text = each(written(0, (0, 0), [], 0), written(400, (0, 0), [100, 100, 200], 2))
   expect json.decode<Schedule>(text) fails json.Error { .. }
 }
+
+// Each of these adds up, and its open period is right.
+test "a period that closed after spreading forward has to hold what that gave it" {
+  paused = Terms { ..even(701, 0, 40), pauses: [span(20, 30)] }
+  first_closed = Schedule.new(even(400, 0, 40), [0, 10, 20, 30, 40]).closed_through(10)
+  text = json.encode(first_closed.revised(paused, :spread_forward).closed_through(30))
+  expect json.decode<Schedule>(text).shares() == [100, 301, 0, 300]
+
+  damaged = each(
+    text.replace(`"share":301`, `"share":1`).replace(`"share":0`, `"share":300`),  // Into a pause.
+    text.replace(`"share":0,"correction":0`, `"share":0,"correction":77`),
+    text.replace(`"share":301,"correction":0`, `"share":301,"correction":1`),
+  )
+  expect json.decode<Schedule>(damaged) fails json.Error { .. }
+}
