@@ -41,6 +41,22 @@ pub proof fn paused_period_gets_only_its_correction(schedule: Schedule, i: Int) 
   steady_weight_multiplies(schedule.terms(), span.start, span.end, 0)
 }
 
+// After spreading forward, that goes for the periods that have closed since, even in a schedule
+// that was read back. An origin at the start of the span with a total of 0 could also be a
+// catch-up's, which doesn't record what had closed before it.
+pub proof fn pause_stays_empty_after_spreading_forward(schedule: Schedule, i: Int) {
+  require schedule.plan.origin != (Origin { time: schedule.terms().span.start, total: 0 })
+  require 0 <= i < schedule.closed_count, schedule.boundaries[i] >= schedule.plan.origin.time
+  require every time in schedule.periods[i].span.start..schedule.periods[i].span.end {
+    schedule.terms().is_idle_at(time)
+  }
+
+  claim schedule.periods[i].share == 0 and schedule.periods[i].correction == 0
+
+  span = schedule.periods[i].span
+  steady_weight_multiplies(schedule.terms(), span.start, span.end, 0)
+}
+
 pub proof fn new_schedule_never_drifts(terms: Terms, boundaries: [Int], i: Int) {
   require 0 <= i < boundaries.size - 1
   claim if Schedule.new(terms, boundaries) returns schedule {

@@ -63,11 +63,15 @@ pub type Schedule {
   claim is_anchored(@plan, @boundaries, @periods[..@closed_count])
 
 // Says that the plan spreads the whole amount over the whole span, or else that it spreads forward:
-// it starts from the running total at a closed boundary, and leaves nothing to correct.
+// it starts from the running total at a closed boundary, and leaves nothing to correct. Then each
+// period that has closed since holds just what the plan gave it.
 spec fn is_anchored(plan: Plan, boundaries: [Int], closed: [Period]) -> Bool {
   if plan.origin == (Origin { time: plan.curve.terms.span.start, total: 0 }) { return true }
   closed.size < boundaries.size
     and closed.sum(period => period.share) == plan.due_at(boundaries[closed.size])
+    and (every period in closed {
+      if period.span.start >= plan.origin.time { period.correction == 0 and follows(plan, period) }
+    })
     and any count in 0..=closed.size {
       boundaries[count] == plan.origin.time
         and closed[..count].sum(period => period.share) == plan.origin.total
