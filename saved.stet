@@ -19,7 +19,8 @@ pub Schedule is StandIn {
   fn from_stand_in(take saved: Saved) -> Schedule? { restore(saved) }
 }
 
-// The open periods are worked out again and compared, so that damage isn't mistaken for a revision.
+// The periods that the plan is known to have laid out are worked out again and compared, so that
+// damage isn't mistaken for a revision.
 fn restore(saved: Saved) -> Schedule? {
   // Nothing is repaired: a schedule is read as it was written, or not at all.
   claim if result is some(schedule) { is_saved_as(schedule, saved) }
@@ -54,7 +55,7 @@ fn boundaries_of(periods: [Period]) -> List<Int>? {
   [first.span.start] + periods.map(period => period.span.end)
 }
 
-// Any other origin would move money between the open periods, and still add up.
+// Any other origin would move money between the periods after it, and still add up.
 fn has_real_origin(plan: Plan, boundaries: [Int], closed: [Period]) -> Bool {
   proved require closed.size < boundaries.size
   claim if result { is_anchored(plan, boundaries, closed) }
@@ -64,6 +65,12 @@ fn has_real_origin(plan: Plan, boundaries: [Int], closed: [Period]) -> Bool {
   count = boundaries[..closed.size + 1].find(plan.origin.time) else return false
   wide_total_of(closed[..count]) == plan.origin.total
     and wide_total_of(closed) == plan.due_by(boundaries[closed.size])
+    and closed.all(period => period.span.start < plan.origin.time or is_as_planned(plan, period))
+}
+
+fn is_as_planned(plan: Plan, period: Period) -> Bool {
+  period.correction == 0
+    and period.share == i128(plan.due_by(period.span.end)) - plan.due_by(period.span.start)
 }
 
 spec fn is_saved_as(schedule: Schedule, saved: Saved) -> Bool {
