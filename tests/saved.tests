@@ -115,3 +115,21 @@ test "a period that closed after spreading forward has to hold what that gave it
   )
   expect json.decode<Schedule>(damaged) fails json.Error { .. }
 }
+
+// The closed total is right, but a caller who added up the shares in order would overflow.
+test "closed shares that overflow on the way to their total are refused" {
+  (high, low) = (Int.max_value(), Int.min_value())
+  text = each(
+    written(400, (0, 0), [high, 1, 299 - high, 100], 3),
+    written(-400, (0, 0), [low, -1, -299 - low, -100], 3),
+    written(400, (30, 300), [high, 1, 299 - high, 100], 3),
+  )
+  expect json.decode<Schedule>(text) fails json.Error { .. }
+}
+
+test "a running total can reach either end of an Int, and still read back" {
+  limit = each(Int.min_value(), Int.max_value())
+  first_closed = Schedule.new(even(limit, 0, 10), [0, 10, 20, 30, 40]).closed_through(10)
+  schedule = first_closed.revised(even(0, 0, 40), :spread_forward).closed_through(40)
+  expect reloaded(schedule).periods == schedule.periods and reloaded(schedule).shares().sum() == 0
+}
