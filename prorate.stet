@@ -42,8 +42,8 @@ pub type Schedule {
   claim are_rising(@boundaries) and are_between(@periods, @boundaries)
   claim @plan.curve.terms.span.end <= @boundaries[@periods.size]
 
-  // `closed_total` never overflows.
-  claim Int.min_value() <= @periods[..@closed_count].sum(period => period.share) <= Int.max_value()
+  // Adding up the shares in order never overflows, in `closed_total` or in a caller's code.
+  claim totals_fit(@periods)
 
   // The periods add up to the current amount.
   claim @periods.sum(period => period.share) == @plan.curve.terms.amount
@@ -94,6 +94,10 @@ spec fn shares_fit(terms: Terms, origin: Origin, open: [Int], given: Int) -> Boo
 }
 
 spec fn fits(number: Int) -> Bool { Int.min_value() <= number <= Int.max_value() }
+
+spec fn totals_fit(periods: [Period]) -> Bool {
+  every count in 0..=periods.size { fits(periods[..count].sum(period => period.share)) }
+}
 
 spec fn are_rising(boundaries: [Int]) -> Bool {
   boundaries.size >= 2 and every i in 1..boundaries.size { boundaries[i - 1] < boundaries[i] }
@@ -269,7 +273,7 @@ pub fn Schedule.closed_total(self) -> Int {
 // Every share is worked out here. It keeps the closed periods, and gives each open one what it
 // takes to bring the running total up to the plan's.
 fn lay_out(take plan: Plan, boundaries: [Int], closed: [Period]) -> Schedule fails Problem {
-  proved require Int.min_value() <= closed.sum(period => period.share) <= Int.max_value()
+  proved require totals_fit(closed)
   proved require are_between(closed, boundaries) or closed.size == 0
   proved require is_anchored(plan, boundaries, closed)
   spec given = closed.sum(period => period.share)
