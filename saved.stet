@@ -28,7 +28,7 @@ fn restore(saved: Saved) -> Schedule? {
   boundaries = try boundaries_of(saved.periods)
   if saved.closed_count > saved.periods.size { return none }
   closed = saved.periods[..saved.closed_count]
-  if Int.of(wide_total_of(closed)) is none { return none }
+  if not can_add_up(closed) { return none }
 
   plan = Plan.from(saved.origin, saved.terms) catch _ { return none }
   if not has_real_origin(plan, boundaries, closed) { return none }
@@ -53,6 +53,19 @@ fn boundaries_of(periods: [Period]) -> List<Int>? {
   }
 
   [first.span.start] + periods.map(period => period.span.end)
+}
+
+fn can_add_up(periods: [Period]) -> Bool {
+  claim result == totals_fit(periods)
+
+  var total = 0
+  for i, period in periods {
+    invariant total == periods[..i].sum(it => it.share) and totals_fit(periods[..i])
+
+    total = total.checked_add(period.share) else return false
+  }
+
+  true
 }
 
 // Any other origin would move money between the periods after it, and still add up.
