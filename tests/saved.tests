@@ -15,6 +15,30 @@ test "the format is fixed" {
   expect json.decode<Schedule>(saved).periods == revised.periods
 }
 
+// This one has every field. What's left after the origin is -5, which a boundary cuts in half.
+const saved_in_full = `{"terms":{"amount":5,"span":{"start":-1,"end":5},`
+  + `"stretches":[{"span":{"start":3,"end":9},"weight":7}],"pauses":[{"start":2,"end":4}],`
+  + `"usual_weight":7},"origin":{"time":1,"total":10},"periods":[`
+  + `{"span":{"start":0,"end":1},"share":10,"correction":0},`
+  + `{"span":{"start":1,"end":3},"share":-3,"correction":0},`
+  + `{"span":{"start":3,"end":5},"share":-2,"correction":0}],"closed_count":2}`
+
+test "the format is fixed for stretches, pauses and a half that's rounded" {
+  terms = Terms {
+    ..even(5, -1, 5),
+    stretches: [stretch(3, 9, 7)],
+    pauses: [span(2, 4)],
+    usual_weight: 7,
+  }
+
+  first_closed = Schedule.new(even(50, 0, 5), [0, 1, 3, 5]).closed_through(1)
+  schedule = first_closed.revised(terms, :spread_forward).closed_through(3)
+  expect json.encode(schedule) == saved_in_full
+
+  read_back = json.decode<Schedule>(saved_in_full)
+  expect read_back.terms() == terms and read_back.periods == schedule.periods
+}
+
 test "a schedule that's read back carries on as the original would" {
   terms = Terms { ..even(777, 3, 38), stretches: [stretch(25, 33, 250)], pauses: [span(34, 36)] }
   schedule = half_closed().revised(terms, each(Method.all)).closed_through(each(20, 30, 40))
