@@ -98,8 +98,8 @@ of calls.
   amount and the closed total are both less than 2^62 from zero.
 - `divided_at` accepts every boundary and every time in an open period, and `extended` accepts any
   ends that go on rising. Neither accepts anything else.
-- The fields that are saved of any schedule pass the checks below, and give that schedule back. The
-  proof stops at those fields, short of the JSON text.
+- The fields that are saved of any schedule pass the checks below, and give that schedule back. Those
+  fields also read back unchanged from their JSON text.
 - Every call ends, and none panics or overflows, as long as memory lasts.
 
 ## What's checked at run time
@@ -111,7 +111,9 @@ another that's valid.
 
 ## What's only tested
 - Which `Problem` is reported, and its message.
-- The date helpers, and the JSON text that's written and read.
+- The date helpers.
+- That `json.encode` and `json.decode` of a schedule go through its saved fields, and that the format
+  stays the same.
 - That the claims mean what was intended. Generated histories are compared with a slow model that
   shares no code with the package. They close, revise, divide, extend, and save and read back, and their
   revised spans may start before the first period, or run into or past the added ones.

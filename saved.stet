@@ -93,7 +93,7 @@ spec fn is_saved_as(schedule: Schedule, saved: Saved) -> Bool {
     and schedule.closed_count == saved.closed_count
 }
 
-// The checks never turn away a real schedule. This stops short of the JSON text itself.
+// The checks never turn away a real schedule.
 pub proof fn saved_schedule_reads_back(schedule: Schedule) {
   claim if schedule.stand_in() returns saved and Schedule.from_stand_in(saved) returns read_back {
     read_back is some(it)
@@ -120,4 +120,9 @@ pub proof fn saved_schedule_reads_back(schedule: Schedule) {
       }
     }
   }
+}
+
+// The JSON text loses none of those fields. That `json` joins the two steps is only tested.
+pub proof fn saved_fields_survive_json(schedule: Schedule) {
+  claim if schedule.stand_in() returns saved { json.try_decode<Saved>(json.encode(saved)) == saved }
 }
