@@ -1,6 +1,9 @@
 # Notes
 
 ## Open questions about the spec
+- **Should a saved schedule carry a checksum?** It has none, so reading misses damage to periods
+  that closed under unknown terms, and a lowered `closed_count` reopens a period. A checksum would
+  catch accidents, though not forgery. It would change the format, and old saves would have none.
 - **What if a revision spreads forward, and the open periods have no weight?** The money can neither
   go to a paused period nor vanish, so the revision is refused. The caller can catch up instead.
 - **Where does a catch-up go if the first open period is paused?** It goes there anyway, marked as
@@ -21,7 +24,8 @@
 7. Extending changes no period that was there, and the new ones get nothing until a revision.
 8. A call is refused only for a reason that README.md lists.
 9. Every schedule that's saved reads back as it was, in later versions too. One that's read keeps
-   rules 1 and 4, and has the open periods that rule 6 gives.
+   rule 1, and its running totals fit in an Int. It keeps rules 4 and 6 in its open periods, and in
+   those that closed after it spread forward, apart from the case that README.md names.
 
 ## Other rules
 - A closed period keeps its share even if a revision pauses its time.

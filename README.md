@@ -44,6 +44,9 @@ both days, and `month_boundaries(first, last)` gives the months that hold them. 
 | `pauses` | Optional spans that have no weight. They can overlap anything. |
 | `usual_weight` | The weight of all other time, which is 100 unless you set it. |
 
+A weight can't be negative, and building one that is panics. For a number from outside, use
+`Weight.of(number)`, which returns none instead.
+
 ## Schedules
 Each call returns a new schedule, or fails with a `Problem` that says why.
 
@@ -69,7 +72,7 @@ The claims are in prorate.stet, laws.stet and saved.stet. They hold for every in
 of calls.
 
 **The shares**
-- The periods add up to the current amount exactly.
+- The periods add up to the current amount exactly, and adding them in order never overflows.
 - Revising, dividing and extending never change a closed period. Closing changes no share, and never
   reopens a period.
 - An open period that's fully paused gets nothing but its correction. Of the open periods, only the
@@ -105,9 +108,14 @@ of calls.
 ## What's checked at run time
 A schedule that's read from JSON is refused unless its open periods follow from its terms and its
 closed periods. They have to be what catching up gives, or what spreading forward gives from the
-running total at a closed boundary. It's proved that nothing else gets through. The check can't
-detect every edit, such as money moved between two closed periods, or a schedule that's replaced by
-another that's valid.
+running total at a closed boundary. In the second case, so do the periods that have closed since
+that boundary. Every running total has to fit in an Int. It's proved that nothing else gets through.
+
+Of the other closed periods, only the total is checked, since the terms that they closed under
+aren't saved. That's all of them in a schedule that was never revised, or that last caught up, or
+that spread forward from the start of its span with nothing given. So reading can't detect money
+moved between them, even into a pause, or a change to their corrections. Nor can it detect a
+schedule that's replaced by another that's valid, such as one with a lower `closed_count`.
 
 ## What's only tested
 - Which `Problem` is reported, and its message.
