@@ -1,6 +1,14 @@
 # Notes
 
 ## Open questions about the spec
+- **Should spreading forward with the same terms change nothing?** Today it rounds what's left
+  afresh, and that adds up if it's repeated. Spread 100 over 365 days, and apply the same terms
+  after closing each day: the first 165 days get 0, where they'd have had 45. The total stays exact.
+  The alternative is to keep the schedule if the terms are equal and no correction is open. That
+  would be an exception to rule 6, and wouldn't help a caller whose terms change a little each day.
+- **May a revision start the span before the first period?** Today it may, and that time counts as
+  closed, though `Schedule.new` refuses the same terms. So catching up can put a correction in the
+  first period, even a paused one, when nothing has closed. The alternative is to refuse it.
 - **Should a saved schedule carry a checksum?** It has none, so reading misses damage to periods
   that closed under unknown terms, and a lowered `closed_count` reopens a period. A checksum would
   catch accidents, though not forgery. It would change the format, and old saves would have none.
@@ -29,10 +37,8 @@
 
 ## Other rules
 - A closed period keeps its share even if a revision pauses its time.
-- A revision may start the span before the first period, and treats that time as closed.
 - A revision replaces any correction that's still in an open period.
-- Spreading forward rounds afresh from the first open period, so it can move a unit between open
-  periods even if the terms are the same. If the closed periods hold more than the new amount, the
-  open ones get negative shares.
+- If the closed periods hold more than the new amount, spreading forward gives the open ones
+  negative shares.
 - An empty pause or stretch has no effect. An empty or fully paused span can only hold an amount
   of 0.

@@ -59,6 +59,9 @@ Each call returns a new schedule, or fails with a `Problem` that says why.
 | `divided_at(time)` | Divides an open period in two. The first part keeps any correction. |
 | `extended(ends)` | Adds periods at the end. Do this first if a revision runs past the last period, or if all are closed. |
 
+**Spread forward only when the terms have changed.** It rounds what's left afresh, so doing it after
+every period lets the rounding drift, by up to half a unit each time. Catching up never drifts.
+
 Read one with `periods`, `shares()`, `boundaries`, `terms()`, `closed_count`, `closed_periods()`,
 `closed_until()` and `closed_total()`. A period has a `span`, a `share` and a `correction`. **The
 share includes the correction.** To keep a schedule for later, use `json.encode(schedule)` and
@@ -101,8 +104,8 @@ of calls.
   amount and the closed total are both less than 2^62 from zero.
 - `divided_at` accepts every boundary and every time in an open period, and `extended` accepts any
   ends that go on rising. Neither accepts anything else.
-- The fields that are saved of any schedule pass the checks below, and give that schedule back. Those
-  fields also read back unchanged from their JSON text.
+- The fields that are saved of any schedule pass the checks below, and give that schedule back.
+  Those fields also read back unchanged from their JSON text.
 - Every call ends, and none panics or overflows, as long as memory lasts.
 
 ## What's checked at run time
@@ -120,11 +123,11 @@ schedule that's replaced by another that's valid, such as one with a lower `clos
 ## What's only tested
 - Which `Problem` is reported, and its message.
 - The date helpers.
-- That `json.encode` and `json.decode` of a schedule go through its saved fields, and that the format
-  stays the same.
+- That `json.encode` and `json.decode` of a schedule go through its saved fields, and that the
+  format stays the same.
 - That the claims mean what was intended. Generated histories are compared with a slow model that
-  shares no code with the package. They close, revise, divide, extend, and save and read back, and their
-  revised spans may start before the first period, or run into or past the added ones.
+  shares no code with the package. They close, revise, divide, extend, and save and read back, and
+  their revised spans may start before the first period, or run into or past the added ones.
 - A million periods, stretches and pauses go through every call in a few seconds (test/large.stet).
 - The example above runs in a program that has added the package, and `stet add` warns of no panic
   or endless loop (test/caller.sh).

@@ -86,3 +86,23 @@ test "what's left can be too large for an Int, if the shares fit" {
   schedule = Schedule.new(even(high, 0, 1), [0, 1, 2, 3]).closed_through(1)
   expect schedule.revised(even(-high, 0, 3), :spread_forward).shares() == [high, -high, -high]
 }
+
+// These two record what happens today. Each is an open question in NOTES.md.
+test "spreading forward rounds afresh each time, even if the terms are the same" {
+  terms = even(100, 0, 365)
+  var schedule = Schedule.new(terms, List.filled_by(366, day => day))
+  expect schedule.closed_through(165).closed_total() == 45
+
+  for day in 1..=165 {
+    schedule = schedule.closed_through(day).revised(terms, :spread_forward)
+  }
+
+  expect schedule.closed_total() == 0 and schedule.shares().sum() == 100
+}
+
+test "backdating makes a correction even if no period has closed" {
+  terms = Terms { ..even(400, -10, 40), pauses: [span(0, 10)] }
+  revised = Schedule.new(even(400, 0, 40), [0, 10, 20, 30, 40]).revised(terms, :catch_up)
+  expect revised.shares() == [100, 100, 100, 100] and corrections(revised) == [100, 0, 0, 0]
+  expect Schedule.new(terms, revised.boundaries) fails :span_not_covered
+}
