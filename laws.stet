@@ -141,6 +141,8 @@ proof fn relaying_leaves_it_unrevised(earlier: Schedule, later: Schedule) {
   claim later.is_unrevised()
 
   unrevised_total_is_due(earlier, earlier.closed_count)
+
+  // The open periods start at the same time, from the same books, so there's nothing to correct.
   prove later.boundaries[later.closed_count] == earlier.boundaries[earlier.closed_count]
   prove every i in 0..later.closed_count { later.periods[i] == earlier.periods[i] }
   prove if later.closed_count < later.periods.size {

@@ -211,6 +211,7 @@ pub fn Schedule.divided_at(self, time: Int) -> Schedule fails Problem {
   // The boundaries rise, so that was the only one that could be at `time`.
   prove not @boundaries.has(time) by {
     prove every i in index..@boundaries.size { @boundaries[i] > time } by {
+      // Each one is at least the one at `index`, which is past `time`.
       boundaries_keep_order(@boundaries, index, i)
     }
   }

@@ -59,11 +59,7 @@ fn can_add_up(periods: [Period]) -> Bool {
   claim result == totals_fit(periods)
 
   var total = 0
-  for i, period in periods {
-    invariant total == periods[..i].sum(it => it.share) and totals_fit(periods[..i])
-
-    total = total.checked_add(period.share) else return false
-  }
+  for period in periods { total = total.checked_add(period.share) else return false }
 
   true
 }
