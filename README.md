@@ -111,14 +111,15 @@ of calls.
 ## What's checked at run time
 A schedule that's read from JSON is refused unless its open periods follow from its terms and its
 closed periods. They have to be what catching up gives, or what spreading forward gives from the
-running total at a closed boundary. In the second case, so do the periods that have closed since
-that boundary. Every running total has to fit in an Int. It's proved that nothing else gets through.
+running total at a closed boundary. Periods that have closed since that boundary have to be what it
+gave too, unless it's the start of the span and nothing had been given by then. Every running total
+has to fit in an Int. It's proved that nothing else gets through.
 
-Of the other closed periods, only the total is checked, since the terms that they closed under
-aren't saved. That's all of them in a schedule that was never revised, or that last caught up, or
-that spread forward from the start of its span with nothing given. So reading can't detect money
-moved between them, even into a pause, or a change to their corrections. Nor can it detect a
-schedule that's replaced by another that's valid, such as one with a lower `closed_count`.
+Any other closed shares are checked only by their total, since the terms that they closed under
+aren't saved. In a schedule that was never revised, or that last caught up, that's all of them. So
+reading can't detect money moved between them, even into a pause, or a change to their corrections.
+Nor can it detect a schedule that's replaced by another that's valid, such as one with a lower
+`closed_count`.
 
 ## What's only tested
 - Which `Problem` is reported, and its message.
