@@ -6,19 +6,6 @@
   after closing each day: the first 165 days get 0, where they'd have had 45. The total stays exact.
   The alternative is to keep the schedule if the terms are equal and no correction is open. That
   would be an exception to rule 6, and wouldn't help a caller whose terms change a little each day.
-- **May a revision start the span before the first period?** Today it may, and that time counts as
-  closed, though `Schedule.new` refuses the same terms. So catching up can put a correction in the
-  first period, even a paused one, when nothing has closed. The alternative is to refuse it.
-- **Should a saved schedule carry a checksum?** It has none, so reading misses damage to periods
-  that closed under unknown terms, and a lowered `closed_count` reopens a period. A checksum would
-  catch accidents, though not forgery. It would change the format, and old saves would have none.
-- **What if a revision spreads forward, and the open periods have no weight?** The money can neither
-  go to a paused period nor vanish, so the revision is refused. The caller can catch up instead.
-- **Where does a catch-up go if the first open period is paused?** It goes there anyway, marked as
-  a correction. That's how "an explicit correction" is read here.
-- **What do overlapping busy stretches mean?** They could add, multiply or replace each other, so
-  they're refused. A pause may overlap anything, and wins.
-- **Which way does a half round?** Away from zero, so that a refund mirrors its charge.
 
 ## Rules that must always hold
 1. The periods add up to the current amount, exactly.
@@ -42,3 +29,10 @@
   negative shares.
 - An empty pause or stretch has no effect. An empty or fully paused span can only hold an amount
   of 0.
+- A revision may start the span before the first period, since contracts do get backdated. That time
+  counts as closed, so catching up can make a correction when no period has closed.
+- Spreading forward is refused when something is left to spread and no open time has weight.
+- A catch-up goes to the first open period, even a paused one, and is marked as a correction.
+- Overlapping stretches are refused. A pause may overlap anything, and wins.
+- Halves round away from zero, so that a refund mirrors its charge.
+- A save has no checksum.

@@ -87,7 +87,7 @@ test "what's left can be too large for an Int, if the shares fit" {
   expect schedule.revised(even(-high, 0, 3), :spread_forward).shares() == [high, -high, -high]
 }
 
-// These two record what happens today. Each is an open question in NOTES.md.
+// This records what happens today. It's an open question in NOTES.md.
 test "spreading forward rounds afresh each time, even if the terms are the same" {
   terms = even(100, 0, 365)
   var schedule = Schedule.new(terms, List.filled_by(366, day => day))
