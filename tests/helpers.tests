@@ -15,6 +15,15 @@ pub fn half_closed() -> Schedule {
   Schedule.new(even(400, 0, 40), [0, 10, 20, 30, 40]).closed_through(20)
 }
 
+// Returns README.md's terms for an amount: January to April, with February paused. Days count from
+// the first of January.
+pub fn fee(amount: Int) -> Terms { Terms { ..even(amount, 0, 120), pauses: [span(31, 59)] } }
+
+// Returns README.md's schedule, closed through February.
+pub fn fee_closed_through_february() -> Schedule {
+  Schedule.new(fee(100_000), [0, 31, 59, 90, 120]).closed_through(59)
+}
+
 pub fn corrections(schedule: Schedule) -> List<Int> {
   schedule.periods.map(period => period.correction)
 }
