@@ -232,6 +232,15 @@ pub proof fn spreading_forward_divides_what_is_left(schedule: Schedule, terms: T
   }
 }
 
+// The result meets the same conditions, so this holds however often it's done.
+pub proof fn unchanged_terms_change_no_period(schedule: Schedule, terms: Terms) {
+  require terms.is_well_formed(), schedule.is_restated_by(terms, :spread_forward)
+  claim not (schedule.revised(terms, :spread_forward) fails _)
+  claim if schedule.revised(terms, :spread_forward) returns again {
+    again.periods == schedule.periods and again.is_restated_by(terms, :spread_forward)
+  }
+}
+
 // The exact claim on `revised` depends on the rounding rule. This one needs only what a caller
 // knows: the terms make sense, some open `time` has weight, and neither total is near the limits of
 // an Int.

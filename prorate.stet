@@ -78,6 +78,14 @@ spec fn is_anchored(plan: Plan, boundaries: [Int], closed: [Period]) -> Bool {
     }
 }
 
+// Says that a call of `revised` has nothing to do: the terms are unchanged, and there's no
+// correction to spread.
+spec fn Schedule.is_restated_by(self, terms: Terms, method: Method) -> Bool {
+  method == :spread_forward
+    and terms.is_equivalent_to(@plan.curve.terms)
+    and every i in @closed_count..@periods.size { @periods[i].correction == 0 }
+}
+
 spec fn origin_for(schedule: Schedule, terms: Terms, method: Method) -> Origin {
   match method {
     :catch_up => Origin { time: terms.span.start, total: 0 }

@@ -59,6 +59,13 @@ pub spec fn Terms.weight_at(self, time: Int) -> Int {
   @stretches[index].weight
 }
 
+// Says that two terms have the same amount, span and weights, however those are listed.
+pub spec fn Terms.is_equivalent_to(self, other: Terms) -> Bool {
+  @amount == other.amount
+    and @span == other.span
+    and every time in @span.start..@span.end { @weight_at(time) == other.weight_at(time) }
+}
+
 // The weight of all the time before `time`, added up one unit at a time.
 pub spec fn Terms.weight_before(self, time: Int) -> Int {
   claim result >= 0

@@ -25,7 +25,13 @@ data Draft {
 type Overrun = Int where -6 <= it <= 2
 data Reach { before_first: Length? = none, past_last: Overrun? = none }
 
-type Step = close(Time) | revise(Draft, Reach, Method) | divide(Time) | extend([Length?; 2]) | save
+type Step =
+  | close(Time)
+  | revise(Draft, Reach, Method)
+  | restate(Time?, Method)
+  | divide(Time)
+  | extend([Length?; 2])
+  | save
 
 // Returns terms whose span is inside 0..20.
 fn Draft.terms(self) -> Terms {
@@ -78,6 +84,26 @@ fn has_overlap(terms: Terms) -> Bool {
   false
 }
 
+// Returns the same terms with a stretch for each unit of time, last first, and no pauses. They're
+// changed only if the span holds `busier`, which gets more weight.
+fn restated(terms: Terms, busier: Time?) -> Terms {
+  var listed = Terms { amount: terms.amount, span: terms.span, usual_weight: 9 }
+  for time in reverse terms.span.start..terms.span.end {
+    extra = if busier is some(at) and at == time { 1 } else { 0 }
+    listed.stretches.push(stretch(time, time + 1, weight(terms, time, time + 1) + extra))
+  }
+
+  listed
+}
+
+fn are_unchanged(before: Terms, after: Terms) -> Bool {
+  for time in before.span.start..before.span.end {
+    if weight(before, time, time + 1) != weight(after, time, time + 1) { return false }
+  }
+
+  before.amount == after.amount and before.span == after.span
+}
+
 const long_ago = -9  // This is before any span starts.
 
 // Whatever wasn't given out before `since` is spread over the time after it.
@@ -113,6 +139,14 @@ fn Model.is_possible(self) -> Bool {
     and @periods().sum(period => period.share) == @terms.amount
 }
 
+fn Model.revised(self, terms: Terms, method: Method) -> Model {
+  if method == :catch_up { return Model { ..self, terms, since: long_ago } }
+
+  has_correction = @periods()[@closed.size..].any(period => period.correction != 0)
+  if are_unchanged(@terms, terms) and not has_correction { return Model { ..self, terms } }
+  Model { ..self, terms, since: @boundaries[@closed.size] }
+}
+
 fn Model.after(self, step: Step) -> Model? {
   open_from = @boundaries[@closed.size]
   last = @last()
@@ -120,10 +154,8 @@ fn Model.after(self, step: Step) -> Model? {
     :close(time) => {
       Model { ..self, closed: @periods().filter(it => it.span.end <= max(time, open_from)) }
     }
-    :revise(draft, reach, method) => {
-      since = if method == :catch_up { long_ago } else { open_from }
-      Model { ..self, terms: draft.reaching(reach, last), since }
-    }
+    :revise(draft, reach, method) => @revised(draft.reaching(reach, last), method)
+    :restate(busier, method) => @revised(restated(@terms, busier), method)
     :divide(time) if @boundaries.has(time) => self
     :divide(time) if time < open_from or time > last => return none
     :divide(time) => Model { ..self, boundaries: (@boundaries + [Int(time)]).sorted() }
@@ -140,6 +172,7 @@ fn after(schedule: Schedule, step: Step) -> Schedule? {
   match step {
     :close(time) => schedule.closed_through(time)
     :revise(draft, reach, method) => schedule.revised(draft.reaching(reach, last), method)
+    :restate(busier, method) => schedule.revised(restated(schedule.terms(), busier), method)
     :divide(time) => schedule.divided_at(time)
     :extend(lengths) => schedule.extended(ends_after(last, lengths))
     :save => reloaded(schedule)
@@ -195,6 +228,7 @@ test "every short history of chosen steps agrees with the model" {
   }
 
   var steps: List<Step> = [:close(7), :close(20), :divide(15), :extend([4, none]), :save]
+  steps.push(:restate(none, :spread_forward))
   for method in Method.all {
     steps.push(:revise(Draft { ..draft, amount: 77 }, Reach { before_first: 3 }, method))
     steps.push(:revise(Draft { ..draft, amount: -503 }, Reach { past_last: -1 }, method))
