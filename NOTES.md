@@ -1,11 +1,7 @@
 # Notes
 
 ## Open questions about the spec
-- **Should spreading forward with the same terms change nothing?** Today it rounds what's left
-  afresh, and that adds up if it's repeated. Spread 100 over 365 days, and apply the same terms
-  after closing each day: the first 165 days get 0, where they'd have had 45. The total stays exact.
-  The alternative is to keep the schedule if the terms are equal and no correction is open. That
-  would be an exception to rule 6, and wouldn't help a caller whose terms change a little each day.
+None.
 
 ## Rules that must always hold
 1. The periods add up to the current amount, exactly.
@@ -15,16 +11,21 @@
 5. Until a revision, the running total at each boundary is the exact one, rounded to the nearest
    whole number. So rounding never drifts, and a charge never turns into a credit.
 6. Catching up puts the running total back where the new terms would have had it from the start.
-   Spreading forward makes no correction, and divides what's left by the weight that's left.
+   Spreading forward makes no correction, and divides what's left by the weight that's left, unless
+   rule 10 applies.
 7. Extending changes no period that was there, and the new ones get nothing until a revision.
 8. A call is refused only for a reason that README.md lists.
 9. Every schedule that's saved reads back as it was, in later versions too. One that's read keeps
    rule 1, and its running totals fit in an Int. It keeps rules 4 and 6 in its open periods, and in
    those that closed after it spread forward, apart from the case that README.md names.
+10. Spreading forward with unchanged terms and no open correction changes no period, however often
+    it's done, nor what a later close, division or extension gives. It isn't a revision. Terms are
+    unchanged if they have the same amount and span, and the same weight for each unit of time in it.
 
 ## Other rules
 - A closed period keeps its share even if a revision pauses its time.
 - A revision replaces any correction that's still in an open period.
+- Terms have changed even if only closed time has another weight, or every weight is scaled alike.
 - If the closed periods hold more than the new amount, spreading forward gives the open ones
   negative shares.
 - An empty pause or stretch has no effect. An empty or fully paused span can only hold an amount

@@ -59,8 +59,13 @@ Each call returns a new schedule, or fails with a `Problem` that says why.
 | `divided_at(time)` | Divides an open period in two. The first part keeps any correction. |
 | `extended(ends)` | Adds periods at the end. Do this first if a revision runs past the last period, or if all are closed. |
 
-**Spread forward only when the terms have changed.** It rounds what's left afresh, so doing it after
-every period lets the rounding drift, by up to half a unit each time. Catching up never drifts.
+**Spreading forward with unchanged terms changes no period,** unless an open one holds a correction,
+which is then spread. Terms are unchanged if they have the schedule's amount and span, and give each
+unit of time in that span the same weight, however the stretches and pauses are listed. Such a call
+doesn't count as a revision, though `terms()` returns the terms as they were last passed.
+
+**Terms that differ at all are rounded afresh.** So spreading forward with slightly different terms
+after every period lets the rounding drift, by up to half a unit each time. Catching up never drifts.
 
 Read one with `periods`, `shares()`, `boundaries`, `terms()`, `closed_count`, `closed_periods()`,
 `closed_until()` and `closed_total()`. A period has a `span`, a `share` and a `correction`. **The
@@ -82,8 +87,10 @@ of calls.
   first can have one, and neither a new schedule nor spreading forward makes any. A correction is
   what was due before that period and hadn't been given, to within a half.
 - Until the first revision, and in the open periods after catching up, each running total is within
-  a half of the exact one. After spreading forward, that holds for what was left. The exact one is
-  defined by adding up the weights one unit of time at a time.
+  a half of the exact one. After a revision that spreads forward, that holds for what was left. The
+  exact one is defined by adding up the weights one unit of time at a time.
+- Spreading forward with unchanged terms and no open correction changes no period, however often
+  it's done. It's refused only if the terms are malformed.
 - Until the first revision, no share has the opposite sign to the amount. A new schedule for a
   refund mirrors the one for its charge.
 
@@ -127,8 +134,9 @@ Nor can it detect a schedule that's replaced by another that's valid, such as on
 - That `json.encode` and `json.decode` of a schedule go through its saved fields, and that the
   format stays the same.
 - That the claims mean what was intended. Generated histories are compared with a slow model that
-  shares no code with the package. They close, revise, divide, extend, and save and read back, and
-  their revised spans may start before the first period, or run into or past the added ones.
+  shares no code with the package. They close, revise, restate the terms, divide, extend, and save
+  and read back. Their revised spans may start before the first period, or run into or past the
+  added ones.
 - A million periods, stretches and pauses go through every call in a few seconds (test/large.stet).
 - The example above runs in a program that has added the package, and `stet add` warns of no panic
   or endless loop (test/caller.sh).

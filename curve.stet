@@ -1,6 +1,9 @@
 // Adds up the weight of a span's time, with its stretches and pauses.
 
-import ./terms { Problem, Span, Stretch, Terms, Weight, are_apart, steady_weight_multiplies }
+import ./terms {
+  Problem, Span, Stretch, Terms, Weight, are_apart, steady_weight_multiplies,
+  weight_is_at_most_the_whole,
+}
 
 // An i128 holds the largest weight times the longest span, so no total needs a limit.
 type Piece { stretch: Stretch, weight_before: i128 }
@@ -15,7 +18,7 @@ pub type Curve { pub readonly terms: Terms, pieces: List<Piece>, pub readonly to
 // give.
 spec fn covers(terms: Terms, pieces: [Piece], end: Int) -> Bool {
   end == start_of(terms, pieces, pieces.size) and every i in 0..pieces.size {
-    pieces[i].stretch.span.start == start_of(terms, pieces, i)
+    start_of(terms, pieces, i) == pieces[i].stretch.span.start < pieces[i].stretch.span.end
       and pieces[i].weight_before == terms.weight_before(pieces[i].stretch.span.start)
       and is_steady(terms, pieces[i].stretch)
   }
@@ -87,7 +90,37 @@ pub fn Curve.weight_before(self, time: Int) -> i128 {
   start = piece.stretch.span.start
   if time <= start { return piece.weight_before }
   proof steady_weight_multiplies(@terms, start, time, piece.stretch.weight)
+  proof weight_is_at_most_the_whole(@terms, time)
+  prove 0 <= piece.weight_before + (time - start) * piece.stretch.weight <= @total
   piece.weight_before + (i128(time) - start) * piece.stretch.weight
+}
+
+// Says whether two curves' terms differ only in how they're listed. The two may be cut at different
+// times, so this compares each pair of pieces that share any time.
+pub fn Curve.is_equivalent_to(self, other: Curve) -> Bool {
+  claim result == @terms.is_equivalent_to(other.terms)
+
+  if @terms.amount != other.terms.amount or @terms.span != other.terms.span { return false }
+
+  var i = 0, j = 0
+  spec var time = @terms.span.start
+  while i < @pieces.size and j < other.pieces.size {
+    invariant 0 <= i <= @pieces.size and 0 <= j <= other.pieces.size
+    invariant time == max(start_of(@terms, @pieces, i), start_of(other.terms, other.pieces, j))
+    invariant if i < @pieces.size { time < @pieces[i].stretch.span.end }
+    invariant if j < other.pieces.size { time < other.pieces[j].stretch.span.end }
+    invariant every t in @terms.span.start..time { @terms.weight_at(t) == other.terms.weight_at(t) }
+    decreases @pieces.size - i + other.pieces.size - j
+
+    (mine, theirs) = (@pieces[i].stretch, other.pieces[j].stretch)
+    prove @terms.weight_at(time) == mine.weight and other.terms.weight_at(time) == theirs.weight
+    if mine.weight != theirs.weight { return false }
+    if mine.span.end <= theirs.span.end { i += 1 }
+    if theirs.span.end <= mine.span.end { j += 1 }
+    spec time = min(mine.span.end, theirs.span.end)
+  }
+
+  true
 }
 
 fn check_spans(terms: Terms) fails Problem {

@@ -213,6 +213,7 @@ pub proof fn catching_up_is_as_if_from_the_start(schedule: Schedule, terms: Term
 }
 
 pub proof fn spreading_forward_divides_what_is_left(schedule: Schedule, terms: Terms, i: Int) {
+  require not schedule.is_restated_by(terms, :spread_forward)
   require schedule.closed_count <= i < schedule.periods.size
   claim if schedule.revised(terms, :spread_forward) returns revised {
     given = schedule.closed_total()
@@ -268,9 +269,10 @@ pub proof fn ordinary_revision_is_accepted(
   }
 }
 
-// Says that two schedules have the same terms and the same books, whatever their other boundaries.
+// Says that two schedules have equivalent terms and the same books, whatever their other
+// boundaries.
 spec fn are_in_step(a: Schedule, b: Schedule) -> Bool {
-  a.terms() == b.terms()
+  a.plan.curve.terms.is_equivalent_to(b.plan.curve.terms)
     and a.plan.origin == b.plan.origin
     and a.closed_until() == b.closed_until()
     and a.running_total(a.closed_count) == b.running_total(b.closed_count)
@@ -284,6 +286,9 @@ pub proof fn schedules_in_step_agree(a: Schedule, b: Schedule, i: Int, j: Int) {
   require a.closed_count <= i < a.periods.size, b.closed_count <= j < b.periods.size
   require a.periods[i].span == b.periods[j].span
   claim a.periods[i] == b.periods[j]
+
+  equivalent_terms_are_due_alike(a.terms(), b.terms(), a.plan.origin, a.periods[i].span.start)
+  equivalent_terms_are_due_alike(a.terms(), b.terms(), a.plan.origin, a.periods[i].span.end)
 }
 
 pub proof fn new_schedules_are_in_step(terms: Terms, coarse: [Int], fine: [Int]) {
@@ -306,6 +311,22 @@ pub proof fn revising_stays_in_step(a: Schedule, b: Schedule, terms: Terms, meth
   claim if a.revised(terms, method) returns new_a and b.revised(terms, method) returns new_b {
     are_in_step(new_a, new_b)
   }
+
+  // Both have a correction to spread, or neither has.
+  equivalent_terms_are_due_alike(a.terms(), b.terms(), a.plan.origin, a.closed_until())
+  open_correction_is_the_shortfall(a)
+  open_correction_is_the_shortfall(b)
+  prove a.is_restated_by(terms, method) == b.is_restated_by(terms, method)
+}
+
+proof fn open_correction_is_the_shortfall(schedule: Schedule) {
+  claim schedule.has_open_correction()
+    == (schedule.running_total(schedule.closed_count)
+      != schedule.plan.due_at(schedule.closed_until()))
+
+  if schedule.closed_count == schedule.periods.size {
+    all_is_due_by_the_end(schedule.plan, schedule.closed_until())
+  }
 }
 
 pub proof fn closing_stays_in_step(a: Schedule, b: Schedule, a_time: Int, b_time: Int) {
@@ -317,6 +338,7 @@ pub proof fn closing_stays_in_step(a: Schedule, b: Schedule, a_time: Int, b_time
   if a.closed_through(a_time) returns new_a and b.closed_through(b_time) returns new_b {
     boundaries_keep_order(a.boundaries, a.closed_count, new_a.closed_count)
     boundaries_keep_order(b.boundaries, b.closed_count, new_b.closed_count)
+    equivalent_terms_are_due_alike(a.terms(), b.terms(), a.plan.origin, new_a.closed_until())
   }
 }
 

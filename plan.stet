@@ -3,7 +3,7 @@
 
 import json { Json }
 import ./curve { Curve }
-import ./terms { Problem, Terms, weight_is_at_most_the_whole }
+import ./terms { Problem, Terms, equivalent_terms_weigh_the_same, weight_is_at_most_the_whole }
 
 // The point from which a plan spreads what's left: a time, and the running total at that time.
 pub data Origin is Json { time: Int, total: Int }
@@ -50,20 +50,36 @@ proof fn nearest_is_unique(numerator: Int, denominator: Int, rounded: Int) {
 }
 
 // Returns a plan that spreads the whole amount over the whole span.
-pub fn Plan.whole(take terms: Terms) -> Plan fails Problem {
-  origin = Origin { time: terms.span.start, total: 0 }
-  Plan.from(origin, terms)
+pub fn Plan.whole(take curve: Curve) -> Plan fails Problem {
+  origin = Origin { time: curve.terms.span.start, total: 0 }
+  Plan.from(origin, curve)
 }
 
 // Returns a plan that spreads the rest of the amount over the part of the span after `origin`.
-pub fn Plan.from(origin: Origin, take terms: Terms) -> Plan fails Problem {
-  claim succeeds == (terms.is_well_formed() and can_spread(terms, origin))
-  claim if succeeds { result.curve.terms == terms and result.origin == origin }
+pub fn Plan.from(origin: Origin, take curve: Curve) -> Plan fails Problem {
+  claim succeeds == can_spread(curve.terms, origin)
+  claim if succeeds {
+    result.curve.terms == curve.terms and result.origin == origin
+  }
 
-  curve = Curve.new(terms)
   skipped_weight = curve.weight_before(origin.time)
   if skipped_weight == curve.total and origin.total != curve.terms.amount { fail :no_weight }
   Plan { curve, origin, skipped_weight }
+}
+
+// Returns the same plan, with its terms listed as `curve` has them.
+pub fn Plan.restated(self, take curve: Curve) -> Plan {
+  proved require curve.terms.is_equivalent_to(@curve.terms)
+  claim result.curve.terms == curve.terms and result.origin == @origin
+  claim every time: Int { result.due_at(time) == @due_at(time) }
+
+  proof equivalent_terms_weigh_the_same(curve.terms, @curve.terms, @origin.time)
+  proof equivalent_terms_weigh_the_same(curve.terms, @curve.terms, @curve.terms.span.end)
+  prove every time: Int { due(curve.terms, @origin, time) == @due_at(time) } by {
+    equivalent_terms_are_due_alike(curve.terms, @curve.terms, @origin, time)
+  }
+
+  Plan { curve, origin: @origin, skipped_weight: @skipped_weight }
 }
 
 // Returns the running total at `time`, rounded to the nearest whole number.
@@ -84,6 +100,15 @@ pub fn Plan.due_by(self, time: Int) -> Int {
   part = if rest < 0 { -i128(size) } else { i128(size) }
   proof nearest_is_unique(rest * elapsed, @curve.total - @skipped_weight, part)
   Int(part + @origin.total)
+}
+
+pub proof fn equivalent_terms_are_due_alike(a: Terms, b: Terms, origin: Origin, time: Int) {
+  require a.is_equivalent_to(b)
+  claim due(a, origin, time) == due(b, origin, time)
+
+  equivalent_terms_weigh_the_same(a, b, origin.time)
+  equivalent_terms_weigh_the_same(a, b, time)
+  equivalent_terms_weigh_the_same(a, b, a.span.end)
 }
 
 pub proof fn all_is_due_by_the_end(plan: Plan, time: Int) {

@@ -11,8 +11,10 @@ part calendar, fitting, laws, saved
 
 import json { Json }
 import time { Date }
+import ./curve { Curve }
 import ./plan {
   Origin, Plan, all_is_due_by_the_end, can_spread, due, due_moves_one_way, due_stays_in_range,
+  equivalent_terms_are_due_alike,
 }
 import ./terms { steady_weight_multiplies, weight_is_at_most_the_whole }
 
@@ -139,7 +141,7 @@ pub fn Schedule.new(take terms: Terms, boundaries: [Int]) -> Schedule fails Prob
       and terms.span.end <= boundaries[boundaries.size - 1]
       and (terms.amount == 0 or terms.weight_before(terms.span.end) > 0))
 
-  schedule = lay_out(Plan.whole(terms), boundaries, [])
+  schedule = lay_out(Plan.whole(Curve.new(terms)), boundaries, [])
   if schedule.terms().span.start < boundaries[0] { fail :span_not_covered }
   schedule
 }
@@ -162,7 +164,9 @@ pub fn Schedule.closed_through(take self, time: Int) -> Schedule {
   Schedule { ..self, closed_count: count }
 }
 
-// Returns a schedule for new terms, with the same closed periods.
+// Returns a schedule for new terms, with the same closed periods. Spreading forward changes no
+// period if the amount, the span and the weights are unchanged, and no open period has a
+// correction.
 pub fn Schedule.revised(self, take terms: Terms, method: Method) -> Schedule fails Problem {
   claim if succeeds {
     result.closed_periods() == @closed_periods() and result.terms() == terms
@@ -170,24 +174,41 @@ pub fn Schedule.revised(self, take terms: Terms, method: Method) -> Schedule fai
 
   claim if succeeds { result.boundaries == @boundaries }
 
-  claim if succeeds { result.plan.origin == origin_for(self, terms, method) }
+  spec is_restated = @is_restated_by(old terms, method)
+  claim if succeeds {
+    result.plan.origin == if is_restated { @plan.origin } else { origin_for(self, terms, method) }
+  }
+
+  claim if succeeds and is_restated { identical(result, Schedule { ..self, plan: result.plan }) }
 
   // Nothing is refused without one of these reasons.
-  claim succeeds
-    == (terms.is_well_formed()
-      and can_spread(terms, origin_for(self, terms, method))
-      and terms.span.end <= @boundaries[@periods.size]
-      and (@closed_count < @periods.size or terms.amount == @closed_total())
-      and shares_fit(
-        terms,
-        origin_for(self, terms, method),
-        @boundaries[@closed_count..],
-        @closed_total(),
-      ))
+  claim if is_restated { succeeds == terms.is_well_formed() }
+  claim if not is_restated {
+    succeeds
+      == (terms.is_well_formed()
+        and can_spread(terms, origin_for(self, terms, method))
+        and terms.span.end <= @boundaries[@periods.size]
+        and (@closed_count < @periods.size or terms.amount == @closed_total())
+        and shares_fit(
+          terms,
+          origin_for(self, terms, method),
+          @boundaries[@closed_count..],
+          @closed_total(),
+        ))
+  }
+
+  curve = Curve.new(terms)
+
+  // A new origin would round what's left afresh, and that moves shares.
+  if method == :spread_forward
+      and not @has_open_correction()
+      and curve.is_equivalent_to(@plan.curve) {
+    return Schedule { ..copy self, plan: @plan.restated(curve) }
+  }
 
   plan = match method {
-    :catch_up => Plan.whole(terms)
-    :spread_forward => Plan.from(Origin { time: @closed_until(), total: @closed_total() }, terms)
+    :catch_up => Plan.whole(curve)
+    :spread_forward => Plan.from(Origin { time: @closed_until(), total: @closed_total() }, curve)
   }
 
   lay_out(plan, @boundaries, @closed_periods())
@@ -277,6 +298,10 @@ pub fn Schedule.closed_total(self) -> Int {
   claim result == @running_total(@closed_count)
 
   total_of(@closed_periods())
+}
+
+fn Schedule.has_open_correction(self) -> Bool {
+  @closed_count < @periods.size and @periods[@closed_count].correction != 0
 }
 
 // Every share is worked out here. It keeps the closed periods, and gives each open one what it

@@ -30,7 +30,7 @@ fn restore(saved: Saved) -> Schedule? {
   closed = saved.periods[..saved.closed_count]
   if not can_add_up(closed) { return none }
 
-  plan = Plan.from(saved.origin, saved.terms) catch _ { return none }
+  plan = Plan.from(saved.origin, Curve.new(saved.terms)) catch _ { return none }
   if not has_real_origin(plan, boundaries, closed) { return none }
 
   schedule = lay_out(plan, boundaries, closed) catch _ { return none }
@@ -93,6 +93,7 @@ spec fn is_saved_as(schedule: Schedule, saved: Saved) -> Bool {
 pub proof fn saved_schedule_reads_back(schedule: Schedule) {
   claim if schedule.stand_in() returns saved and Schedule.from_stand_in(saved) returns read_back {
     read_back is some(it)
+      and it.terms() == schedule.terms()
       and it.periods == schedule.periods
       and it.boundaries == schedule.boundaries
       and it.closed_count == schedule.closed_count
@@ -103,7 +104,8 @@ pub proof fn saved_schedule_reads_back(schedule: Schedule) {
   closed = schedule.periods[..schedule.closed_count]
   if boundaries_of(schedule.periods) returns some(boundaries) {
     prove boundaries == schedule.boundaries
-    if Plan.from(schedule.plan.origin, schedule.terms()) returns plan {
+    if Curve.new(schedule.terms()) returns curve
+        and Plan.from(schedule.plan.origin, curve) returns plan {
       if lay_out(plan, boundaries, closed) returns again {
         prove are_in_step(schedule, again)
         prove every i in schedule.closed_count..schedule.periods.size {

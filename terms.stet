@@ -89,6 +89,14 @@ pub proof fn weight_is_at_most_the_whole(terms: Terms, time: Int) {
   }
 }
 
+pub proof fn equivalent_terms_weigh_the_same(a: Terms, b: Terms, time: Int) {
+  require a.is_equivalent_to(b)
+  claim a.weight_before(time) == b.weight_before(time)
+  decreases time - a.span.start
+
+  if time > a.span.start { equivalent_terms_weigh_the_same(a, b, time - 1) }
+}
+
 pub type Problem =
   | backward_span(Span)
   | stretches_overlap(Span, Span)

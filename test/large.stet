@@ -25,6 +25,12 @@ fn main() {
   schedule = schedule.revised(Terms { ..terms, amount: 12_345 }, :catch_up)
   check(schedule, 12_345)
   schedule = schedule.revised(terms, :spread_forward)
-  schedule = schedule.divided_at(count * 10 - 1).extended([count * 20])
+
+  // The same terms, listed backward, have to be compared to their last piece.
+  terms.stretches.reverse()
+  again = schedule.closed_through(count * 6).revised(terms, :spread_forward)
+  if again.periods != schedule.periods { panic("unchanged terms moved a share") }
+
+  schedule = again.divided_at(count * 10 - 1).extended([count * 20])
   check(json.decode<Schedule>(json.encode(schedule)), terms.amount)
 }

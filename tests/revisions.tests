@@ -87,14 +87,15 @@ test "what's left can be too large for an Int, if the shares fit" {
   expect schedule.revised(even(-high, 0, 3), :spread_forward).shares() == [high, -high, -high]
 }
 
-// This records what happens today. It's an open question in NOTES.md.
-test "spreading forward rounds afresh each time, even if the terms are the same" {
+// README.md warns of this.
+test "spreading forward rounds afresh each time that the terms differ" {
   terms = even(100, 0, 365)
   var schedule = Schedule.new(terms, List.filled_by(366, day => day))
   expect schedule.closed_through(165).closed_total() == 45
 
   for day in 1..=165 {
-    schedule = schedule.closed_through(day).revised(terms, :spread_forward)
+    rescaled = Terms { ..terms, usual_weight: 100 + day }
+    schedule = schedule.closed_through(day).revised(rescaled, :spread_forward)
   }
 
   expect schedule.closed_total() == 0 and schedule.shares().sum() == 100
