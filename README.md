@@ -90,7 +90,8 @@ of calls.
   a half of the exact one. After a revision that spreads forward, that holds for what was left. The
   exact one is defined by adding up the weights one unit of time at a time.
 - Spreading forward with unchanged terms and no open correction changes no period, however often
-  it's done. It's refused only if the terms are malformed.
+  it's done, nor what any later closing, dividing and extending give. It's refused only if the terms
+  are malformed.
 - Until the first revision, no share has the opposite sign to the amount. A new schedule for a
   refund mirrors the one for its charge.
 

@@ -93,7 +93,8 @@ spec fn Schedule.is_unrevised(self) -> Bool {
     and every i in 0..@periods.size { @periods[i].correction == 0 and follows(@plan, @periods[i]) }
 }
 
-// The next three laws show that both of those still hold after closing, dividing and extending.
+// The next four laws show that both of those still hold after closing, dividing, extending and
+// restating the terms.
 pub proof fn new_schedule_is_unrevised(terms: Terms, boundaries: [Int]) {
   claim if Schedule.new(terms, boundaries) returns schedule { schedule.is_unrevised() }
 }
@@ -106,6 +107,17 @@ pub proof fn other_calls_leave_it_unrevised(schedule: Schedule, time: Int, ends:
 
   if schedule.divided_at(time) returns divided { relaying_leaves_it_unrevised(schedule, divided) }
   if schedule.extended(ends) returns extended { relaying_leaves_it_unrevised(schedule, extended) }
+}
+
+pub proof fn unchanged_terms_leave_it_unrevised(schedule: Schedule, terms: Terms) {
+  require schedule.is_unrevised(), terms.is_equivalent_to(schedule.terms())
+  claim if schedule.revised(terms, :spread_forward) returns again { again.is_unrevised() }
+
+  prove every time: Int {
+    due(terms, schedule.plan.origin, time) == schedule.plan.due_at(time)
+  } by {
+    equivalent_terms_are_due_alike(terms, schedule.terms(), schedule.plan.origin, time)
+  }
 }
 
 pub proof fn unrevised_schedule_is_fair(schedule: Schedule, i: Int) {
@@ -238,7 +250,57 @@ pub proof fn unchanged_terms_change_no_period(schedule: Schedule, terms: Terms) 
   require terms.is_well_formed(), schedule.is_restated_by(terms, :spread_forward)
   claim not (schedule.revised(terms, :spread_forward) fails _)
   claim if schedule.revised(terms, :spread_forward) returns again {
-    again.periods == schedule.periods and again.is_restated_by(terms, :spread_forward)
+    are_alike(schedule, again) and again.is_restated_by(terms, :spread_forward)
+  }
+}
+
+// Says that two schedules differ at most in how their terms are listed.
+spec fn are_alike(a: Schedule, b: Schedule) -> Bool {
+  are_in_step(a, b)
+    and a.periods == b.periods
+    and a.boundaries == b.boundaries
+    and a.closed_count == b.closed_count
+}
+
+// So later calls give what they would have given if the terms hadn't been restated.
+pub proof fn alike_schedules_stay_alike(a: Schedule, b: Schedule, time: Int, ends: [Int]) {
+  require are_alike(a, b)
+  claim if a.closed_through(time) returns new_a and b.closed_through(time) returns new_b {
+    are_alike(new_a, new_b)
+  }
+
+  claim if a.divided_at(time) returns new_a and b.divided_at(time) returns new_b {
+    are_alike(new_a, new_b)
+  }
+
+  claim if a.extended(ends) returns new_a and b.extended(ends) returns new_b {
+    are_alike(new_a, new_b)
+  }
+
+  if a.closed_through(time) returns new_a and b.closed_through(time) returns new_b {
+    prove new_a.closed_count == new_b.closed_count
+  }
+
+  if a.divided_at(time) returns new_a and b.divided_at(time) returns new_b {
+    dividing_stays_in_step(a, time)
+    dividing_stays_in_step(b, time)
+    prove new_a.boundaries == new_b.boundaries
+    same_books_give_the_same_periods(new_a, new_b)
+  }
+
+  if a.extended(ends) returns new_a and b.extended(ends) returns new_b {
+    extending_stays_in_step(a, ends)
+    extending_stays_in_step(b, ends)
+    same_books_give_the_same_periods(new_a, new_b)
+  }
+}
+
+proof fn same_books_give_the_same_periods(a: Schedule, b: Schedule) {
+  require are_in_step(a, b), a.boundaries == b.boundaries, a.closed_periods() == b.closed_periods()
+  claim a.periods == b.periods
+
+  prove every i in a.closed_count..a.periods.size { a.periods[i] == b.periods[i] } by {
+    schedules_in_step_agree(a, b, i, i)
   }
 }
 
