@@ -1,5 +1,5 @@
 import json
-import prorate { Schedule, Span, Stretch, Terms, Weight }
+import prorate { Period, Schedule, Span, Stretch, Terms, Weight }
 
 pub fn span(start: Int, end: Int) -> Span { Span { start, end } }
 
@@ -29,3 +29,9 @@ pub fn corrections(schedule: Schedule) -> List<Int> {
 }
 
 pub fn reloaded(schedule: Schedule) -> Schedule { json.decode<Schedule>(json.encode(schedule)) }
+
+// Saves a schedule, puts other periods in the text, and says whether it's still read.
+pub fn is_read_with(schedule: Schedule, periods: List<Period>) -> Bool {
+  text = json.encode(schedule).replace(json.encode(schedule.periods), json.encode(periods))
+  json.try_decode<Schedule>(text) is not none
+}
