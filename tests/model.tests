@@ -2,7 +2,7 @@
 // none of the package's code.
 
 import prorate { Method, Period, Schedule, Span, Terms }
-import ./helpers { reloaded, span, stretch }
+import ./helpers { is_read_with, reloaded, span, stretch }
 
 // The world is small, so that spans, pauses and boundaries often meet.
 type Time = Int where -4 <= it <= 32
@@ -106,8 +106,15 @@ fn are_unchanged(before: Terms, after: Terms) -> Bool {
 
 const long_ago = -9  // This is before any span starts.
 
-// Whatever wasn't given out before `since` is spread over the time after it.
-data Model { terms: Terms, boundaries: List<Int>, closed: List<Period> = [], since: Int = long_ago }
+// Whatever wasn't given out before `since` is spread over the time after it. Reading has to notice
+// damage to any period from the position `checked_from` on.
+data Model {
+  terms: Terms,
+  boundaries: List<Int>,
+  closed: List<Period> = [],
+  since: Int = long_ago,
+  checked_from: Int = 0,
+}
 
 fn Model.due_by(self, time: Int) -> Int {
   given = @closed.filter(period => period.span.end <= @since).sum(period => period.share)
@@ -140,11 +147,13 @@ fn Model.is_possible(self) -> Bool {
 }
 
 fn Model.revised(self, terms: Terms, method: Method) -> Model {
-  if method == :catch_up { return Model { ..self, terms, since: long_ago } }
-
   has_correction = @periods()[@closed.size..].any(period => period.correction != 0)
-  if are_unchanged(@terms, terms) and not has_correction { return Model { ..self, terms } }
-  Model { ..self, terms, since: @boundaries[@closed.size] }
+  if method == :spread_forward and are_unchanged(@terms, terms) and not has_correction {
+    return Model { ..self, terms }
+  }
+
+  since = if method == :catch_up { long_ago } else { @boundaries[@closed.size] }
+  Model { ..self, terms, since, checked_from: @closed.size }
 }
 
 fn Model.after(self, step: Step) -> Model? {
@@ -181,6 +190,26 @@ fn after(schedule: Schedule, step: Step) -> Schedule? {
   }
 }
 
+// Damages each period in ways that keep the sum. That may go unnoticed only if it's all in periods
+// that had closed by the last revision.
+fn try_damage(schedule: Schedule, model: Model) {
+  for i in 0..schedule.periods.size {
+    var marked = copy schedule.periods
+    marked[i].correction += 1
+    expect is_read_with(schedule, marked) == (i < model.checked_from)
+    if i == 0 { continue }
+
+    // A unit comes from the period before, either plainly or as a correction.
+    for correction in 0..=1 {
+      var moved = copy schedule.periods
+      moved[i - 1].share -= 1
+      moved[i].share += 1
+      moved[i].correction += correction
+      expect is_read_with(schedule, moved) == (i < model.checked_from)
+    }
+  }
+}
+
 // Takes a step in both, and returns them if it was accepted.
 fn after_both(schedule: Schedule, model: Model, step: Step) -> (Schedule, Model)? {
   next = after(schedule, step)
@@ -190,6 +219,7 @@ fn after_both(schedule: Schedule, model: Model, step: Step) -> (Schedule, Model)
   (actual, expected) = (try next, try next_model)
   expect actual.periods == expected.periods() and actual.closed_periods() == expected.closed
   expect actual.terms() == expected.terms and actual.boundaries == expected.boundaries
+  if step is :save { try_damage(actual, expected) }
   (actual, expected)
 }
 
