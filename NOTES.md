@@ -15,9 +15,11 @@ None.
    rule 10 applies.
 7. Extending changes no period that was there, and the new ones get nothing until a revision.
 8. A call is refused only for a reason that README.md lists.
-9. Every schedule that's saved reads back as it was, in later versions too. One that's read keeps
-   rule 1, and its running totals fit in an Int. It keeps rules 4 and 6 in its open periods, and in
-   those that closed after it spread forward, apart from the case that README.md names.
+9. Every schedule that's saved, or was saved before, reads back with the same terms and periods, in
+   later versions too. One that's read keeps rule 1, and its running totals fit in an Int. Every
+   period that was open at its last revision, or every period if there was none, has the share and
+   the correction that the terms gave it. That includes divided and added periods. For a save with
+   no `settled` field, it covers at least the periods that were open when it was read.
 10. Spreading forward with unchanged terms and no open correction changes no period, however often
     it's done, nor what a later close, division or extension gives. It isn't a revision. Terms are
     unchanged if they have the same amount and span, and the same weight for each unit of time in it.
@@ -36,4 +38,6 @@ None.
 - A catch-up goes to the first open period, even a paused one, and is marked as a correction.
 - Overlapping stretches are refused. A pause may overlap anything, and wins.
 - Halves round away from zero, so that a refund mirrors its charge.
+- Catching up is a revision even with unchanged terms, so the periods that have closed by then are
+  checked only by their totals.
 - A save has no checksum.

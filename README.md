@@ -83,9 +83,9 @@ of calls.
 - The periods add up to the current amount exactly, and adding them in order never overflows.
 - Revising, dividing and extending never change a closed period. Closing changes no share, and never
   reopens a period.
-- An open period that's fully paused gets nothing but its correction. Of the open periods, only the
-  first can have one, and neither a new schedule nor spreading forward makes any. A correction is
-  what was due before that period and hadn't been given, to within a half.
+- A fully paused period gets nothing but its correction, unless it closed before the last revision.
+  Of the open periods, only the first can have one, and neither a new schedule nor spreading forward
+  makes any. That one is what was due before its period and hadn't been given, to within a half.
 - Until the first revision, and in the open periods after catching up, each running total is within
   a half of the exact one. After a revision that spreads forward, that holds for what was left. The
   exact one is defined by adding up the weights one unit of time at a time.
@@ -117,17 +117,22 @@ of calls.
 - Every call ends, and none panics or overflows, as long as memory lasts.
 
 ## What's checked at run time
-A schedule that's read from JSON is refused unless its open periods follow from its terms and its
-closed periods. They have to be what catching up gives, or what spreading forward gives from the
-running total at a closed boundary. Periods that have closed since that boundary have to be what it
-gave too, unless it's the start of the span and nothing had been given by then. Every running total
-has to fit in an Int. It's proved that nothing else gets through.
+A schedule that's read from JSON is refused unless every period that was open at its last revision
+has the share and the correction that this revision gave it, by either method. That includes the
+parts of a divided period and added periods. If there has been no revision, it goes for every
+period. Every running total has to fit in an Int. It's proved that nothing else gets through.
 
-Any other closed shares are checked only by their total, since the terms that they closed under
-aren't saved. In a schedule that was never revised, or that last caught up, that's all of them. So
-reading can't detect money moved between them, even into a pause, or a change to their corrections.
-Nor can it detect a schedule that's replaced by another that's valid, such as one with a lower
-`closed_count`.
+These limits remain:
+- Periods that closed before the last revision are checked only by their totals, since the terms
+  that they closed under aren't saved. So reading can't detect money moved between them, even into a
+  pause, or a change to their corrections.
+- A save has no checksum, so one that's replaced by another valid one can't be detected. An example
+  is a `closed_count` that's lowered, though not to below what it was at the last revision.
+
+A save's `settled` field says how many periods had closed at the last revision, and their total. An
+older save has no such field, and still reads. If it last spread forward, it's checked from there.
+Otherwise, or if that was from the start of the span with nothing given, it counts as revised when
+it's read. So the periods that are open then are covered from then on.
 
 ## What's only tested
 - Which `Problem` is reported, and its message.

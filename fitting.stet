@@ -2,21 +2,23 @@
 
 part of prorate
 
-spec fn Schedule.fits_between(self, boundaries: [Int]) -> Bool {
-  @closed_count < boundaries.size
+// Says that the periods from `first` on would fit, if they were laid out between `boundaries`.
+spec fn Schedule.fits_between(self, boundaries: [Int], first: Int) -> Bool {
+  0 <= first < boundaries.size
+    and first <= @periods.size
     and shares_fit(
       @plan.curve.terms,
       @plan.origin,
-      boundaries[@closed_count..],
-      @periods[..@closed_count].sum(period => period.share),
+      boundaries[first..],
+      @periods[..first].sum(period => period.share),
     )
 }
 
 // The shares that it would work out are those that the schedule already holds.
-proof fn own_shares_fit(schedule: Schedule) {
-  claim schedule.fits_between(schedule.boundaries)
+proof fn own_shares_fit(schedule: Schedule, first: Int) {
+  require schedule.settled_count <= first <= schedule.periods.size
+  claim schedule.fits_between(schedule.boundaries, first)
 
-  first = schedule.closed_count
   given = schedule.periods[..first].sum(period => period.share)
   if first < schedule.periods.size {
     prove schedule.periods[..first + 1].sum(period => period.share)
@@ -38,9 +40,9 @@ proof fn divided_shares_fit(schedule: Schedule, index: Int, time: Int, divided: 
   require schedule.closed_count < index < schedule.boundaries.size
   require schedule.boundaries[index - 1] < time < schedule.boundaries[index]
   require divided == schedule.boundaries[..index] + [time] + schedule.boundaries[index..]
-  claim are_rising(divided) and schedule.fits_between(divided)
+  claim are_rising(divided) and schedule.fits_between(divided, schedule.closed_count)
 
-  own_shares_fit(schedule)
+  own_shares_fit(schedule, schedule.closed_count)
   due_moves_one_way(schedule.plan, schedule.boundaries[index - 1], time)
   due_moves_one_way(schedule.plan, time, schedule.boundaries[index])
 }
@@ -48,10 +50,10 @@ proof fn divided_shares_fit(schedule: Schedule, index: Int, time: Int, divided: 
 // The whole amount is due by the last boundary, so the new periods have nothing to hold.
 proof fn extended_shares_fit(schedule: Schedule, ends: [Int]) {
   claim if are_rising(schedule.boundaries + ends) {
-    schedule.fits_between(schedule.boundaries + ends)
+    schedule.fits_between(schedule.boundaries + ends, schedule.closed_count)
   }
 
-  own_shares_fit(schedule)
+  own_shares_fit(schedule, schedule.closed_count)
   all = schedule.boundaries + ends
   if are_rising(all) {
     prove every i in schedule.periods.size..all.size {

@@ -28,9 +28,10 @@ proof fn due_is_fair(plan: Plan, time: Int) {
   weight_is_at_most_the_whole(plan.curve.terms, time)
 }
 
-// The period may be covered by one pause or by several. Time outside the span counts as paused.
+// The period may be covered by one pause or by several. Time outside the span counts as paused. It
+// may have closed since the last revision, even in a schedule that was read back.
 pub proof fn paused_period_gets_only_its_correction(schedule: Schedule, i: Int) {
-  require schedule.closed_count <= i < schedule.periods.size
+  require schedule.settled_count <= i < schedule.periods.size
   require every time in schedule.periods[i].span.start..schedule.periods[i].span.end {
     schedule.terms().is_idle_at(time)
   }
@@ -41,9 +42,8 @@ pub proof fn paused_period_gets_only_its_correction(schedule: Schedule, i: Int) 
   steady_weight_multiplies(schedule.terms(), span.start, span.end, 0)
 }
 
-// After spreading forward, that goes for the periods that have closed since, even in a schedule
-// that was read back. An origin at the start of the span with a total of 0 could also be a
-// catch-up's, which doesn't record what had closed before it.
+// After spreading forward, it has no correction either. An origin at the start of the span with a
+// total of 0 could also be a catch-up's.
 pub proof fn pause_stays_empty_after_spreading_forward(schedule: Schedule, i: Int) {
   require schedule.plan.origin != (Origin { time: schedule.terms().span.start, total: 0 })
   require 0 <= i < schedule.closed_count, schedule.boundaries[i] >= schedule.plan.origin.time
@@ -260,6 +260,7 @@ spec fn are_alike(a: Schedule, b: Schedule) -> Bool {
     and a.periods == b.periods
     and a.boundaries == b.boundaries
     and a.closed_count == b.closed_count
+    and a.settled_count == b.settled_count
 }
 
 // So later calls give what they would have given if the terms hadn't been restated.

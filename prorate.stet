@@ -33,14 +33,16 @@ pub data Period is Json { span: Span, share: Int, correction: Int = 0 }
 // - `spread_forward` divides what's left of the amount by the weight that's left in the span.
 pub type Method = catch_up | spread_forward
 
-// The first `closed_count` periods are closed, and the rest are open.
+// The first `closed_count` periods are closed, and the rest are open. The first `settled_count` had
+// already closed at the last revision, so the plan can't vouch for them.
 pub type Schedule {
   plan: Plan,
   pub readonly boundaries: List<Int>,
   pub readonly periods: List<Period>,
   pub readonly closed_count: Size,
+  settled_count: Size,
 }
-  claim @closed_count <= @periods.size and @periods.size == @boundaries.size - 1
+  claim @settled_count <= @closed_count <= @periods.size and @periods.size == @boundaries.size - 1
   claim are_rising(@boundaries) and are_between(@periods, @boundaries)
   claim @plan.curve.terms.span.end <= @boundaries[@periods.size]
 
@@ -50,34 +52,30 @@ pub type Schedule {
   // The periods add up to the current amount.
   claim @periods.sum(period => period.share) == @plan.curve.terms.amount
 
-  // The running total at the end of each open period is the plan's.
-  claim every i in @closed_count..@periods.size {
-    @periods[..i + 1].sum(period => period.share) == @plan.due_at(@boundaries[i + 1])
-  }
-
-  // Apart from its correction, an open period's share depends only on the plan and its own span.
-  claim every i in @closed_count..@periods.size { follows(@plan, @periods[i]) }
-
-  // Only the first open period can have a correction.
-  claim every i in @closed_count + 1..@periods.size { @periods[i].correction == 0 }
+  // Every period after the settled ones, closed or open, holds what the plan gave it.
+  claim are_planned(@plan, @boundaries, @periods, @settled_count)
 
   // The plan starts where a revision could have started it, even in a schedule that was read back.
-  claim is_anchored(@plan, @boundaries, @periods[..@closed_count])
+  claim is_anchored(@plan, @boundaries, @periods[..@settled_count])
 
-// Says that the plan spreads the whole amount over the whole span, or else that it spreads forward:
-// it starts from the running total at a closed boundary, and leaves nothing to correct. Then each
-// period that has closed since holds just what the plan gave it.
-spec fn is_anchored(plan: Plan, boundaries: [Int], closed: [Period]) -> Bool {
+// Says that the running total at the end of each period from `first` on is the plan's, and that
+// only the first of them can have a correction. Apart from that, a period's share depends only on
+// the plan and its own span.
+spec fn are_planned(plan: Plan, boundaries: [Int], periods: [Period], first: Int) -> Bool {
+  0 <= first <= periods.size < boundaries.size and every i in first..periods.size {
+    periods[..i + 1].sum(period => period.share) == plan.due_at(boundaries[i + 1])
+      and follows(plan, periods[i])
+      and (i == first or periods[i].correction == 0)
+  }
+}
+
+// Says that the plan spreads the whole amount over the whole span, or else that it spreads forward
+// from the running total at the end of the settled periods.
+spec fn is_anchored(plan: Plan, boundaries: [Int], settled: [Period]) -> Bool {
   if plan.origin == (Origin { time: plan.curve.terms.span.start, total: 0 }) { return true }
-  closed.size < boundaries.size
-    and closed.sum(period => period.share) == plan.due_at(boundaries[closed.size])
-    and (every period in closed {
-      if period.span.start >= plan.origin.time { period.correction == 0 and follows(plan, period) }
-    })
-    and any count in 0..=closed.size {
-      boundaries[count] == plan.origin.time
-        and closed[..count].sum(period => period.share) == plan.origin.total
-    }
+  settled.size < boundaries.size
+    and plan.origin.time == boundaries[settled.size]
+    and plan.origin.total == settled.sum(period => period.share)
 }
 
 // Says that a call of `revised` has nothing to do: the terms are unchanged, and there's no
@@ -130,7 +128,8 @@ pub fn Schedule.new(take terms: Terms, boundaries: [Int]) -> Schedule fails Prob
   }
 
   claim if succeeds {
-    result.plan.origin == Origin { time: terms.span.start, total: 0 }
+    result.plan.origin == (Origin { time: terms.span.start, total: 0 })
+      and result.settled_count == 0
   }
 
   // Nothing is refused without one of these reasons.
@@ -141,7 +140,7 @@ pub fn Schedule.new(take terms: Terms, boundaries: [Int]) -> Schedule fails Prob
       and terms.span.end <= boundaries[boundaries.size - 1]
       and (terms.amount == 0 or terms.weight_before(terms.span.end) > 0))
 
-  schedule = lay_out(Plan.whole(Curve.new(terms)), boundaries, [])
+  schedule = lay_out(Plan.whole(Curve.new(terms)), boundaries, [], 0)
   if schedule.terms().span.start < boundaries[0] { fail :span_not_covered }
   schedule
 }
@@ -179,6 +178,7 @@ pub fn Schedule.revised(self, take terms: Terms, method: Method) -> Schedule fai
     result.plan.origin == if is_restated { @plan.origin } else { origin_for(self, terms, method) }
   }
 
+  claim if succeeds and not is_restated { result.settled_count == @closed_count }
   claim if succeeds and is_restated { identical(result, Schedule { ..self, plan: result.plan }) }
 
   // Nothing is refused without one of these reasons.
@@ -211,7 +211,7 @@ pub fn Schedule.revised(self, take terms: Terms, method: Method) -> Schedule fai
     :spread_forward => Plan.from(Origin { time: @closed_until(), total: @closed_total() }, curve)
   }
 
-  lay_out(plan, @boundaries, @closed_periods())
+  lay_out(plan, @boundaries, @closed_periods(), @closed_count)
 }
 
 // Returns the schedule with an open period divided in two at `time`. The first part keeps any
@@ -225,7 +225,10 @@ pub fn Schedule.divided_at(self, time: Int) -> Schedule fails Problem {
   claim succeeds
     == (@boundaries.has(time) or @boundaries[@closed_count] < time < @boundaries[@periods.size])
 
-  claim if succeeds { identical(result.plan, @plan) }
+  claim if succeeds {
+    identical(result.plan, @plan) and result.settled_count == @settled_count
+  }
+
   claim if succeeds and @boundaries.has(time) { identical(result, self) }
   claim if succeeds and not @boundaries.has(time) {
     any i in @closed_count + 1..@boundaries.size {
@@ -250,7 +253,7 @@ pub fn Schedule.divided_at(self, time: Int) -> Schedule fails Problem {
   var boundaries = copy @boundaries
   boundaries.insert(index, time)
   proof divided_shares_fit(self, index, time, boundaries)
-  lay_out(copy @plan, boundaries, @closed_periods())
+  lay_out(copy @plan, boundaries, @closed_periods(), @settled_count)
 }
 
 // Returns the schedule with more periods after its last, which end at `ends`. They get nothing
@@ -261,11 +264,14 @@ pub fn Schedule.extended(self, ends: [Int]) -> Schedule fails Problem {
   }
 
   claim if succeeds { result.boundaries == @boundaries + ends }
-  claim if succeeds { identical(result.plan, @plan) }
+  claim if succeeds {
+    identical(result.plan, @plan) and result.settled_count == @settled_count
+  }
+
   claim succeeds == are_rising(@boundaries + ends)
 
   proof extended_shares_fit(self, ends)
-  lay_out(copy @plan, @boundaries + ends, @closed_periods())
+  lay_out(copy @plan, @boundaries + ends, @closed_periods(), @settled_count)
 }
 
 pub fn Schedule.terms(self) -> read Terms { @plan.curve.terms }
@@ -306,10 +312,13 @@ fn Schedule.has_open_correction(self) -> Bool {
 
 // Every share is worked out here. It keeps the closed periods, and gives each open one what it
 // takes to bring the running total up to the plan's.
-fn lay_out(take plan: Plan, boundaries: [Int], closed: [Period]) -> Schedule fails Problem {
+fn lay_out(take plan: Plan, boundaries: [Int], closed: [Period], settled_count: Size) -> Schedule
+    fails Problem {
   proved require totals_fit(closed)
   proved require are_between(closed, boundaries) or closed.size == 0
-  proved require is_anchored(plan, boundaries, closed)
+  proved require settled_count <= closed.size
+  proved require closed.size == 0 or are_planned(plan, boundaries, closed, settled_count)
+  proved require is_anchored(plan, boundaries, closed[..settled_count])
   spec given = closed.sum(period => period.share)
   claim succeeds
     == (are_rising(boundaries)
@@ -318,7 +327,9 @@ fn lay_out(take plan: Plan, boundaries: [Int], closed: [Period]) -> Schedule fai
       and shares_fit(plan.curve.terms, plan.origin, boundaries[closed.size..], given))
 
   claim if succeeds {
-    identical(result.plan, plan) and result.boundaries == boundaries
+    identical(result.plan, plan)
+      and result.boundaries == boundaries
+      and result.settled_count == settled_count
   }
 
   claim if succeeds {
@@ -336,6 +347,7 @@ fn lay_out(take plan: Plan, boundaries: [Int], closed: [Period]) -> Schedule fai
     invariant periods.size == i
       and periods[..closed.size] == closed
       and are_between(periods, boundaries)
+    invariant are_planned(plan, boundaries, periods, settled_count)
 
     // The total falls short of the plan by just the correction that hasn't been placed yet.
     invariant total == periods.sum(period => period.share)
@@ -350,7 +362,7 @@ fn lay_out(take plan: Plan, boundaries: [Int], closed: [Period]) -> Schedule fai
     correction = 0
   }
 
-  Schedule { plan, boundaries, periods, closed_count: closed.size }
+  Schedule { plan, boundaries, periods, closed_count: closed.size, settled_count }
 }
 
 fn total_of(periods: [Period]) -> Int {

@@ -2,39 +2,65 @@
 
 part of prorate
 
+// How many periods had closed at the last revision, and what they hold. Without the total, a change
+// to one of them could be hidden in the correction that follows.
+internal data Settled is Json { count: Size, total: Int }
+
 internal data Saved is Json {
   terms: Terms,
   origin: Origin,
   periods: List<Period>,
   closed_count: Size,
+  settled: Settled? = none,  // Only old saves lack this.
 }
 
 pub Schedule is StandIn {
   rejection = "must be a schedule whose periods follow from its terms"
 
   fn stand_in(self) -> Saved {
-    Saved { terms: @terms(), origin: @plan.origin, periods: @periods, closed_count: @closed_count }
+    settled = Settled { count: @settled_count, total: total_of(@periods[..@settled_count]) }
+    Saved {
+      terms: @terms(),
+      origin: @plan.origin,
+      periods: @periods,
+      closed_count: @closed_count,
+      settled,
+    }
   }
 
   fn from_stand_in(take saved: Saved) -> Schedule? { restore(saved) }
 }
 
-// The periods that the plan is known to have laid out are worked out again and compared, so that
-// damage isn't mistaken for a revision.
+// The periods after the settled ones are worked out again and compared, so that damage isn't
+// mistaken for a revision.
 fn restore(saved: Saved) -> Schedule? {
   // Nothing is repaired: a schedule is read as it was written, or not at all.
   claim if result is some(schedule) { is_saved_as(schedule, saved) }
 
   boundaries = try boundaries_of(saved.periods)
-  if saved.closed_count > saved.periods.size { return none }
-  closed = saved.periods[..saved.closed_count]
-  if not can_add_up(closed) { return none }
+  count = try settled_count_of(saved, boundaries)
+  if count > saved.closed_count or saved.closed_count > saved.periods.size { return none }
+  settled = saved.periods[..count]
+  if not can_add_up(settled) { return none }
+  if saved.settled is some(it) and it.total != total_of(settled) { return none }
 
   plan = Plan.from(saved.origin, Curve.new(saved.terms)) catch _ { return none }
-  if not has_real_origin(plan, boundaries, closed) { return none }
+  if not has_real_origin(plan, boundaries, settled) { return none }
 
-  schedule = lay_out(plan, boundaries, closed) catch _ { return none }
-  if schedule.periods == saved.periods { schedule } else { none }
+  schedule = lay_out(plan, boundaries, settled, count) catch _ { return none }
+  if schedule.periods != saved.periods { return none }
+  Schedule { ..schedule, closed_count: saved.closed_count }
+}
+
+// An old save doesn't say when it was last revised. If it spread forward, its origin shows that.
+// Otherwise it may have caught up just before it was saved.
+fn settled_count_of(saved: Saved, boundaries: [Int]) -> Size? {
+  if saved.settled is some(settled) { return settled.count }
+  if saved.origin == (Origin { time: saved.terms.span.start, total: 0 }) {
+    return saved.closed_count
+  }
+
+  try boundaries.find(saved.origin.time)
 }
 
 // Returns none unless there's a period, and each starts where the one before it ends.
@@ -65,21 +91,12 @@ fn can_add_up(periods: [Period]) -> Bool {
 }
 
 // Any other origin would move money between the periods after it, and still add up.
-fn has_real_origin(plan: Plan, boundaries: [Int], closed: [Period]) -> Bool {
-  proved require closed.size < boundaries.size
-  claim if result { is_anchored(plan, boundaries, closed) }
-  claim if are_rising(boundaries) and is_anchored(plan, boundaries, closed) { result }
+fn has_real_origin(plan: Plan, boundaries: [Int], settled: [Period]) -> Bool {
+  proved require settled.size < boundaries.size
+  claim result == is_anchored(plan, boundaries, settled)
 
   if plan.origin == (Origin { time: plan.curve.terms.span.start, total: 0 }) { return true }
-  count = boundaries[..closed.size + 1].find(plan.origin.time) else return false
-  wide_total_of(closed[..count]) == plan.origin.total
-    and wide_total_of(closed) == plan.due_by(boundaries[closed.size])
-    and closed.all(period => period.span.start < plan.origin.time or is_as_planned(plan, period))
-}
-
-fn is_as_planned(plan: Plan, period: Period) -> Bool {
-  period.correction == 0
-    and period.share == i128(plan.due_by(period.span.end)) - plan.due_by(period.span.start)
+  plan.origin.time == boundaries[settled.size] and plan.origin.total == wide_total_of(settled)
 }
 
 spec fn is_saved_as(schedule: Schedule, saved: Saved) -> Bool {
@@ -87,33 +104,38 @@ spec fn is_saved_as(schedule: Schedule, saved: Saved) -> Bool {
     and schedule.plan.origin == saved.origin
     and schedule.periods == saved.periods
     and schedule.closed_count == saved.closed_count
+    and if saved.settled is some(settled) {
+      schedule.settled_count == settled.count
+        and schedule.running_total(settled.count) == settled.total
+    }
 }
 
 // The checks never turn away a real schedule.
 pub proof fn saved_schedule_reads_back(schedule: Schedule) {
   claim if schedule.stand_in() returns saved and Schedule.from_stand_in(saved) returns read_back {
-    read_back is some(it)
-      and it.terms() == schedule.terms()
-      and it.periods == schedule.periods
-      and it.boundaries == schedule.boundaries
-      and it.closed_count == schedule.closed_count
-      and are_in_step(schedule, it)
+    read_back is some(it) and it.terms() == schedule.terms() and are_alike(schedule, it)
   }
 
-  own_shares_fit(schedule)
-  closed = schedule.periods[..schedule.closed_count]
+  if schedule.stand_in() returns saved {
+    real_fields_are_restored(schedule, saved, schedule.settled_count)
+  }
+}
+
+proof fn real_fields_are_restored(schedule: Schedule, saved: Saved, count: Size) {
+  require is_saved_as(schedule, saved), settled_count_of(saved, schedule.boundaries) == count
+  require schedule.settled_count <= count <= schedule.closed_count
+  require is_anchored(schedule.plan, schedule.boundaries, schedule.periods[..count])
+  claim if restore(saved) returns read_back {
+    read_back is some(it) and it.boundaries == schedule.boundaries
+  }
+
+  own_shares_fit(schedule, count)
   if boundaries_of(schedule.periods) returns some(boundaries) {
     prove boundaries == schedule.boundaries
     if Curve.new(schedule.terms()) returns curve
         and Plan.from(schedule.plan.origin, curve) returns plan {
-      if lay_out(plan, boundaries, closed) returns again {
-        prove are_in_step(schedule, again)
-        prove every i in schedule.closed_count..schedule.periods.size {
-          again.periods[i] == schedule.periods[i]
-        } by {
-          schedules_in_step_agree(schedule, again, i, i)
-        }
-
+      if lay_out(plan, boundaries, schedule.periods[..count], count) returns again {
+        prove every i in count..schedule.periods.size { again.periods[i] == schedule.periods[i] }
         prove again.periods == schedule.periods
       }
     }

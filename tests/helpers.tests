@@ -30,6 +30,9 @@ pub fn corrections(schedule: Schedule) -> List<Int> {
 
 pub fn reloaded(schedule: Schedule) -> Schedule { json.decode<Schedule>(json.encode(schedule)) }
 
+// Returns a save as it was written before it had the field `settled`.
+pub fn as_old_save(text: Str) -> Text { text.cut_text(`,"settled"`).0 + `}` }
+
 // Saves a schedule, puts other periods in the text, and says whether it's still read.
 pub fn is_read_with(schedule: Schedule, periods: List<Period>) -> Bool {
   text = json.encode(schedule).replace(json.encode(schedule.periods), json.encode(periods))

@@ -1,6 +1,11 @@
 import json
 import prorate { Method, Period, Schedule, Terms }
-import ./helpers { even, half_closed, reloaded, span, stretch }
+import ./helpers { as_old_save, even, half_closed, reloaded, span, stretch }
+
+// Returns an old save with the field that's written now.
+fn with_settled(old_save: Str, count: Int, total: Int) -> Text {
+  old_save.trim_suffix(`}`) + `,"settled":{"count":` + "{count}" + `,"total":` + "{total}" + `}}`
+}
 
 // Callers have this in their databases, so later versions have to go on reading it.
 const saved = `{"terms":{"amount":30,"span":{"start":0,"end":2},"stretches":[],"pauses":[],`
@@ -11,8 +16,9 @@ const saved = `{"terms":{"amount":30,"span":{"start":0,"end":2},"stretches":[],"
 test "the format is fixed" {
   schedule = Schedule.new(even(20, 0, 2), [0, 1, 2]).closed_through(1)
   revised = schedule.revised(even(30, 0, 2), :catch_up)
-  expect json.encode(revised) == saved
-  expect json.decode<Schedule>(saved).periods == revised.periods
+  current = with_settled(saved, 1, 10)
+  expect json.encode(revised) == current
+  expect json.decode<Schedule>(each(saved, current[..])).periods == revised.periods
 }
 
 // This one has every field. What's left after the origin is -5, which a boundary cuts in half.
@@ -33,9 +39,10 @@ test "the format is fixed for stretches, pauses and a half that's rounded" {
 
   first_closed = Schedule.new(even(50, 0, 5), [0, 1, 3, 5]).closed_through(1)
   schedule = first_closed.revised(terms, :spread_forward).closed_through(3)
-  expect json.encode(schedule) == saved_in_full
+  current = with_settled(saved_in_full, 1, 10)
+  expect json.encode(schedule) == current
 
-  read_back = json.decode<Schedule>(saved_in_full)
+  read_back = json.decode<Schedule>(each(saved_in_full, current[..]))
   expect read_back.terms() == terms and read_back.periods == schedule.periods
 }
 
@@ -63,6 +70,17 @@ test "a damaged schedule is refused" {
     (`"closed_count":1`, `"closed_count":3`),
   )
   expect json.decode<Schedule>(saved.replace(good, bad)) fails json.Error { .. }
+  expect json.decode<Schedule>(with_settled(saved, 1, 10).replace(good, bad)) fails json.Error {
+    ..,
+  }
+}
+
+test "a damaged record of the settled periods is refused" {
+  (count, total) = each((1, 11), (0, 0), (0, 10), (2, 30), (3, 30), (-1, 0))
+  expect json.decode<Schedule>(with_settled(saved, count, total)) fails json.Error { .. }
+
+  // These periods are closed and hold that much, but the origin is before the second.
+  expect json.decode<Schedule>(with_settled(saved_in_full, 2, 7)) fails json.Error { .. }
 }
 
 test "closed shares that overflow are refused" {
@@ -72,7 +90,7 @@ test "closed shares that overflow are refused" {
   expect json.decode<Schedule>(huge) fails json.Error { .. }
 }
 
-// Returns what would be saved for an amount over 0..40, in four periods of 10.
+// Returns an old save of an amount over 0..40, in four periods of 10.
 fn written(
   amount: Int,
   origin: (Int, Int),
@@ -103,7 +121,8 @@ test "the format is fixed after spreading forward, and after closing more" {
   count = each(2, 3, 4)
   spread = half_closed().revised(even(600, 0, 40), :spread_forward).closed_through(10 * count)
   text = written(600, (20, 200), [100, 100, 200, 200], count)
-  expect json.encode(spread) == text and json.decode<Schedule>(text).periods == spread.periods
+  expect json.encode(spread) == with_settled(text, 2, 200)
+  expect json.encode(json.decode<Schedule>(text)) == json.encode(spread)
 }
 
 // Each of these adds up, and has the open periods that its origin gives.
@@ -132,10 +151,12 @@ test "a period that closed after spreading forward has to hold what that gave it
   text = json.encode(first_closed.revised(paused, :spread_forward).closed_through(30))
   expect json.decode<Schedule>(text).shares() == [100, 301, 0, 300]
 
+  // An old save shows by its origin which periods those are.
+  form = each(copy text, as_old_save(text))
   damaged = each(
-    text.replace(`"share":301`, `"share":1`).replace(`"share":0`, `"share":300`),  // Into a pause.
-    text.replace(`"share":0,"correction":0`, `"share":0,"correction":77`),
-    text.replace(`"share":301,"correction":0`, `"share":301,"correction":1`),
+    form.replace(`"share":301`, `"share":1`).replace(`"share":0`, `"share":300`),  // Into a pause.
+    form.replace(`"share":0,"correction":0`, `"share":0,"correction":77`),
+    form.replace(`"share":301,"correction":0`, `"share":301,"correction":1`),
   )
   expect json.decode<Schedule>(damaged) fails json.Error { .. }
 }
