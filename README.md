@@ -113,7 +113,10 @@ of calls.
 - `divided_at` accepts every boundary and every time in an open period, and `extended` accepts any
   ends that go on rising. Neither accepts anything else.
 - The fields that are saved of any schedule pass the checks below, and give that schedule back.
-  Those fields also read back unchanged from their JSON text.
+  Those fields also read back unchanged from their JSON text. Without `settled`, as in an older
+  save, they give the same terms and periods.
+- If a save's periods or closed count are edited and it's still read, each period that was open at
+  the last revision, and has kept its place and its span, has kept its share and its correction.
 - Every call ends, and none panics or overflows, as long as memory lasts.
 
 ## What's checked at run time
@@ -141,8 +144,8 @@ it's read. So the periods that are open then are covered from then on.
   format stays the same.
 - That the claims mean what was intended. Generated histories are compared with a slow model that
   shares no code with the package. They close, revise, restate the terms, divide, extend, and save
-  and read back. Their revised spans may start before the first period, or run into or past the
-  added ones.
+  and read back in either form, with each period damaged in turn. Their revised spans may start
+  before the first period, or run into or past the added ones.
 - A million periods, stretches and pauses go through every call in a few seconds (test/large.stet).
 - The example above runs in a program that has added the package, and `stet add` warns of no panic
   or endless loop (test/caller.sh).

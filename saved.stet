@@ -121,6 +121,43 @@ pub proof fn saved_schedule_reads_back(schedule: Schedule) {
   }
 }
 
+// Nor do they turn one away if it was saved in the old form.
+pub proof fn old_save_reads_back(schedule: Schedule) {
+  claim if schedule.stand_in() returns saved
+      and Schedule.from_stand_in(Saved { ..saved, settled: none }) returns read_back {
+    read_back is some(it)
+      and it.terms() == schedule.terms()
+      and it.periods == schedule.periods
+      and it.closed_count == schedule.closed_count
+  }
+
+  is_whole = schedule.plan.origin == (Origin { time: schedule.terms().span.start, total: 0 })
+  count = if is_whole { schedule.closed_count } else { schedule.settled_count }
+  prove every i in 0..count { schedule.boundaries[i] < schedule.boundaries[count] } by {
+    boundaries_keep_order(schedule.boundaries, i, count)
+  }
+
+  if schedule.stand_in() returns saved {
+    real_fields_are_restored(schedule, Saved { ..saved, settled: none }, count)
+  }
+}
+
+// Whatever is done to a save's periods and its closed count, no period that was open at the last
+// revision is read with another share or correction.
+pub proof fn damage_never_changes_a_period(
+  schedule: Schedule,
+  periods: List<Period>,
+  closed_count: Size,
+  i: Int,
+) {
+  require schedule.settled_count <= i < min(schedule.periods.size, periods.size)
+  require periods[i].span == schedule.periods[i].span
+  claim if schedule.stand_in() returns saved
+      and Schedule.from_stand_in(Saved { ..saved, periods, closed_count }) returns some(it) {
+    it.periods[i] == schedule.periods[i]
+  }
+}
+
 proof fn real_fields_are_restored(schedule: Schedule, saved: Saved, count: Size) {
   require is_saved_as(schedule, saved), settled_count_of(saved, schedule.boundaries) == count
   require schedule.settled_count <= count <= schedule.closed_count

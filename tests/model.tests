@@ -1,8 +1,9 @@
 // Runs generated histories against a slow model, which weighs each unit of time by itself and calls
 // none of the package's code.
 
+import json
 import prorate { Method, Period, Schedule, Span, Terms }
-import ./helpers { is_read_with, reloaded, span, stretch }
+import ./helpers { as_old_save, is_read_with, reloaded, span, stretch }
 
 // The world is small, so that spans, pauses and boundaries often meet.
 type Time = Int where -4 <= it <= 32
@@ -32,6 +33,7 @@ type Step =
   | divide(Time)
   | extend([Length?; 2])
   | save
+  | save_in_old_form
 
 // Returns terms whose span is inside 0..20.
 fn Draft.terms(self) -> Terms {
@@ -171,6 +173,14 @@ fn Model.after(self, step: Step) -> Model? {
     :extend(lengths) if lengths.any(length => length == 0) => return none
     :extend(lengths) => Model { ..self, boundaries: @boundaries + ends_after(last, lengths) }
     :save => self
+
+    // The old form shows only a spreading forward that didn't start from nothing.
+    :save_in_old_form
+      if @since == long_ago or (@since == @terms.span.start and @due_by(@since) == 0) => Model {
+        ..self,
+        checked_from: @closed.size,
+      }
+    :save_in_old_form => self
   }
 
   if next.is_possible() { next } else { none }
@@ -185,6 +195,7 @@ fn after(schedule: Schedule, step: Step) -> Schedule? {
     :divide(time) => schedule.divided_at(time)
     :extend(lengths) => schedule.extended(ends_after(last, lengths))
     :save => reloaded(schedule)
+    :save_in_old_form => json.decode<Schedule>(as_old_save(json.encode(schedule)))
   } catch _ {
     return none
   }
@@ -219,7 +230,7 @@ fn after_both(schedule: Schedule, model: Model, step: Step) -> (Schedule, Model)
   (actual, expected) = (try next, try next_model)
   expect actual.periods == expected.periods() and actual.closed_periods() == expected.closed
   expect actual.terms() == expected.terms and actual.boundaries == expected.boundaries
-  if step is :save { try_damage(actual, expected) }
+  if step is :save | :save_in_old_form { try_damage(actual, expected) }
   (actual, expected)
 }
 
@@ -258,7 +269,7 @@ test "every short history of chosen steps agrees with the model" {
   }
 
   var steps: List<Step> = [:close(7), :close(20), :divide(15), :extend([4, none]), :save]
-  steps.push(:restate(none, :spread_forward))
+  steps.extend([:restate(none, :spread_forward), :save_in_old_form])
   for method in Method.all {
     steps.push(:revise(Draft { ..draft, amount: 77 }, Reach { before_first: 3 }, method))
     steps.push(:revise(Draft { ..draft, amount: -503 }, Reach { past_last: -1 }, method))
