@@ -105,7 +105,6 @@ pub fn Curve.is_equivalent_to(self, other: Curve) -> Bool {
   var i = 0, j = 0
   spec var time = @terms.span.start
   while i < @pieces.size and j < other.pieces.size {
-    invariant 0 <= i <= @pieces.size and 0 <= j <= other.pieces.size
     invariant time == max(start_of(@terms, @pieces, i), start_of(other.terms, other.pieces, j))
     invariant if i < @pieces.size { time < @pieces[i].stretch.span.end }
     invariant if j < other.pieces.size { time < other.pieces[j].stretch.span.end }

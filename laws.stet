@@ -378,7 +378,7 @@ pub proof fn revising_stays_in_step(a: Schedule, b: Schedule, terms: Terms, meth
   // Both have a correction to spread, or neither has.
   equivalent_terms_are_due_alike(a.terms(), b.terms(), a.plan.origin, a.closed_until())
   open_correction_is_the_shortfall(a)
-  open_correction_is_the_shortfall(b)
+  open_correction_is_the_shortfall(b)  // Its shortfall is the same as a's.
   prove a.is_restated_by(terms, method) == b.is_restated_by(terms, method)
 }
 

@@ -74,10 +74,6 @@ pub fn Plan.restated(self, take curve: Curve) -> Plan {
   claim every time: Int { result.due_at(time) == @due_at(time) }
 
   proof equivalent_terms_weigh_the_same(curve.terms, @curve.terms, @origin.time)
-  proof equivalent_terms_weigh_the_same(curve.terms, @curve.terms, @curve.terms.span.end)
-  prove every time: Int { due(curve.terms, @origin, time) == @due_at(time) } by {
-    equivalent_terms_are_due_alike(curve.terms, @curve.terms, @origin, time)
-  }
 
   Plan { curve, origin: @origin, skipped_weight: @skipped_weight }
 }
@@ -106,9 +102,9 @@ pub proof fn equivalent_terms_are_due_alike(a: Terms, b: Terms, origin: Origin, 
   require a.is_equivalent_to(b)
   claim due(a, origin, time) == due(b, origin, time)
 
-  equivalent_terms_weigh_the_same(a, b, origin.time)
-  equivalent_terms_weigh_the_same(a, b, time)
-  equivalent_terms_weigh_the_same(a, b, a.span.end)
+  equivalent_terms_weigh_the_same(a, b, origin.time)  // The weight that's skipped.
+  equivalent_terms_weigh_the_same(a, b, time)         // The weight so far.
+  equivalent_terms_weigh_the_same(a, b, a.span.end)   // The whole weight.
 }
 
 pub proof fn all_is_due_by_the_end(plan: Plan, time: Int) {

@@ -133,9 +133,6 @@ pub proof fn old_save_reads_back(schedule: Schedule) {
 
   is_whole = schedule.plan.origin == (Origin { time: schedule.terms().span.start, total: 0 })
   count = if is_whole { schedule.closed_count } else { schedule.settled_count }
-  prove every i in 0..count { schedule.boundaries[i] < schedule.boundaries[count] } by {
-    boundaries_keep_order(schedule.boundaries, i, count)
-  }
 
   if schedule.stand_in() returns saved {
     real_fields_are_restored(schedule, Saved { ..saved, settled: none }, count)
