@@ -131,6 +131,7 @@ These limits remain:
   pause, or a change to their corrections.
 - A save has no checksum, so one that's replaced by another valid one can't be detected. An example
   is a `closed_count` that's lowered, though not to below what it was at the last revision.
+  Another is a save whose `settled` field is removed, which is then checked only as an older one is.
 
 A save's `settled` field says how many periods had closed at the last revision, and their total. An
 older save has no such field, and still reads. If it last spread forward, it's checked from there.
