@@ -18,6 +18,11 @@ pub spec fn can_spread(terms: Terms, origin: Origin) -> Bool {
     or origin.total == terms.amount
 }
 
+// Says that the plan spreads the whole amount over the whole span.
+pub spec fn Plan.is_whole(self) -> Bool {
+  @origin == (Origin { time: @curve.terms.span.start, total: 0 })
+}
+
 pub spec fn Plan.due_at(self, time: Int) -> Int { due(@curve.terms, @origin, time) }
 
 // The running total at `time`, by the rule that `Plan.due_by` has to follow.
@@ -76,6 +81,12 @@ pub fn Plan.restated(self, take curve: Curve) -> Plan {
   proof equivalent_terms_weigh_the_same(curve.terms, @curve.terms, @origin.time)
 
   Plan { curve, origin: @origin, skipped_weight: @skipped_weight }
+}
+
+// Says whether the plan can tell what was due by `time`. One that spreads forward knows the total
+// at its origin, and not how that came about.
+pub fn Plan.reaches(self, time: Int) -> Bool {
+  time >= @origin.time or @origin == (Origin { time: @curve.terms.span.start, total: 0 })
 }
 
 // Returns the running total at `time`, rounded to the nearest whole number.

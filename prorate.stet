@@ -276,6 +276,16 @@ pub fn Schedule.extended(self, ends: [Int]) -> Schedule fails Problem {
 
 pub fn Schedule.terms(self) -> read Terms { @plan.curve.terms }
 
+// Returns the rounded running total that a boundary at `date` would have, before any correction. It
+// refuses a date before the point that the schedule last spread forward from.
+pub fn Schedule.earned_by(self, date: Int) -> Int fails Problem {
+  claim succeeds == (@plan.is_whole() or date >= @plan.origin.time)
+  claim if succeeds { result == @plan.due_at(date) }
+
+  if not @plan.reaches(date) { fail :no_history(date, @plan.origin.time) }
+  @plan.due_by(date)
+}
+
 // Returns what each period receives, in order.
 pub fn Schedule.shares(self) -> List<Int> {
   claim result.size == @periods.size

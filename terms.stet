@@ -107,6 +107,7 @@ pub type Problem =
   | all_closed
   | not_in_open_period(Int)
   | too_large
+  | no_history(date: Int, since: Int)
 
 pub Problem is Shown {
   fn text(self) -> Text {
@@ -120,6 +121,7 @@ pub Problem is Shown {
       :all_closed => "every period is closed, so there's none to take the difference"
       :not_in_open_period(time) => "{time} isn't in an open period"
       :too_large => "a period's share or correction doesn't fit in an Int"
+      :no_history(date, since) => "spreading forward from {since} kept no history for {date}"
     }
   }
 }

@@ -10,10 +10,10 @@ pub fn stretch(start: Int, end: Int, weight: Weight) -> Stretch {
   Stretch { span: span(start, end), weight }
 }
 
-// Returns four periods of 10 units and 100 each, of which the first two are closed.
-pub fn half_closed() -> Schedule {
-  Schedule.new(even(400, 0, 40), [0, 10, 20, 30, 40]).closed_through(20)
-}
+// Returns four periods of 10 units and 100 each.
+pub fn plain() -> Schedule { Schedule.new(even(400, 0, 40), [0, 10, 20, 30, 40]) }
+
+pub fn half_closed() -> Schedule { plain().closed_through(20) }
 
 // Returns README.md's terms for an amount: January to April, with February paused. Days count from
 // the first of January.
@@ -26,6 +26,10 @@ pub fn fee_closed_through_february() -> Schedule {
 
 pub fn corrections(schedule: Schedule) -> List<Int> {
   schedule.periods.map(period => period.correction)
+}
+
+pub fn earnings(schedule: Schedule, dates: [Int]) -> List<Int> {
+  dates.map(date => schedule.earned_by(date))
 }
 
 pub fn reloaded(schedule: Schedule) -> Schedule { json.decode<Schedule>(json.encode(schedule)) }

@@ -13,6 +13,7 @@ test message {
   :all_closed                                  => "every period is closed, so there's none to take the difference"
   :not_in_open_period(5)                       => "5 isn't in an open period"
   :too_large                                   => "a period's share or correction doesn't fit in an Int"
+  :no_history(9, 10)                           => "spreading forward from 10 kept no history for 9"
 }
 
 test "bad terms are reported in the same way, whether they're new or revised" {
