@@ -1,4 +1,5 @@
-// Lemmas that show that laying a schedule's own plan out again never overflows. None of it runs.
+// Lemmas that show that laying a schedule's own timeline out again never overflows. None of it
+// runs.
 
 part of prorate
 
@@ -7,9 +8,7 @@ spec fn Schedule.fits_between(self, boundaries: [Int], first: Int) -> Bool {
   0 <= first < boundaries.size
     and first <= @periods.size
     and shares_fit(
-      @plan.curve.terms,
-      @plan.origin,
-      boundaries[first..],
+      @timeline.totals_at(boundaries[first..]),
       @periods[..first].sum(period => period.share),
     )
 }
@@ -24,14 +23,14 @@ proof fn own_shares_fit(schedule: Schedule, first: Int) {
     prove schedule.periods[..first + 1].sum(period => period.share)
       == given + schedule.periods[first].share
     prove schedule.periods[first].correction
-      == schedule.plan.due_at(schedule.boundaries[first]) - given
+      == schedule.timeline.due_at(schedule.boundaries[first]) - given
     prove every i in first + 1..schedule.periods.size {
       schedule.periods[i].share
-        == schedule.plan.due_at(schedule.boundaries[i + 1])
-          - schedule.plan.due_at(schedule.boundaries[i])
+        == schedule.timeline.due_at(schedule.boundaries[i + 1])
+          - schedule.timeline.due_at(schedule.boundaries[i])
     }
   } else {
-    all_is_due_by_the_end(schedule.plan, schedule.boundaries[first])
+    all_is_due_by_the_end(schedule.timeline.first(), schedule.boundaries[first])
   }
 }
 
@@ -43,8 +42,8 @@ proof fn divided_shares_fit(schedule: Schedule, index: Int, time: Int, divided: 
   claim are_rising(divided) and schedule.fits_between(divided, schedule.closed_count)
 
   own_shares_fit(schedule, schedule.closed_count)
-  due_moves_one_way(schedule.plan, schedule.boundaries[index - 1], time)
-  due_moves_one_way(schedule.plan, time, schedule.boundaries[index])
+  due_moves_one_way(schedule.timeline.first(), schedule.boundaries[index - 1], time)
+  due_moves_one_way(schedule.timeline.first(), time, schedule.boundaries[index])
 }
 
 // The whole amount is due by the last boundary, so the new periods have nothing to hold.
@@ -57,9 +56,9 @@ proof fn extended_shares_fit(schedule: Schedule, ends: [Int]) {
   all = schedule.boundaries + ends
   if are_rising(all) {
     prove every i in schedule.periods.size..all.size {
-      schedule.plan.due_at(all[i]) == schedule.plan.curve.terms.amount
+      schedule.timeline.due_at(all[i]) == schedule.timeline.last().curve.terms.amount
     } by {
-      all_is_due_by_the_end(schedule.plan, all[i])
+      all_is_due_by_the_end(schedule.timeline.first(), all[i])
     }
   }
 }

@@ -45,8 +45,10 @@ pub proof fn paused_period_gets_only_its_correction(schedule: Schedule, i: Int) 
 // After spreading forward, it has no correction either. An origin at the start of the span with a
 // total of 0 could also be a catch-up's.
 pub proof fn pause_stays_empty_after_spreading_forward(schedule: Schedule, i: Int) {
-  require schedule.plan.origin != (Origin { time: schedule.terms().span.start, total: 0 })
-  require 0 <= i < schedule.closed_count, schedule.boundaries[i] >= schedule.plan.origin.time
+  require schedule.timeline.first().origin
+    != (Origin { time: schedule.terms().span.start, total: 0 })
+  require 0 <= i < schedule.closed_count,
+    schedule.boundaries[i] >= schedule.timeline.first().origin.time
   require every time in schedule.periods[i].span.start..schedule.periods[i].span.end {
     schedule.terms().is_idle_at(time)
   }
@@ -71,7 +73,7 @@ pub proof fn new_schedule_never_drifts(terms: Terms, boundaries: [Int], i: Int) 
   }
 
   if Schedule.new(terms, boundaries) returns schedule {
-    due_is_fair(schedule.plan, boundaries[i + 1])
+    due_is_fair(schedule.timeline.first(), boundaries[i + 1])
   }
 }
 
@@ -82,15 +84,17 @@ pub proof fn charge_never_becomes_a_credit(terms: Terms, boundaries: [Int], i: I
   }
 
   if Schedule.new(terms, boundaries) returns schedule {
-    due_moves_one_way(schedule.plan, boundaries[i], boundaries[i + 1])
+    due_moves_one_way(schedule.timeline.first(), boundaries[i], boundaries[i + 1])
   }
 }
 
 // Says that every period, closed or open, has what the whole plan gives it.
 spec fn Schedule.is_unrevised(self) -> Bool {
-  @plan.origin == (Origin { time: @plan.curve.terms.span.start, total: 0 })
-    and @plan.curve.terms.span.start >= @boundaries[0]
-    and every i in 0..@periods.size { @periods[i].correction == 0 and follows(@plan, @periods[i]) }
+  @timeline.first().origin == (Origin { time: @timeline.first().curve.terms.span.start, total: 0 })
+    and @timeline.first().curve.terms.span.start >= @boundaries[0]
+    and every i in 0..@periods.size {
+      @periods[i].correction == 0 and follows(@timeline, @periods[i])
+    }
 }
 
 // The next four laws show that both of those still hold after closing, dividing, extending and
@@ -114,9 +118,9 @@ pub proof fn unchanged_terms_leave_it_unrevised(schedule: Schedule, terms: Terms
   claim if schedule.revised(terms, :spread_forward) returns again { again.is_unrevised() }
 
   prove every time: Int {
-    due(terms, schedule.plan.origin, time) == schedule.plan.due_at(time)
+    due(terms, schedule.timeline.first().origin, time) == schedule.timeline.due_at(time)
   } by {
-    equivalent_terms_are_due_alike(terms, schedule.terms(), schedule.plan.origin, time)
+    equivalent_terms_are_due_alike(terms, schedule.terms(), schedule.timeline.first().origin, time)
   }
 }
 
@@ -135,19 +139,19 @@ pub proof fn unrevised_schedule_is_fair(schedule: Schedule, i: Int) {
   )
 
   unrevised_total_is_due(schedule, i + 1)
-  due_moves_one_way(schedule.plan, schedule.boundaries[i], schedule.boundaries[i + 1])
+  due_moves_one_way(schedule.timeline.first(), schedule.boundaries[i], schedule.boundaries[i + 1])
 }
 
 proof fn unrevised_total_is_due(schedule: Schedule, count: Int) {
   require schedule.is_unrevised(), 0 <= count <= schedule.periods.size
-  claim schedule.running_total(count) == schedule.plan.due_at(schedule.boundaries[count])
+  claim schedule.running_total(count) == schedule.timeline.due_at(schedule.boundaries[count])
   decreases count
 
   if count > 0 { unrevised_total_is_due(schedule, count - 1) }
 }
 
 proof fn relaying_leaves_it_unrevised(earlier: Schedule, later: Schedule) {
-  require earlier.is_unrevised(), identical(later.plan, earlier.plan)
+  require earlier.is_unrevised(), identical(later.timeline, earlier.timeline)
   require later.closed_periods() == earlier.closed_periods(),
     later.boundaries[0] == earlier.boundaries[0]
   claim later.is_unrevised()
@@ -175,8 +179,10 @@ pub proof fn refund_mirrors_its_charge(charge: Terms, refund: Terms, boundaries:
   if Schedule.new(charge, boundaries) returns a and Schedule.new(refund, boundaries) returns b {
     new_schedule_is_unrevised(charge, boundaries)
     new_schedule_is_unrevised(refund, boundaries)
-    prove a.periods[i].share == a.plan.due_at(boundaries[i + 1]) - a.plan.due_at(boundaries[i])
-    prove b.periods[i].share == b.plan.due_at(boundaries[i + 1]) - b.plan.due_at(boundaries[i])
+    prove a.periods[i].share
+      == a.timeline.due_at(boundaries[i + 1]) - a.timeline.due_at(boundaries[i])
+    prove b.periods[i].share
+      == b.timeline.due_at(boundaries[i + 1]) - b.timeline.due_at(boundaries[i])
   }
 }
 
@@ -202,8 +208,8 @@ pub proof fn correction_is_what_the_closed_periods_missed(schedule: Schedule) {
       schedule.boundaries[schedule.closed_count],
     )
 
-  if schedule.plan.origin == (Origin { time: terms.span.start, total: 0 }) {
-    due_is_fair(schedule.plan, schedule.boundaries[schedule.closed_count])
+  if schedule.timeline.first().origin == (Origin { time: terms.span.start, total: 0 }) {
+    due_is_fair(schedule.timeline.first(), schedule.boundaries[schedule.closed_count])
   }
 }
 
@@ -220,7 +226,7 @@ pub proof fn catching_up_is_as_if_from_the_start(schedule: Schedule, terms: Term
   }
 
   if schedule.revised(terms, :catch_up) returns revised {
-    due_is_fair(revised.plan, schedule.boundaries[i + 1])
+    due_is_fair(revised.timeline.first(), schedule.boundaries[i + 1])
   }
 }
 
@@ -241,7 +247,7 @@ pub proof fn spreading_forward_divides_what_is_left(schedule: Schedule, terms: T
 
   if schedule.revised(terms, :spread_forward) returns revised {
     prove schedule.closed_until() <= schedule.boundaries[i + 1]
-    due_is_fair(revised.plan, schedule.boundaries[i + 1])
+    due_is_fair(revised.timeline.first(), schedule.boundaries[i + 1])
   }
 }
 
@@ -335,8 +341,7 @@ pub proof fn ordinary_revision_is_accepted(
 // Says that two schedules have equivalent terms and the same books, whatever their other
 // boundaries.
 spec fn are_in_step(a: Schedule, b: Schedule) -> Bool {
-  a.plan.curve.terms.is_equivalent_to(b.plan.curve.terms)
-    and a.plan.origin == b.plan.origin
+  a.timeline.is_equivalent_to(b.timeline)
     and a.closed_until() == b.closed_until()
     and a.running_total(a.closed_count) == b.running_total(b.closed_count)
 }
@@ -350,8 +355,18 @@ pub proof fn schedules_in_step_agree(a: Schedule, b: Schedule, i: Int, j: Int) {
   require a.periods[i].span == b.periods[j].span
   claim a.periods[i] == b.periods[j]
 
-  equivalent_terms_are_due_alike(a.terms(), b.terms(), a.plan.origin, a.periods[i].span.start)
-  equivalent_terms_are_due_alike(a.terms(), b.terms(), a.plan.origin, a.periods[i].span.end)
+  equivalent_terms_are_due_alike(
+    a.terms(),
+    b.terms(),
+    a.timeline.first().origin,
+    a.periods[i].span.start,
+  )
+  equivalent_terms_are_due_alike(
+    a.terms(),
+    b.terms(),
+    a.timeline.first().origin,
+    a.periods[i].span.end,
+  )
 }
 
 pub proof fn new_schedules_are_in_step(terms: Terms, coarse: [Int], fine: [Int]) {
@@ -376,7 +391,7 @@ pub proof fn revising_stays_in_step(a: Schedule, b: Schedule, terms: Terms, meth
   }
 
   // Both have a correction to spread, or neither has.
-  equivalent_terms_are_due_alike(a.terms(), b.terms(), a.plan.origin, a.closed_until())
+  equivalent_terms_are_due_alike(a.terms(), b.terms(), a.timeline.first().origin, a.closed_until())
   open_correction_is_the_shortfall(a)
   open_correction_is_the_shortfall(b)  // Its shortfall is the same as a's.
   prove a.is_restated_by(terms, method) == b.is_restated_by(terms, method)
@@ -385,10 +400,10 @@ pub proof fn revising_stays_in_step(a: Schedule, b: Schedule, terms: Terms, meth
 proof fn open_correction_is_the_shortfall(schedule: Schedule) {
   claim schedule.has_open_correction()
     == (schedule.running_total(schedule.closed_count)
-      != schedule.plan.due_at(schedule.closed_until()))
+      != schedule.timeline.due_at(schedule.closed_until()))
 
   if schedule.closed_count == schedule.periods.size {
-    all_is_due_by_the_end(schedule.plan, schedule.closed_until())
+    all_is_due_by_the_end(schedule.timeline.first(), schedule.closed_until())
   }
 }
 
@@ -401,7 +416,12 @@ pub proof fn closing_stays_in_step(a: Schedule, b: Schedule, a_time: Int, b_time
   if a.closed_through(a_time) returns new_a and b.closed_through(b_time) returns new_b {
     boundaries_keep_order(a.boundaries, a.closed_count, new_a.closed_count)
     boundaries_keep_order(b.boundaries, b.closed_count, new_b.closed_count)
-    equivalent_terms_are_due_alike(a.terms(), b.terms(), a.plan.origin, new_a.closed_until())
+    equivalent_terms_are_due_alike(
+      a.terms(),
+      b.terms(),
+      a.timeline.first().origin,
+      new_a.closed_until(),
+    )
   }
 }
 
@@ -476,8 +496,8 @@ pub proof fn added_periods_get_nothing(schedule: Schedule, ends: [Int], i: Int) 
   if schedule.extended(ends) returns extended {
     extending_stays_in_step(schedule, ends)
     boundaries_keep_order(extended.boundaries, schedule.periods.size, i)
-    all_is_due_by_the_end(extended.plan, extended.boundaries[i])
-    all_is_due_by_the_end(extended.plan, extended.boundaries[i + 1])
+    all_is_due_by_the_end(extended.timeline.first(), extended.boundaries[i])
+    all_is_due_by_the_end(extended.timeline.first(), extended.boundaries[i + 1])
   }
 }
 

@@ -23,6 +23,8 @@ pub spec fn Plan.is_whole(self) -> Bool {
   @origin == (Origin { time: @curve.terms.span.start, total: 0 })
 }
 
+pub spec fn Plan.knows(self, time: Int) -> Bool { @is_whole() or time >= @origin.time }
+
 pub spec fn Plan.due_at(self, time: Int) -> Int { due(@curve.terms, @origin, time) }
 
 // The running total at `time`, by the rule that `Plan.due_by` has to follow.
@@ -86,6 +88,8 @@ pub fn Plan.restated(self, take curve: Curve) -> Plan {
 // Says whether the plan can tell what was due by `time`. One that spreads forward knows the total
 // at its origin, and not how that came about.
 pub fn Plan.reaches(self, time: Int) -> Bool {
+  claim result == @knows(time)
+
   time >= @origin.time or @origin == (Origin { time: @curve.terms.span.start, total: 0 })
 }
 

@@ -17,6 +17,7 @@ import ./plan {
   equivalent_terms_are_due_alike,
 }
 import ./terms { steady_weight_multiplies, weight_is_at_most_the_whole }
+import ./timeline { Timeline }
 
 pub type Span = terms.Span
 pub type Weight = terms.Weight
@@ -25,7 +26,7 @@ pub type Terms = terms.Terms
 pub type Problem = terms.Problem
 
 // `share` is all that the period receives. `correction` is the part of it that makes up for closed
-// periods, after a revision that caught up.
+// periods, after a revision that caught up or a change that's dated in closed time.
 pub data Period is Json { span: Span, share: Int, correction: Int = 0 }
 
 // How a revision makes up for closed periods that the new terms would have given other shares.
@@ -33,38 +34,45 @@ pub data Period is Json { span: Span, share: Int, correction: Int = 0 }
 // - `spread_forward` divides what's left of the amount by the weight that's left in the span.
 pub type Method = catch_up | spread_forward
 
+// Terms that apply from a date on. Their amount is the total for the whole contract.
+pub data Change { date: Int, terms: Terms }
+
 // The first `closed_count` periods are closed, and the rest are open. The first `settled_count` had
-// already closed at the last revision, so the plan can't vouch for them.
+// already closed at the last revision, or when a change was last added or dropped, so the timeline
+// can't vouch for them. The first `origin_count` had closed when its first plan was made.
 pub type Schedule {
-  plan: Plan,
+  timeline: Timeline,
   pub readonly boundaries: List<Int>,
   pub readonly periods: List<Period>,
   pub readonly closed_count: Size,
   settled_count: Size,
+  origin_count: Size,
 }
-  claim @settled_count <= @closed_count <= @periods.size and @periods.size == @boundaries.size - 1
+  claim @origin_count <= @settled_count <= @closed_count <= @periods.size
+  claim @periods.size == @boundaries.size - 1
   claim are_rising(@boundaries) and are_between(@periods, @boundaries)
-  claim @plan.curve.terms.span.end <= @boundaries[@periods.size]
+  claim @timeline.ends_by(@boundaries[@periods.size])
 
   // Adding up the shares in order never overflows, in `closed_total` or in a caller's code.
   claim totals_fit(@periods)
 
   // The periods add up to the current amount.
-  claim @periods.sum(period => period.share) == @plan.curve.terms.amount
+  claim @periods.sum(period => period.share) == @timeline.last().curve.terms.amount
 
-  // Every period after the settled ones, closed or open, holds what the plan gave it.
-  claim are_planned(@plan, @boundaries, @periods, @settled_count)
+  // Every period after the settled ones, closed or open, holds what the timeline gave it.
+  claim are_planned(@timeline, @boundaries, @periods, @settled_count)
 
-  // The plan starts where a revision could have started it, even in a schedule that was read back.
-  claim is_anchored(@plan, @boundaries, @periods[..@settled_count])
+  // The timeline starts where a revision could have started it, even in a schedule that was read
+  // back.
+  claim is_anchored(@timeline.first(), @boundaries, @periods[..@origin_count])
 
-// Says that the running total at the end of each period from `first` on is the plan's, and that
+// Says that the running total at the end of each period from `first` on is the timeline's, and that
 // only the first of them can have a correction. Apart from that, a period's share depends only on
-// the plan and its own span.
-spec fn are_planned(plan: Plan, boundaries: [Int], periods: [Period], first: Int) -> Bool {
+// the timeline and its own span.
+spec fn are_planned(timeline: Timeline, boundaries: [Int], periods: [Period], first: Int) -> Bool {
   0 <= first <= periods.size < boundaries.size and every i in first..periods.size {
-    periods[..i + 1].sum(period => period.share) == plan.due_at(boundaries[i + 1])
-      and follows(plan, periods[i])
+    periods[..i + 1].sum(period => period.share) == timeline.due_at(boundaries[i + 1])
+      and follows(timeline, periods[i])
       and (i == first or periods[i].correction == 0)
   }
 }
@@ -72,7 +80,7 @@ spec fn are_planned(plan: Plan, boundaries: [Int], periods: [Period], first: Int
 // Says that the plan spreads the whole amount over the whole span, or else that it spreads forward
 // from the running total at the end of the settled periods.
 spec fn is_anchored(plan: Plan, boundaries: [Int], settled: [Period]) -> Bool {
-  if plan.origin == (Origin { time: plan.curve.terms.span.start, total: 0 }) { return true }
+  if plan.is_whole() { return true }
   settled.size < boundaries.size
     and plan.origin.time == boundaries[settled.size]
     and plan.origin.total == settled.sum(period => period.share)
@@ -82,8 +90,15 @@ spec fn is_anchored(plan: Plan, boundaries: [Int], settled: [Period]) -> Bool {
 // correction to spread.
 spec fn Schedule.is_restated_by(self, terms: Terms, method: Method) -> Bool {
   method == :spread_forward
-    and terms.is_equivalent_to(@plan.curve.terms)
+    and terms.is_equivalent_to(@timeline.last().curve.terms)
     and every i in @closed_count..@periods.size { @periods[i].correction == 0 }
+}
+
+// Says that two schedules have had the same revisions and changes.
+spec fn Schedule.has_history_of(self, other: Schedule) -> Bool {
+  identical(@timeline, other.timeline)
+    and @settled_count == other.settled_count
+    and @origin_count == other.origin_count
 }
 
 spec fn origin_for(schedule: Schedule, terms: Terms, method: Method) -> Origin {
@@ -93,11 +108,22 @@ spec fn origin_for(schedule: Schedule, terms: Terms, method: Method) -> Origin {
   }
 }
 
-// Says that the correction and each open share would fit in an Int. `open` has the boundaries of
-// the open periods, and `given` is what the closed ones hold.
-spec fn shares_fit(terms: Terms, origin: Origin, open: [Int], given: Int) -> Bool {
-  open.size > 0 and fits(due(terms, origin, open[0]) - given) and every i in 1..open.size {
-    fits(due(terms, origin, open[i]) - if i == 1 { given } else { due(terms, origin, open[i - 1]) })
+// Says that the correction and each open share would fit in an Int. `totals` has what's due at each
+// boundary of the open periods, and `given` is what the closed ones hold.
+spec fn shares_fit(totals: [Int], given: Int) -> Bool {
+  totals.size > 0 and fits(totals[0] - given) and every i in 1..totals.size {
+    fits(totals[i] - if i == 1 { given } else { totals[i - 1] })
+  }
+}
+
+// Says that both parts of the open period that holds `time` would fit in an Int. They may not if a
+// change turns the running total back inside it.
+spec fn Schedule.parts_fit(self, time: Int) -> Bool {
+  every i in @closed_count..@periods.size {
+    if @boundaries[i] < time < @boundaries[i + 1] {
+      fits(@timeline.due_at(time) - @running_total(i))
+        and fits(@running_total(i + 1) - @timeline.due_at(time))
+    }
   }
 }
 
@@ -117,8 +143,9 @@ spec fn are_between(periods: [Period], boundaries: [Int]) -> Bool {
   }
 }
 
-spec fn follows(plan: Plan, period: Period) -> Bool {
-  period.share - period.correction == plan.due_at(period.span.end) - plan.due_at(period.span.start)
+spec fn follows(timeline: Timeline, period: Period) -> Bool {
+  period.share - period.correction
+    == timeline.due_at(period.span.end) - timeline.due_at(period.span.start)
 }
 
 // Spreads an amount over the periods between `boundaries`, which have to rise and cover its span.
@@ -128,7 +155,8 @@ pub fn Schedule.new(take terms: Terms, boundaries: [Int]) -> Schedule fails Prob
   }
 
   claim if succeeds {
-    result.plan.origin == (Origin { time: terms.span.start, total: 0 })
+    result.timeline.plans.size == 1
+      and result.timeline.first().is_whole()
       and result.settled_count == 0
   }
 
@@ -140,7 +168,7 @@ pub fn Schedule.new(take terms: Terms, boundaries: [Int]) -> Schedule fails Prob
       and terms.span.end <= boundaries[boundaries.size - 1]
       and (terms.amount == 0 or terms.weight_before(terms.span.end) > 0))
 
-  schedule = lay_out(Plan.whole(Curve.new(terms)), boundaries, [], 0)
+  schedule = lay_out(Timeline.of(Plan.whole(Curve.new(terms))), boundaries, [], 0, 0)
   if schedule.terms().span.start < boundaries[0] { fail :span_not_covered }
   schedule
 }
@@ -155,17 +183,12 @@ pub fn Schedule.closed_through(take self, time: Int) -> Schedule {
   var count = @closed_count
   while count < @periods.size and @periods[count].span.end <= time { count += 1 }
 
-  // The new closed total is one of the plan's running totals, so it fits in an Int.
-  proof if count > @closed_count {
-    due_moves_one_way(@plan, @boundaries[count], @boundaries[count])
-  }
-
   Schedule { ..self, closed_count: count }
 }
 
-// Returns a schedule for new terms, with the same closed periods. Spreading forward changes no
-// period if the amount, the span and the weights are unchanged, and no open period has a
-// correction.
+// Returns a schedule for new terms, with the same closed periods and no dated changes. Spreading
+// forward changes no period and drops no change if the amount, the span and the weights are
+// unchanged, and no open period has a correction.
 pub fn Schedule.revised(self, take terms: Terms, method: Method) -> Schedule fails Problem {
   claim if succeeds {
     result.closed_periods() == @closed_periods() and result.terms() == terms
@@ -174,12 +197,17 @@ pub fn Schedule.revised(self, take terms: Terms, method: Method) -> Schedule fai
   claim if succeeds { result.boundaries == @boundaries }
 
   spec is_restated = @is_restated_by(old terms, method)
-  claim if succeeds {
-    result.plan.origin == if is_restated { @plan.origin } else { origin_for(self, terms, method) }
+  claim if succeeds and not is_restated {
+    result.timeline.plans.size == 1
+      and result.timeline.first().origin == origin_for(self, terms, method)
+      and result.settled_count == @closed_count
+      and result.origin_count == @closed_count
   }
 
-  claim if succeeds and not is_restated { result.settled_count == @closed_count }
-  claim if succeeds and is_restated { identical(result, Schedule { ..self, plan: result.plan }) }
+  claim if succeeds and is_restated {
+    result.timeline.is_equivalent_to(@timeline)
+      and identical(result, Schedule { ..self, timeline: result.timeline })
+  }
 
   // Nothing is refused without one of these reasons.
   claim if is_restated { succeeds == terms.is_well_formed() }
@@ -190,9 +218,9 @@ pub fn Schedule.revised(self, take terms: Terms, method: Method) -> Schedule fai
         and terms.span.end <= @boundaries[@periods.size]
         and (@closed_count < @periods.size or terms.amount == @closed_total())
         and shares_fit(
-          terms,
-          origin_for(self, terms, method),
-          @boundaries[@closed_count..],
+          @boundaries[@closed_count..].map(
+            time => due(terms, origin_for(self, terms, method), time)
+          ),
           @closed_total(),
         ))
   }
@@ -202,8 +230,8 @@ pub fn Schedule.revised(self, take terms: Terms, method: Method) -> Schedule fai
   // A new origin would round what's left afresh, and that moves shares.
   if method == :spread_forward
       and not @has_open_correction()
-      and curve.is_equivalent_to(@plan.curve) {
-    return Schedule { ..copy self, plan: @plan.restated(curve) }
+      and curve.is_equivalent_to(@timeline.last().curve) {
+    return Schedule { ..copy self, timeline: @timeline.restated(curve) }
   }
 
   plan = match method {
@@ -211,7 +239,22 @@ pub fn Schedule.revised(self, take terms: Terms, method: Method) -> Schedule fai
     :spread_forward => Plan.from(Origin { time: @closed_until(), total: @closed_total() }, curve)
   }
 
-  lay_out(plan, @boundaries, @closed_periods(), @closed_count)
+  lay_out(Timeline.of(plan), @boundaries, @closed_periods(), @closed_count, @closed_count)
+}
+
+// Returns a schedule in which what was earned by `date` stands, and the rest of the new amount is
+// spread by the new terms' weight from then on. It drops any changes that are dated on or after
+// `date`, and adds none if the terms are unchanged from those in force.
+pub fn Schedule.changed_from(self, date: Int, take terms: Terms) -> Schedule fails Problem {
+  timeline = @timeline.changed_from(date, Curve.new(terms))
+
+  // If no change was dropped or added, this isn't a revision.
+  count = @timeline.plans.size
+  if @timeline.count_before(date) == count - 1 and timeline.plans.size == count {
+    return Schedule { ..copy self, timeline }
+  }
+
+  lay_out(timeline, @boundaries, @closed_periods(), @closed_count, @origin_count)
 }
 
 // Returns the schedule with an open period divided in two at `time`. The first part keeps any
@@ -221,14 +264,12 @@ pub fn Schedule.divided_at(self, time: Int) -> Schedule fails Problem {
     result.closed_periods() == @closed_periods() and result.terms() == @terms()
   }
 
-  // Any time in an open period is accepted, however large the shares are.
-  claim succeeds
-    == (@boundaries.has(time) or @boundaries[@closed_count] < time < @boundaries[@periods.size])
+  // With no changes, any time in an open period is accepted, however large the shares are.
+  spec is_open = @boundaries[@closed_count] < time < @boundaries[@periods.size]
+  claim succeeds == (@boundaries.has(time) or (is_open and @parts_fit(time)))
+  claim if is_open and @timeline.plans.size == 1 { succeeds }
 
-  claim if succeeds {
-    identical(result.plan, @plan) and result.settled_count == @settled_count
-  }
-
+  claim if succeeds { result.has_history_of(self) }
   claim if succeeds and @boundaries.has(time) { identical(result, self) }
   claim if succeeds and not @boundaries.has(time) {
     any i in @closed_count + 1..@boundaries.size {
@@ -253,37 +294,38 @@ pub fn Schedule.divided_at(self, time: Int) -> Schedule fails Problem {
   var boundaries = copy @boundaries
   boundaries.insert(index, time)
   proof divided_shares_fit(self, index, time, boundaries)
-  lay_out(copy @plan, boundaries, @closed_periods(), @settled_count)
+  lay_out(copy @timeline, boundaries, @closed_periods(), @settled_count, @origin_count)
 }
 
 // Returns the schedule with more periods after its last, which end at `ends`. They get nothing
-// until a revision lengthens the span or needs an open period for its correction.
+// until a revision or a change lengthens the span, or needs an open period for its correction.
 pub fn Schedule.extended(self, ends: [Int]) -> Schedule fails Problem {
   claim if succeeds {
     result.closed_periods() == @closed_periods() and result.terms() == @terms()
   }
 
   claim if succeeds { result.boundaries == @boundaries + ends }
-  claim if succeeds {
-    identical(result.plan, @plan) and result.settled_count == @settled_count
-  }
-
+  claim if succeeds { result.has_history_of(self) }
   claim succeeds == are_rising(@boundaries + ends)
 
   proof extended_shares_fit(self, ends)
-  lay_out(copy @plan, @boundaries + ends, @closed_periods(), @settled_count)
+  lay_out(copy @timeline, @boundaries + ends, @closed_periods(), @settled_count, @origin_count)
 }
 
-pub fn Schedule.terms(self) -> read Terms { @plan.curve.terms }
+pub fn Schedule.terms(self) -> read Terms { @timeline.last().curve.terms }
+
+// Returns the dated changes that stand, in order.
+pub fn Schedule.changes(self) -> List<Change> {
+  @timeline.plans[1..].map(plan => Change { date: plan.origin.time, terms: plan.curve.terms })
+}
 
 // Returns the rounded running total that a boundary at `date` would have, before any correction. It
 // refuses a date before the point that the schedule last spread forward from.
 pub fn Schedule.earned_by(self, date: Int) -> Int fails Problem {
-  claim succeeds == (@plan.is_whole() or date >= @plan.origin.time)
-  claim if succeeds { result == @plan.due_at(date) }
+  claim succeeds == @timeline.first().knows(date)
+  claim if succeeds { result == @timeline.due_at(date) }
 
-  if not @plan.reaches(date) { fail :no_history(date, @plan.origin.time) }
-  @plan.due_by(date)
+  @timeline.earned_by(date)
 }
 
 // Returns what each period receives, in order.
@@ -321,25 +363,31 @@ fn Schedule.has_open_correction(self) -> Bool {
 }
 
 // Every share is worked out here. It keeps the closed periods, and gives each open one what it
-// takes to bring the running total up to the plan's.
-fn lay_out(take plan: Plan, boundaries: [Int], closed: [Period], settled_count: Size) -> Schedule
-    fails Problem {
+// takes to bring the running total up to the timeline's.
+fn lay_out(
+  take timeline: Timeline,
+  boundaries: [Int],
+  closed: [Period],
+  settled_count: Size,
+  origin_count: Size,
+) -> Schedule fails Problem {
   proved require totals_fit(closed)
   proved require are_between(closed, boundaries) or closed.size == 0
-  proved require settled_count <= closed.size
-  proved require closed.size == 0 or are_planned(plan, boundaries, closed, settled_count)
-  proved require is_anchored(plan, boundaries, closed[..settled_count])
+  proved require origin_count <= settled_count <= closed.size
+  proved require closed.size == 0 or are_planned(timeline, boundaries, closed, settled_count)
+  proved require is_anchored(timeline.first(), boundaries, closed[..origin_count])
   spec given = closed.sum(period => period.share)
   claim succeeds
     == (are_rising(boundaries)
-      and plan.curve.terms.span.end <= boundaries[boundaries.size - 1]
-      and (closed.size < boundaries.size - 1 or given == plan.curve.terms.amount)
-      and shares_fit(plan.curve.terms, plan.origin, boundaries[closed.size..], given))
+      and timeline.ends_by(boundaries[boundaries.size - 1])
+      and (closed.size < boundaries.size - 1 or given == timeline.last().curve.terms.amount)
+      and shares_fit(timeline.totals_at(boundaries[closed.size..]), given))
 
   claim if succeeds {
-    identical(result.plan, plan)
+    identical(result.timeline, timeline)
       and result.boundaries == boundaries
       and result.settled_count == settled_count
+      and result.origin_count == origin_count
   }
 
   claim if succeeds {
@@ -347,32 +395,33 @@ fn lay_out(take plan: Plan, boundaries: [Int], closed: [Period], settled_count: 
   }
 
   check_boundaries(boundaries)
-  if plan.curve.terms.span.end > boundaries[boundaries.size - 1] { fail :span_not_covered }
+  if not timeline.ends_by(boundaries[boundaries.size - 1]) { fail :span_not_covered }
 
   var periods = copy closed, total = total_of(closed)
-  if closed.size == boundaries.size - 1 and total != plan.curve.terms.amount { fail :all_closed }
+  if closed.size == boundaries.size - 1 and total != timeline.last().curve.terms.amount {
+    fail :all_closed
+  }
 
-  var correction = difference(plan.due_by(boundaries[closed.size]), total)
+  var correction = difference(timeline.due_by(boundaries[closed.size]), total)
   for i in closed.size..boundaries.size - 1 {
     invariant periods.size == i
       and periods[..closed.size] == closed
       and are_between(periods, boundaries)
-    invariant are_planned(plan, boundaries, periods, settled_count)
+    invariant are_planned(timeline, boundaries, periods, settled_count)
 
-    // The total falls short of the plan by just the correction that hasn't been placed yet.
+    // The total falls short of the timeline by just the correction that hasn't been placed yet.
     invariant total == periods.sum(period => period.share)
-    invariant total + correction == plan.due_at(boundaries[i])
-    invariant total == if i == closed.size { given } else { plan.due_at(boundaries[i]) }
+    invariant total + correction == timeline.due_at(boundaries[i])
+    invariant total == if i == closed.size { given } else { timeline.due_at(boundaries[i]) }
 
     span = Span { start: boundaries[i], end: boundaries[i + 1] }
-    due_by_end = plan.due_by(span.end)
-    proof due_moves_one_way(plan, span.start, span.end)
+    due_by_end = timeline.due_by(span.end)
     periods.push(Period { span, share: difference(due_by_end, total), correction })
     total = due_by_end
     correction = 0
   }
 
-  Schedule { plan, boundaries, periods, closed_count: closed.size, settled_count }
+  Schedule { timeline, boundaries, periods, closed_count: closed.size, settled_count, origin_count }
 }
 
 fn total_of(periods: [Period]) -> Int {
@@ -383,7 +432,7 @@ fn total_of(periods: [Period]) -> Int {
 
 fn wide_total_of(periods: [Period]) -> i128 { periods.sum(period => i128(period.share)) }
 
-// This can only overflow after a revision, between huge totals of opposite signs.
+// This can only overflow after a revision or a change, between huge totals of opposite signs.
 fn difference(owed: Int, total: Int) -> Int fails Problem {
   owed.checked_sub(total) else fail :too_large
 }

@@ -20,8 +20,8 @@ pub Schedule is StandIn {
   fn stand_in(self) -> Saved {
     settled = Settled { count: @settled_count, total: total_of(@periods[..@settled_count]) }
     Saved {
-      terms: @terms(),
-      origin: @plan.origin,
+      terms: @timeline.first().curve.terms,
+      origin: @timeline.first().origin,
       periods: @periods,
       closed_count: @closed_count,
       settled,
@@ -47,7 +47,7 @@ fn restore(saved: Saved) -> Schedule? {
   plan = Plan.from(saved.origin, Curve.new(saved.terms)) catch _ { return none }
   if not has_real_origin(plan, boundaries, settled) { return none }
 
-  schedule = lay_out(plan, boundaries, settled, count) catch _ { return none }
+  schedule = lay_out(Timeline.of(plan), boundaries, settled, count, count) catch _ { return none }
   if schedule.periods != saved.periods { return none }
   Schedule { ..schedule, closed_count: saved.closed_count }
 }
@@ -100,8 +100,8 @@ fn has_real_origin(plan: Plan, boundaries: [Int], settled: [Period]) -> Bool {
 }
 
 spec fn is_saved_as(schedule: Schedule, saved: Saved) -> Bool {
-  schedule.plan.curve.terms == saved.terms
-    and schedule.plan.origin == saved.origin
+  schedule.timeline.first().curve.terms == saved.terms
+    and schedule.timeline.first().origin == saved.origin
     and schedule.periods == saved.periods
     and schedule.closed_count == saved.closed_count
     and if saved.settled is some(settled) {
@@ -131,7 +131,8 @@ pub proof fn old_save_reads_back(schedule: Schedule) {
       and it.closed_count == schedule.closed_count
   }
 
-  is_whole = schedule.plan.origin == (Origin { time: schedule.terms().span.start, total: 0 })
+  is_whole =
+    schedule.timeline.first().origin == (Origin { time: schedule.terms().span.start, total: 0 })
   count = if is_whole { schedule.closed_count } else { schedule.settled_count }
 
   if schedule.stand_in() returns saved {
@@ -158,7 +159,7 @@ pub proof fn damage_never_changes_a_period(
 proof fn real_fields_are_restored(schedule: Schedule, saved: Saved, count: Size) {
   require is_saved_as(schedule, saved), settled_count_of(saved, schedule.boundaries) == count
   require schedule.settled_count <= count <= schedule.closed_count
-  require is_anchored(schedule.plan, schedule.boundaries, schedule.periods[..count])
+  require is_anchored(schedule.timeline.first(), schedule.boundaries, schedule.periods[..count])
   claim if restore(saved) returns read_back {
     read_back is some(it) and it.boundaries == schedule.boundaries
   }
@@ -167,8 +168,14 @@ proof fn real_fields_are_restored(schedule: Schedule, saved: Saved, count: Size)
   if boundaries_of(schedule.periods) returns some(boundaries) {
     prove boundaries == schedule.boundaries
     if Curve.new(schedule.terms()) returns curve
-        and Plan.from(schedule.plan.origin, curve) returns plan {
-      if lay_out(plan, boundaries, schedule.periods[..count], count) returns again {
+        and Plan.from(schedule.timeline.first().origin, curve) returns plan {
+      if lay_out(
+        Timeline.of(plan),
+        boundaries,
+        schedule.periods[..count],
+        count,
+        count,
+      ) returns again {
         prove every i in count..schedule.periods.size { again.periods[i] == schedule.periods[i] }
         prove again.periods == schedule.periods
       }

@@ -15,6 +15,11 @@ pub fn plain() -> Schedule { Schedule.new(even(400, 0, 40), [0, 10, 20, 30, 40])
 
 pub fn half_closed() -> Schedule { plain().closed_through(20) }
 
+// Returns the plain schedule, changed to 650 from 15 and then to 501 from 25.
+pub fn changed() -> Schedule {
+  plain().changed_from(15, even(650, 0, 40)).changed_from(25, even(501, 0, 40))
+}
+
 // Returns README.md's terms for an amount: January to April, with February paused. Days count from
 // the first of January.
 pub fn fee(amount: Int) -> Terms { Terms { ..even(amount, 0, 120), pauses: [span(31, 59)] } }
@@ -26,6 +31,10 @@ pub fn fee_closed_through_february() -> Schedule {
 
 pub fn corrections(schedule: Schedule) -> List<Int> {
   schedule.periods.map(period => period.correction)
+}
+
+pub fn change_dates(schedule: Schedule) -> List<Int> {
+  schedule.changes().map(change => change.date)
 }
 
 pub fn earnings(schedule: Schedule, dates: [Int]) -> List<Int> {

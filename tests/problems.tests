@@ -16,7 +16,7 @@ test message {
   :no_history(9, 10)                           => "spreading forward from 10 kept no history for 9"
 }
 
-test "bad terms are reported in the same way, whether they're new or revised" {
+test "bad terms are reported in the same way, whether they're new, revised or changed" {
   good = even(400, 0, 40)
   (terms, problem): (Terms, Problem) = each(
     (even(400, 30, 29), :backward_span(span(30, 29))),
@@ -31,4 +31,5 @@ test "bad terms are reported in the same way, whether they're new or revised" {
   )
   expect Schedule.new(terms, [0, 20, 40]) fails problem
   expect half_closed().revised(terms, each(Method.all)) fails problem
+  expect half_closed().changed_from(15, terms) fails problem
 }
