@@ -3,28 +3,42 @@
 part of prorate
 
 // How many periods had closed at the last revision, and what they hold. Without the total, a change
-// to one of them could be hidden in the correction that follows.
-internal data Settled is Json { count: Size, total: Int }
+// to one of them could be hidden in the correction that follows. `origin_count` is there only if
+// fewer had closed when the origin was set, since a change was added or dropped later.
+internal data Settled is Json { count: Size, total: Int, origin_count: Size? = none }
+
+// The origin has the change's date, and what was earned by then. Without that total, damage to
+// earlier terms could go unnoticed.
+internal data SavedChange is Json { terms: Terms, origin: Origin }
 
 internal data Saved is Json {
-  terms: Terms,
+  terms: Terms,  // These are the terms before any changes.
   origin: Origin,
   periods: List<Period>,
   closed_count: Size,
-  settled: Settled? = none,  // Only old saves lack this.
+  settled: Settled? = none,            // Only old saves lack this.
+  changes: List<SavedChange>? = none,  // This is left out if there are none.
 }
 
 pub Schedule is StandIn {
   rejection = "must be a schedule whose periods follow from its terms"
 
   fn stand_in(self) -> Saved {
-    settled = Settled { count: @settled_count, total: total_of(@periods[..@settled_count]) }
+    settled = Settled {
+      count: @settled_count,
+      total: total_of(@periods[..@settled_count]),
+      origin_count: if @origin_count < @settled_count { @origin_count } else { none },
+    }
+
+    changes =
+      @timeline.plans[1..].map(plan => SavedChange { terms: plan.curve.terms, origin: plan.origin })
     Saved {
       terms: @timeline.first().curve.terms,
       origin: @timeline.first().origin,
       periods: @periods,
       closed_count: @closed_count,
       settled,
+      changes: if changes.is_empty() { none } else { changes },
     }
   }
 
@@ -44,12 +58,29 @@ fn restore(saved: Saved) -> Schedule? {
   if not can_add_up(settled) { return none }
   if saved.settled is some(it) and it.total != total_of(settled) { return none }
 
-  plan = Plan.from(saved.origin, Curve.new(saved.terms)) catch _ { return none }
-  if not has_real_origin(plan, boundaries, settled) { return none }
+  timeline = try timeline_of(saved)
+  origin_count = saved.settled?.origin_count else count
+  if origin_count > count { return none }
+  if not has_real_origin(timeline.first(), boundaries, settled[..origin_count]) { return none }
 
-  schedule = lay_out(Timeline.of(plan), boundaries, settled, count, count) catch _ { return none }
+  schedule = lay_out(timeline, boundaries, settled, count, origin_count) catch _ { return none }
   if schedule.periods != saved.periods { return none }
   Schedule { ..schedule, closed_count: saved.closed_count }
+}
+
+fn timeline_of(saved: Saved) -> Timeline? {
+  var plans: List<Plan> = [try plan_of(saved.terms, saved.origin)]
+  if saved.changes is some(changes) {
+    // No save in the old form has changes.
+    if saved.settled is none { return none }
+    for change in changes { plans.push(try plan_of(change.terms, change.origin)) }
+  }
+
+  Timeline.chained(plans)
+}
+
+fn plan_of(terms: Terms, origin: Origin) -> Plan? {
+  Plan.from(origin, Curve.new(terms)) catch _ { return none }
 }
 
 // An old save doesn't say when it was last revised. If it spread forward, its origin shows that.

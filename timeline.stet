@@ -47,6 +47,22 @@ pub fn Timeline.of(take plan: Plan) -> Timeline {
   Timeline { plans: [plan] }
 }
 
+// Returns none unless a series of changes could have left these plans.
+pub fn Timeline.chained(take plans: List<Plan>) -> Timeline? {
+  claim (result is not none) == are_chained(plans)
+  claim if result is some(timeline) { identical(timeline.plans, plans) }
+
+  if plans.is_empty() { return none }
+  for i in 1..plans.size {
+    Origin { time, total } = plans[i].origin
+    if not plans[0].reaches(time) or (i > 1 and time <= plans[i - 1].origin.time) { return none }
+    if total != plans[i - 1].due_by(time) { return none }
+    if plans[i].curve.is_equivalent_to(plans[i - 1].curve) { return none }
+  }
+
+  Timeline { plans }
+}
+
 pub fn Timeline.first(self) -> read Plan { @plans[0] }
 
 pub fn Timeline.last(self) -> read Plan { @plans[@plans.size - 1] }

@@ -1,0 +1,119 @@
+// Saving a schedule that has had dated changes.
+
+import json
+import prorate { Schedule, Terms }
+import ./helpers { as_old_save, changed, even, is_read_with, plain, reloaded }
+
+// Says whether a save is still read with a unit moved into period `i`, from the one before.
+fn is_read_with_move(schedule: Schedule, i: Int) -> Bool {
+  var periods = copy schedule.periods
+  periods[i - 1].share -= 1
+  periods[i].share += 1
+  is_read_with(schedule, periods)
+}
+
+test "a save keeps the changes, and checks the periods that have closed since" {
+  closed = changed().closed_through(30)
+  read_back = reloaded(closed)
+  expect read_back.changes() == changed().changes() and read_back.earned_by(27) == 370
+  expect read_back.periods == closed.periods and read_back.terms() == closed.terms()
+
+  var edited = copy closed.periods
+  edited[0].share = 101
+  edited[1].share = 149
+  expect not is_read_with(closed, edited)
+}
+
+test "adding or dropping a change counts as a revision, and restating the terms doesn't" {
+  closed = changed().closed_through(20)
+  expect not is_read_with_move(closed.changed_from(26, even(501, 0, 40)), 1)
+
+  schedule = closed.changed_from(each(5, 25, 30), even(each(400, 650), 0, 40)).closed_through(40)
+  expect reloaded(schedule).periods == schedule.periods
+  expect is_read_with_move(schedule, 1) and not is_read_with_move(schedule, each(2, 3))
+}
+
+// This spread forward from 10, and was closed through 30.
+fn spread() -> Schedule {
+  plain().closed_through(10).revised(even(700, 0, 40), :spread_forward).closed_through(30)
+}
+
+// Callers have this in their databases, so later versions have to go on reading it.
+const saved = `{"terms":{"amount":700,"span":{"start":0,"end":40},"stretches":[],"pauses":[],`
+  + `"usual_weight":100},"origin":{"time":10,"total":100},"periods":[`
+  + `{"span":{"start":0,"end":10},"share":100,"correction":0},`
+  + `{"span":{"start":10,"end":20},"share":200,"correction":0},`
+  + `{"span":{"start":20,"end":30},"share":200,"correction":0},`
+  + `{"span":{"start":30,"end":40},"share":-50,"correction":-128}],"closed_count":3,`
+  + `"settled":{"count":3,"total":500,"origin_count":1},"changes":[`
+  + `{"terms":{"amount":450,"span":{"start":0,"end":39},"stretches":[],"pauses":[],`
+  + `"usual_weight":100},"origin":{"time":15,"total":200}},`
+  + `{"terms":{"amount":450,"span":{"start":0,"end":35},"stretches":[],"pauses":[],`
+  + `"usual_weight":100},"origin":{"time":27,"total":325}}]}`
+
+test "the format is fixed for changes" {
+  schedule = spread().changed_from(15, even(450, 0, 39)).changed_from(27, even(450, 0, 35))
+  expect json.encode(schedule) == saved
+  expect json.encode(json.decode<Schedule>(saved)) == saved
+  expect json.decode<Schedule>(saved).earned_by(9) fails :no_history(9, 10)
+}
+
+test "a damaged change is refused" {
+  (good, bad) = each(
+    (`"amount":700`, `"amount":750`),
+    (`"time":15`, `"time":16`),
+    (`"total":325`, `"total":326`),
+    (`"end":39`, `"end":38`),
+    (`"end":39`, `"end":-1`),
+    (`"origin_count":1`, `"origin_count":2`),
+    (`"origin_count":1`, `"origin_count":4`),
+    (`,"origin_count":1`, ""),
+    (`"changes"`, `"lost"`),
+  )
+  expect json.decode<Schedule>(saved.replace(good, bad)) fails json.Error { .. }
+}
+
+// Returns a save with more changes, each given by its terms, its date and what was earned by then.
+fn with_changes(text: Str, changes: [(Terms, Int, Int)]) -> Text {
+  listed = changes.map(((terms, time, total)) => {
+    `{"terms":`
+      + json.encode(terms)
+      + `,"origin":{"time":`
+      + "{time}"
+      + `,"total":`
+      + "{total}"
+      + `}}`
+  })
+
+  text.trim_suffix(`}`) + `,"changes":[` + listed.join(",") + `]}`
+}
+
+// In each of these the totals agree, and the periods are right.
+test "changes that no calls could have left are refused" {
+  text = json.encode(spread())
+  terms = even(700, 0, 40)
+  scaled = Terms { ..terms, usual_weight: 7 }
+  expect json.decode<Schedule>(with_changes(text, [(scaled, 15, 200), (terms, 25, 400)])).periods
+    == spread().periods
+
+  damaged = each(
+    with_changes(text, [(terms, 15, 200)]),                     // The terms are unchanged.
+    with_changes(text, [(scaled, 15, 200), (terms, 15, 200)]),  // Two have the same date.
+    with_changes(text, [(scaled, 25, 400), (terms, 30, 500), (scaled, 27, 500)]),
+    with_changes(text, [(even(700, 10, 40), 9, 100)]),                    // It's before the origin.
+    with_changes(text, [(even(800, 0, 45), 15, 200), (terms, 20, 300)]),  // A span isn't covered.
+    with_changes(as_old_save(text), [(scaled, 15, 200)]),
+  )
+  expect json.decode<Schedule>(damaged) fails json.Error { .. }
+}
+
+test "a change that's withdrawn after spreading forward still reads back" {
+  mistaken = plain()
+    .closed_through(10)
+    .revised(even(700, 0, 40), :spread_forward)
+    .changed_from(15, even(950, 0, 40))
+  schedule = mistaken.closed_through(30).changed_from(15, even(700, 0, 40))
+  expect schedule.shares() == [100, 250, 300, 50] and schedule.changes().is_empty()
+  expect reloaded(schedule).periods == schedule.periods
+  expect reloaded(schedule).earned_by(9) fails :no_history(9, 10)
+}
