@@ -257,6 +257,14 @@ pub fn Schedule.changed_from(self, date: Int, take terms: Terms) -> Schedule fai
   lay_out(timeline, @boundaries, @closed_periods(), @closed_count, @origin_count)
 }
 
+// Returns the schedule changed from `date` to the terms in force, with their amount cut to what was
+// earned by then, and their span cut to end there.
+pub fn Schedule.cancelled_from(self, date: Int) -> Schedule fails Problem {
+  terms = @timeline.plans[@timeline.count_before(date)].curve.terms
+  span = Span { ..terms.span, end: date.clamp(terms.span.start, terms.span.end) }
+  @changed_from(date, Terms { ..terms, amount: @earned_by(date), span })
+}
+
 // Returns the schedule with an open period divided in two at `time`. The first part keeps any
 // correction. If `time` is already a boundary, there's nothing to divide and nothing changes.
 pub fn Schedule.divided_at(self, time: Int) -> Schedule fails Problem {

@@ -1,0 +1,77 @@
+// Cancelling a contract from a date.
+
+import json
+import prorate { Schedule, Terms }
+import ./helpers { change_dates, changed, corrections, even, plain, reloaded, span, stretch }
+
+test "a cancellation in closed time takes back what wasn't earned" {
+  cancelled = changed().closed_through(30).cancelled_from(22)
+  expect cancelled.terms() == even(290, 0, 22) and change_dates(cancelled) == [15, 22]
+  expect cancelled.shares() == [100, 150, 150, -110] and corrections(cancelled) == [0, 0, 0, -110]
+  expect reloaded(cancelled).periods == cancelled.periods
+}
+
+test "a cancellation needs an open period for what it takes back" {
+  closed = changed().closed_through(40)
+  expect closed.cancelled_from(22) fails :all_closed
+  expect closed.extended([50]).cancelled_from(22).shares() == [100, 150, 150, 101, -211]
+}
+
+test "a later change reinstates a cancelled contract" {
+  cancelled = plain().cancelled_from(15)
+  expect cancelled.shares() == [100, 50, 0, 0]
+  expect cancelled.changed_from(30, even(270, 0, 40)).shares() == [100, 50, 0, 120]
+  expect cancelled.changed_from(15, even(400, 0, 40)).periods == plain().periods
+}
+
+test "a cancellation keeps the weights of the terms in force" {
+  terms = Terms {
+    ..even(400, 0, 40),
+    stretches: [stretch(20, 35, 14)],
+    pauses: [span(10, 20)],
+    usual_weight: 7,
+  }
+
+  schedule = plain().changed_from(5, terms).changed_from(30, even(999, 0, 40))
+  expect schedule.cancelled_from(30).terms() == Terms { ..terms, amount: 269, span: span(0, 30) }
+}
+
+test "a cancellation never lengthens the span" {
+  expect plain().cancelled_from(each(40, 99)).changes().is_empty()
+  expect plain().cancelled_from(99).terms() == even(400, 0, 40)
+
+  again = plain().cancelled_from(15).cancelled_from(each(15, 30))
+  expect again.terms() == even(150, 0, 15) and change_dates(again) == [15]
+}
+
+test "a span that hadn't started is left empty" {
+  never_started = changed().cancelled_from(each(Int.min_value(), -5, 0))
+  expect never_started.terms() == even(0, 0, 0) and never_started.shares() == [0, 0, 0, 0]
+
+  // What was earned under earlier terms still stands.
+  postponed = plain().changed_from(15, even(650, 30, 40)).cancelled_from(20)
+  expect postponed.terms() == even(150, 30, 30) and postponed.shares() == [100, 50, 0, 0]
+}
+
+test "a cancellation can't be dated before spreading forward" {
+  spread = changed().closed_through(10).revised(even(502, 0, 40), :spread_forward)
+  expect spread.cancelled_from(9) fails :no_history(9, 10)
+  expect spread.cancelled_from(10).shares() == [100, 0, 0, 0]
+}
+
+test "a save from before there were changes can be cancelled" {
+  schedule = json.decode<Schedule>(
+    `{"terms":{"amount":700,"span":{"start":0,"end":40},"stretches":[],"pauses":[],`
+      + `"usual_weight":100},"origin":{"time":10,"total":100},"periods":[`
+      + `{"span":{"start":0,"end":10},"share":100,"correction":0},`
+      + `{"span":{"start":10,"end":20},"share":200,"correction":0},`
+      + `{"span":{"start":20,"end":30},"share":200,"correction":0},`
+      + `{"span":{"start":30,"end":40},"share":200,"correction":0}],"closed_count":2,`
+      + `"settled":{"count":1,"total":100}}`
+  )
+  expect schedule.shares() == [100, 200, 200, 200]
+
+  cancelled = schedule.cancelled_from(15)
+  expect cancelled.shares() == [100, 200, -100, 0] and corrections(cancelled) == [0, 0, -100, 0]
+  expect reloaded(cancelled).periods == cancelled.periods
+}
