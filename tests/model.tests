@@ -1,8 +1,8 @@
 // Runs generated histories against a slow model, which weighs each unit of time by itself and calls
 // none of the package's code.
 
-import json
-import prorate { Method, Period, Schedule, Span, Terms }
+import json { Json }
+import prorate { Change, Method, Period, Schedule, Span, Terms }
 import ./helpers { as_old_save, is_read_with, reloaded, span, stretch }
 
 // The world is small, so that spans, pauses and boundaries often meet.
@@ -30,6 +30,9 @@ type Step =
   | close(Time)
   | revise(Draft, Reach, Method)
   | restate(Time?, Method)
+  | change(Time, Draft, Reach)
+  | restate_from(Time, Time?)
+  | cancel(Time)
   | divide(Time)
   | extend([Length?; 2])
   | save
@@ -108,22 +111,55 @@ fn are_unchanged(before: Terms, after: Terms) -> Bool {
 
 const long_ago = -9  // This is before any span starts.
 
-// Whatever wasn't given out before `since` is spread over the time after it. Reading has to notice
-// damage to any period from the position `checked_from` on.
+const after_every_date = 33
+
+// Whatever wasn't given out before `since` is spread by `terms` over the time after it, until the
+// first change. Reading has to notice damage to any period from the position `checked_from` on.
+// `revised_from` is what that was at the last revision, before any change moved it.
 data Model {
   terms: Terms,
+  changes: List<Change> = [],
   boundaries: List<Int>,
   closed: List<Period> = [],
   since: Int = long_ago,
   checked_from: Int = 0,
+  revised_from: Int = 0,
+}
+
+fn spread(terms: Terms, since: Int, given: Int, time: Int) -> Int {
+  rest = terms.amount - given
+  whole = weight(terms, since, terms.span.end)
+  if whole == 0 { return given }
+  given + rest.sign() * ((2 * rest.abs() * weight(terms, since, time) + whole) / (2 * whole))
 }
 
 fn Model.due_by(self, time: Int) -> Int {
+  if @changes.last_where(change => change.date < time) is some(change) {
+    return spread(change.terms, change.date, @due_by(change.date), time)
+  }
+
   given = @closed.filter(period => period.span.end <= @since).sum(period => period.share)
-  rest = @terms.amount - given
-  whole = weight(@terms, @since, @terms.span.end)
-  if whole == 0 { return given }
-  given + rest.sign() * ((2 * rest.abs() * weight(@terms, @since, time) + whole) / (2 * whole))
+  spread(@terms, @since, given, time)
+}
+
+fn Model.has_all_history(self) -> Bool {
+  @since == long_ago or (@since == @terms.span.start and @due_by(@since) == 0)
+}
+
+fn Model.earned_by(self, date: Int) -> Int? {
+  if date >= @since or @has_all_history() { @due_by(date) } else { none }
+}
+
+fn Model.in_force(self, date: Int) -> Terms {
+  change = @changes.last_where(it => it.date < date) else return @terms
+  change.terms
+}
+
+fn Model.current(self) -> Terms { @in_force(after_every_date) }
+
+fn Model.relisted(self, terms: Terms) -> Model {
+  latest = @changes.last() else return Model { ..self, terms }
+  Model { ..self, changes: @changes[..@changes.size - 1] + [Change { date: latest.date, terms }] }
 }
 
 fn Model.periods(self) -> List<Period> {
@@ -142,20 +178,47 @@ fn Model.last(self) -> Int { @boundaries[@boundaries.size - 1] }
 
 // A model is refused if its weights are ambiguous, or the amount or the span has nowhere to go.
 fn Model.is_possible(self) -> Bool {
-  not has_overlap(@terms)
-    and @terms.span.end <= @last()
-    and @due_by(@last()) == @terms.amount
-    and @periods().sum(period => period.share) == @terms.amount
+  terms = @current()
+  not has_overlap(terms)
+    and terms.span.end <= @last()
+    and @due_by(max(@last(), after_every_date)) == terms.amount
+    and @periods().sum(period => period.share) == terms.amount
 }
 
 fn Model.revised(self, terms: Terms, method: Method) -> Model {
   has_correction = @periods()[@closed.size..].any(period => period.correction != 0)
-  if method == :spread_forward and are_unchanged(@terms, terms) and not has_correction {
-    return Model { ..self, terms }
+  if method == :spread_forward and are_unchanged(@current(), terms) and not has_correction {
+    return @relisted(terms)
   }
 
   since = if method == :catch_up { long_ago } else { @boundaries[@closed.size] }
-  Model { ..self, terms, since, checked_from: @closed.size }
+  Model {
+    ..self,
+    terms,
+    changes: [],
+    since,
+    checked_from: @closed.size,
+    revised_from: @closed.size,
+  }
+}
+
+fn Model.changed(self, date: Int, terms: Terms) -> Model? {
+  _ = try @earned_by(date)
+  earlier = @changes.filter(change => change.date < date)
+  if not are_unchanged(@in_force(date), terms) {
+    return Model { ..self, changes: earlier + [Change { date, terms }], checked_from: @closed.size }
+  }
+
+  checked_from = if earlier == @changes { @checked_from } else { @closed.size }
+  Model { ..self, changes: earlier, checked_from }.relisted(terms)
+}
+
+fn Model.cancelled(self, date: Int) -> Model? {
+  var terms = @in_force(date)
+  terms.amount = try @earned_by(date)
+  if date < terms.span.end { terms.span.end = date }
+  if date < terms.span.start { terms.span.end = terms.span.start }
+  @changed(date, terms)
 }
 
 fn Model.after(self, step: Step) -> Model? {
@@ -166,7 +229,10 @@ fn Model.after(self, step: Step) -> Model? {
       Model { ..self, closed: @periods().filter(it => it.span.end <= max(time, open_from)) }
     }
     :revise(draft, reach, method) => @revised(draft.reaching(reach, last), method)
-    :restate(busier, method) => @revised(restated(@terms, busier), method)
+    :restate(busier, method) => @revised(restated(@current(), busier), method)
+    :change(date, draft, reach) => try @changed(date, draft.reaching(reach, last))
+    :restate_from(date, busier) => try @changed(date, restated(@in_force(date), busier))
+    :cancel(date) => try @cancelled(date)
     :divide(time) if @boundaries.has(time) => self
     :divide(time) if time < open_from or time > last => return none
     :divide(time) => Model { ..self, boundaries: (@boundaries + [Int(time)]).sorted() }
@@ -174,17 +240,29 @@ fn Model.after(self, step: Step) -> Model? {
     :extend(lengths) => Model { ..self, boundaries: @boundaries + ends_after(last, lengths) }
     :save => self
 
-    // The old form shows only a spreading forward that didn't start from nothing.
-    :save_in_old_form
-      if @since == long_ago or (@since == @terms.span.start and @due_by(@since) == 0) => Model {
-        ..self,
-        checked_from: @closed.size,
-      }
+    // The old form had no changes, and shows only a spreading forward that didn't start from
+    // nothing.
+    :save_in_old_form if @changes.size > 0 or @revised_from < @checked_from => return none
+    :save_in_old_form if @has_all_history() => {
+      Model { ..self, checked_from: @closed.size, revised_from: @closed.size }
+    }
     :save_in_old_form => self
   }
 
   if next.is_possible() { next } else { none }
 }
+
+fn earned(schedule: Schedule, date: Int) -> Int? {
+  schedule.earned_by(date) catch _ { return none }
+}
+
+// A schedule doesn't list the terms from before its changes, but it does save them.
+fn in_force(schedule: Schedule, date: Int) -> Terms {
+  if schedule.changes().last_where(it => it.date < date) is some(change) { return change.terms }
+  json.decode<SavedTerms>(json.encode(schedule)).terms
+}
+
+data SavedTerms is Json { terms: Terms }
 
 fn after(schedule: Schedule, step: Step) -> Schedule? {
   last = schedule.boundaries[schedule.periods.size]
@@ -192,17 +270,25 @@ fn after(schedule: Schedule, step: Step) -> Schedule? {
     :close(time) => schedule.closed_through(time)
     :revise(draft, reach, method) => schedule.revised(draft.reaching(reach, last), method)
     :restate(busier, method) => schedule.revised(restated(schedule.terms(), busier), method)
+    :change(date, draft, reach) => schedule.changed_from(date, draft.reaching(reach, last))
+    :restate_from(date, busier) =>
+      schedule.changed_from(date, restated(in_force(schedule, date), busier))
+    :cancel(date) => schedule.cancelled_from(date)
     :divide(time) => schedule.divided_at(time)
     :extend(lengths) => schedule.extended(ends_after(last, lengths))
     :save => reloaded(schedule)
-    :save_in_old_form => json.decode<Schedule>(as_old_save(json.encode(schedule)))
+    :save_in_old_form => {
+      text = json.encode(schedule)
+      if text.contains("changes") or text.contains("origin_count") { return none }
+      json.decode<Schedule>(as_old_save(text))
+    }
   } catch _ {
     return none
   }
 }
 
 // Damages each period in ways that keep the sum. That may go unnoticed only if it's all in periods
-// that had closed by the last revision.
+// that had closed by the last revision, and doesn't cross the point that spreading started from.
 fn try_damage(schedule: Schedule, model: Model) {
   for i in 0..schedule.periods.size {
     var marked = copy schedule.periods
@@ -211,12 +297,13 @@ fn try_damage(schedule: Schedule, model: Model) {
     if i == 0 { continue }
 
     // A unit comes from the period before, either plainly or as a correction.
+    is_at_origin = model.boundaries[i] == model.since and not model.has_all_history()
     for correction in 0..=1 {
       var moved = copy schedule.periods
       moved[i - 1].share -= 1
       moved[i].share += 1
       moved[i].correction += correction
-      expect is_read_with(schedule, moved) == (i < model.checked_from)
+      expect is_read_with(schedule, moved) == (i < model.checked_from and not is_at_origin)
     }
   }
 }
@@ -229,7 +316,8 @@ fn after_both(schedule: Schedule, model: Model, step: Step) -> (Schedule, Model)
 
   (actual, expected) = (try next, try next_model)
   expect actual.periods == expected.periods() and actual.closed_periods() == expected.closed
-  expect actual.terms() == expected.terms and actual.boundaries == expected.boundaries
+  expect actual.terms() == expected.current() and actual.boundaries == expected.boundaries
+  expect actual.changes() == expected.changes
   if step is :save | :save_in_old_form { try_damage(actual, expected) }
   (actual, expected)
 }
@@ -244,6 +332,7 @@ test "every history agrees with the model" (draft: Draft, cuts: [Cut], steps: [S
   expect model.is_possible() and schedule.periods == model.periods()
   for step in steps {
     (schedule, model) = after_both(schedule, model, step) else continue
+    for date in -5..=after_every_date { expect earned(schedule, date) == model.earned_by(date) }
   }
 }
 
@@ -256,10 +345,8 @@ fn explore(schedule: Schedule, model: Model, steps: [Step], count: Int) {
   }
 }
 
-// Generated steps seldom line up, as in extending, revising into the new period, closing and
-// saving.
-test "every short history of chosen steps agrees with the model" {
-  draft = Draft {
+fn uneven_draft() -> Draft {
+  Draft {
     amount: 1_001,
     start: 2,
     cut_short: 1,
@@ -267,7 +354,12 @@ test "every short history of chosen steps agrees with the model" {
     pauses: [(7, 6), none, none],
     usual_weight: 0,
   }
+}
 
+// Generated steps seldom line up, as in extending, revising into the new period, closing and
+// saving.
+test "every short history of chosen steps agrees with the model" {
+  draft = uneven_draft()
   var steps: List<Step> = [:close(7), :close(20), :divide(15), :extend([4, none]), :save]
   steps.extend([:restate(none, :spread_forward), :save_in_old_form])
   for method in Method.all {
@@ -278,6 +370,21 @@ test "every short history of chosen steps agrees with the model" {
 
   model = Model { terms: draft.terms(), boundaries: boundaries_at([7, 13]) }
   explore(Schedule.new(model.terms, model.boundaries), model, steps, 4)
+}
+
+test "every short history of changes agrees with the model" {
+  draft = uneven_draft()
+  unpaused = Draft { ..draft, amount: -503, pauses: [none; 3] }
+  var steps: List<Step> = [:close(13), :close(20), :divide(15), :extend([4, none]), :save]
+  steps.extend([:change(9, unpaused, Reach {}), :change(15, draft, Reach { past_last: -1 })])
+  steps.extend([:restate_from(9, none), :cancel(5), :cancel(15), :restate(none, :spread_forward)])
+
+  model = Model { terms: draft.terms(), boundaries: boundaries_at([7, 13]) }.after(:close(7))
+    else panic("closing is never refused")
+  schedule = Schedule.new(model.terms, model.boundaries).closed_through(7)
+  first: Step = each(:save, :revise(Draft { ..draft, amount: 77 }, Reach {}, :spread_forward))
+  (start, start_model) = after_both(schedule, model, first) else panic("the first step was refused")
+  explore(start, start_model, steps, 4)
 }
 
 test "a period that was divided from the start changes no other, in any history" (
@@ -322,4 +429,32 @@ test "numbers of any size add up or are refused" (
   revised = schedule.closed_through(time).revised(second, method) catch _ { return }
   expect revised.periods.sum(period => i128(period.share)) == second.amount
   expect reloaded(revised).periods == revised.periods and reloaded(revised).terms() == second
+}
+
+test "changes of any size add up or are refused, and leave what was earned" (
+  first: Terms,
+  changes: [(Int, Terms?)],
+  cuts: [Int],
+  time: Int,
+) {
+  var boundaries = (cuts + [Int.min_value(), Int.max_value()]).sorted()
+  boundaries.dedup()
+  var schedule = Schedule.new(first, boundaries).closed_through(time) catch _ { return }
+  for (date, given) in changes {
+    next = (if given is some(terms) {
+      schedule.changed_from(date, terms)
+    } else {
+      schedule.cancelled_from(date)
+    }) catch _ {
+      continue
+    }
+
+    expect next.periods.sum(period => i128(period.share)) == next.terms().amount
+    for earlier in [date, min(date, time)] {
+      expect next.earned_by(earlier) == schedule.earned_by(earlier)
+    }
+
+    expect reloaded(next).periods == next.periods and reloaded(next).changes() == next.changes()
+    schedule = next
+  }
 }
