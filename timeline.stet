@@ -96,24 +96,22 @@ pub fn Timeline.earned_by(self, date: Int) -> Int fails Problem {
 }
 
 // Returns the same timeline, with its last terms listed as `curve` has them.
-pub fn Timeline.restated(take self, take curve: Curve) -> Timeline {
+pub fn Timeline.restated(self, take curve: Curve) -> Timeline {
   proved require curve.terms.is_equivalent_to(@last().curve.terms)
 
-  plan = @last().restated(curve)
-  var plans = take @plans
-  plans[plans.size - 1] = plan
-  Timeline { plans }
+  Timeline { plans: @plans[..@plans.size - 1] + [@last().restated(curve)] }
 }
 
 // Returns the timeline with `curve` in force from `date`, in place of any changes from then on.
 pub fn Timeline.changed_from(self, date: Int, take curve: Curve) -> Timeline fails Problem {
   origin = Origin { time: date, total: @earned_by(date) }
-  earlier = Timeline { plans: @plans[..@count_before(date) + 1] }
+  count = @count_before(date)
+  in_force = @plans[count]
 
   // A new origin would round what's left afresh, and that moves shares.
-  if curve.is_equivalent_to(earlier.last().curve) { return earlier.restated(curve) }
+  if curve.is_equivalent_to(in_force.curve) {
+    return Timeline { plans: @plans[..count] + [in_force.restated(curve)] }
+  }
 
-  var plans = take earlier.plans
-  plans.push(Plan.from(origin, curve))
-  Timeline { plans }
+  Timeline { plans: @plans[..count + 1] + [Plan.from(origin, curve)] }
 }

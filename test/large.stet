@@ -1,10 +1,11 @@
 // Takes a million periods, with a stretch and a pause each in no useful order, through every call.
-// Anything that took quadratic time would never finish.
+// Anything that took quadratic time would never finish. Then it makes thousands of changes.
 
 import json
 import prorate { Schedule, Span, Stretch, Terms }
 
 const count = 1_000_000
+const change_count = 3_000
 
 fn check(schedule: Schedule, amount: Int) {
   if schedule.shares().sum() != amount { panic("the shares don't add up") }
@@ -33,4 +34,25 @@ fn main() {
 
   schedule = again.divided_at(count * 10 - 1).extended([count * 20])
   check(json.decode<Schedule>(json.encode(schedule)), terms.amount)
+
+  schedule = schedule.changed_from(count * 5, Terms { ..terms, amount: 54_321 })
+  check(schedule, 54_321)
+  for i in count / 2..count { _ = schedule.earned_by(i * 10) }
+  schedule = schedule.cancelled_from(count * 8)
+  check(json.decode<Schedule>(json.encode(schedule)), schedule.earned_by(count * 8))
+  change_daily()
+}
+
+// Each change builds on all those before it.
+fn change_daily() {
+  span = Span { start: 0, end: change_count }
+  var schedule = Schedule.new(Terms { amount: 0, span }, List.filled_by(change_count + 1, i => i))
+  for day in 0..change_count {
+    schedule =
+      schedule.closed_through(day).changed_from(day, Terms { amount: 1_000 * (day + 1), span })
+  }
+
+  read_back = json.decode<Schedule>(json.encode(schedule))
+  if read_back.changes().size != change_count { panic("a change was lost") }
+  check(read_back, 1_000 * change_count)
 }
