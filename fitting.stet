@@ -13,6 +13,21 @@ spec fn Schedule.fits_between(self, boundaries: [Int], first: Int) -> Bool {
     )
 }
 
+// Every running total is between 0 and the amount.
+proof fn new_shares_fit(timeline: Timeline, boundaries: [Int]) {
+  require timeline.plans.size == 1, timeline.first().is_whole()
+  claim if are_rising(boundaries) { shares_fit(timeline.totals_at(boundaries), 0) }
+
+  plan = timeline.first()
+  if are_rising(boundaries) {
+    prove every i in 1..boundaries.size {
+      fits(timeline.due_at(boundaries[i]) - timeline.due_at(boundaries[i - 1]))
+    } by {
+      due_moves_one_way(plan, boundaries[i - 1], boundaries[i])
+    }
+  }
+}
+
 // The shares that it would work out are those that the schedule already holds.
 proof fn own_shares_fit(schedule: Schedule, first: Int) {
   require schedule.settled_count <= first <= schedule.periods.size
@@ -30,18 +45,45 @@ proof fn own_shares_fit(schedule: Schedule, first: Int) {
           - schedule.timeline.due_at(schedule.boundaries[i])
     }
   } else {
-    all_is_due_by_the_end(schedule.timeline.first(), schedule.boundaries[first])
+    all_is_earned_by_the_end(schedule.timeline, schedule.boundaries[first])
   }
 }
 
-// The running total at `time` is between those at its period's ends.
+// Every other share is one that the schedule already holds.
 proof fn divided_shares_fit(schedule: Schedule, index: Int, time: Int, divided: [Int]) {
   require schedule.closed_count < index < schedule.boundaries.size
   require schedule.boundaries[index - 1] < time < schedule.boundaries[index]
   require divided == schedule.boundaries[..index] + [time] + schedule.boundaries[index..]
-  claim are_rising(divided) and schedule.fits_between(divided, schedule.closed_count)
+  claim are_rising(divided)
+  claim schedule.fits_between(divided, schedule.closed_count)
+    == schedule.parts_fit_in(index - 1, time)
 
   own_shares_fit(schedule, schedule.closed_count)
+  first = schedule.closed_count
+  totals = schedule.timeline.totals_at(divided[first..])
+  before = schedule.timeline.totals_at(schedule.boundaries[first..])
+  at = index - first
+  prove totals == before[..at] + [schedule.timeline.due_at(time)] + before[at..]
+  prove totals[at] == schedule.timeline.due_at(time)
+  prove totals[at + 1] == schedule.running_total(index)
+  prove at == 1 or totals[at - 1] == schedule.running_total(index - 1)
+}
+
+// With no changes, the running total at `time` is between those at its period's ends.
+proof fn one_plan_divides_anywhere(schedule: Schedule, index: Int, time: Int) {
+  require schedule.has_no_trace_of_changes(),
+    schedule.closed_count < index < schedule.boundaries.size
+  require schedule.boundaries[index - 1] < time < schedule.boundaries[index]
+  claim schedule.parts_fit_in(index - 1, time)
+
+  (start, end) = (schedule.boundaries[index - 1], schedule.boundaries[index])
+  plan = schedule.timeline.first()
+  period = schedule.periods[index - 1]
+  given = schedule.running_total(index - 1)
+  prove schedule.timeline.due_at(time) == plan.due_at(time)
+  prove schedule.running_total(index) == plan.due_at(end)
+  prove period.share == plan.due_at(end) - given
+  prove period.correction == plan.due_at(start) - given
   due_moves_one_way(schedule.timeline.first(), schedule.boundaries[index - 1], time)
   due_moves_one_way(schedule.timeline.first(), time, schedule.boundaries[index])
 }
@@ -58,7 +100,7 @@ proof fn extended_shares_fit(schedule: Schedule, ends: [Int]) {
     prove every i in schedule.periods.size..all.size {
       schedule.timeline.due_at(all[i]) == schedule.timeline.last().curve.terms.amount
     } by {
-      all_is_due_by_the_end(schedule.timeline.first(), all[i])
+      all_is_earned_by_the_end(schedule.timeline, all[i])
     }
   }
 }

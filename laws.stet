@@ -29,24 +29,24 @@ proof fn due_is_fair(plan: Plan, time: Int) {
 }
 
 // The period may be covered by one pause or by several. Time outside the span counts as paused. It
-// may have closed since the last revision, even in a schedule that was read back.
+// may have closed since the last revision, even in a schedule that was read back. Each unit of time
+// goes by the terms that are in force at its end.
 pub proof fn paused_period_gets_only_its_correction(schedule: Schedule, i: Int) {
   require schedule.settled_count <= i < schedule.periods.size
   require every time in schedule.periods[i].span.start..schedule.periods[i].span.end {
-    schedule.terms().is_idle_at(time)
+    schedule.timeline.terms_at(time + 1).is_idle_at(time)
   }
 
   claim schedule.periods[i].share == schedule.periods[i].correction
 
   span = schedule.periods[i].span
-  steady_weight_multiplies(schedule.terms(), span.start, span.end, 0)
+  idle_time_earns_nothing(schedule.timeline, span.start, span.end)
 }
 
 // After spreading forward, it has no correction either. An origin at the start of the span with a
 // total of 0 could also be a catch-up's.
 pub proof fn pause_stays_empty_after_spreading_forward(schedule: Schedule, i: Int) {
-  require schedule.timeline.first().origin
-    != (Origin { time: schedule.terms().span.start, total: 0 })
+  require schedule.has_no_trace_of_changes(), not schedule.timeline.first().is_whole()
   require 0 <= i < schedule.closed_count,
     schedule.boundaries[i] >= schedule.timeline.first().origin.time
   require every time in schedule.periods[i].span.start..schedule.periods[i].span.end {
@@ -90,7 +90,8 @@ pub proof fn charge_never_becomes_a_credit(terms: Terms, boundaries: [Int], i: I
 
 // Says that every period, closed or open, has what the whole plan gives it.
 spec fn Schedule.is_unrevised(self) -> Bool {
-  @timeline.first().origin == (Origin { time: @timeline.first().curve.terms.span.start, total: 0 })
+  @timeline.plans.size == 1
+    and @timeline.first().is_whole()
     and @timeline.first().curve.terms.span.start >= @boundaries[0]
     and every i in 0..@periods.size {
       @periods[i].correction == 0 and follows(@timeline, @periods[i])
@@ -195,7 +196,7 @@ proof fn due_mirrors(charge: Terms, refund: Terms, time: Int) {
 
 // A correction is no more than what the closed periods missed, so none can hide a share in a pause.
 pub proof fn correction_is_what_the_closed_periods_missed(schedule: Schedule) {
-  require schedule.closed_count < schedule.periods.size
+  require schedule.has_no_trace_of_changes(), schedule.closed_count < schedule.periods.size
 
   spec terms = schedule.terms()
   spec correction = schedule.periods[schedule.closed_count].correction
@@ -208,7 +209,7 @@ pub proof fn correction_is_what_the_closed_periods_missed(schedule: Schedule) {
       schedule.boundaries[schedule.closed_count],
     )
 
-  if schedule.timeline.first().origin == (Origin { time: terms.span.start, total: 0 }) {
+  if schedule.timeline.first().is_whole() {
     due_is_fair(schedule.timeline.first(), schedule.boundaries[schedule.closed_count])
   }
 }
@@ -267,6 +268,7 @@ spec fn are_alike(a: Schedule, b: Schedule) -> Bool {
     and a.boundaries == b.boundaries
     and a.closed_count == b.closed_count
     and a.settled_count == b.settled_count
+    and a.origin_count == b.origin_count
 }
 
 // So later calls give what they would have given if the terms hadn't been restated.
@@ -355,18 +357,7 @@ pub proof fn schedules_in_step_agree(a: Schedule, b: Schedule, i: Int, j: Int) {
   require a.periods[i].span == b.periods[j].span
   claim a.periods[i] == b.periods[j]
 
-  equivalent_terms_are_due_alike(
-    a.terms(),
-    b.terms(),
-    a.timeline.first().origin,
-    a.periods[i].span.start,
-  )
-  equivalent_terms_are_due_alike(
-    a.terms(),
-    b.terms(),
-    a.timeline.first().origin,
-    a.periods[i].span.end,
-  )
+  equivalent_timelines_are_due_alike(a.timeline, b.timeline)
 }
 
 pub proof fn new_schedules_are_in_step(terms: Terms, coarse: [Int], fine: [Int]) {
@@ -391,7 +382,7 @@ pub proof fn revising_stays_in_step(a: Schedule, b: Schedule, terms: Terms, meth
   }
 
   // Both have a correction to spread, or neither has.
-  equivalent_terms_are_due_alike(a.terms(), b.terms(), a.timeline.first().origin, a.closed_until())
+  equivalent_timelines_are_due_alike(a.timeline, b.timeline)
   open_correction_is_the_shortfall(a)
   open_correction_is_the_shortfall(b)  // Its shortfall is the same as a's.
   prove a.is_restated_by(terms, method) == b.is_restated_by(terms, method)
@@ -403,7 +394,7 @@ proof fn open_correction_is_the_shortfall(schedule: Schedule) {
       != schedule.timeline.due_at(schedule.closed_until()))
 
   if schedule.closed_count == schedule.periods.size {
-    all_is_due_by_the_end(schedule.timeline.first(), schedule.closed_until())
+    all_is_earned_by_the_end(schedule.timeline, schedule.closed_until())
   }
 }
 
@@ -416,12 +407,7 @@ pub proof fn closing_stays_in_step(a: Schedule, b: Schedule, a_time: Int, b_time
   if a.closed_through(a_time) returns new_a and b.closed_through(b_time) returns new_b {
     boundaries_keep_order(a.boundaries, a.closed_count, new_a.closed_count)
     boundaries_keep_order(b.boundaries, b.closed_count, new_b.closed_count)
-    equivalent_terms_are_due_alike(
-      a.terms(),
-      b.terms(),
-      a.timeline.first().origin,
-      new_a.closed_until(),
-    )
+    equivalent_timelines_are_due_alike(a.timeline, b.timeline)
   }
 }
 
@@ -496,8 +482,8 @@ pub proof fn added_periods_get_nothing(schedule: Schedule, ends: [Int], i: Int) 
   if schedule.extended(ends) returns extended {
     extending_stays_in_step(schedule, ends)
     boundaries_keep_order(extended.boundaries, schedule.periods.size, i)
-    all_is_due_by_the_end(extended.timeline.first(), extended.boundaries[i])
-    all_is_due_by_the_end(extended.timeline.first(), extended.boundaries[i + 1])
+    all_is_earned_by_the_end(extended.timeline, extended.boundaries[i])
+    all_is_earned_by_the_end(extended.timeline, extended.boundaries[i + 1])
   }
 }
 

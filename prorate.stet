@@ -13,11 +13,14 @@ import json { Json }
 import time { Date }
 import ./curve { Curve }
 import ./plan {
-  Origin, Plan, all_is_due_by_the_end, can_spread, due, due_moves_one_way, due_stays_in_range,
+  Origin, Plan, can_spread, due, due_moves_one_way, due_stays_in_range,
   equivalent_terms_are_due_alike,
 }
 import ./terms { steady_weight_multiplies, weight_is_at_most_the_whole }
-import ./timeline { Timeline }
+import ./timeline {
+  Timeline, are_chained, all_is_earned_by_the_end, change_follows_its_rule,
+  equivalent_timelines_are_due_alike, idle_time_earns_nothing,
+}
 
 pub type Span = terms.Span
 pub type Weight = terms.Weight
@@ -94,6 +97,12 @@ spec fn Schedule.is_restated_by(self, terms: Terms, method: Method) -> Bool {
     and every i in @closed_count..@periods.size { @periods[i].correction == 0 }
 }
 
+// Says that no change stands, and that none was withdrawn after more periods had closed. It's true
+// of a new or newly revised schedule, and only `changed_from` can make it false.
+spec fn Schedule.has_no_trace_of_changes(self) -> Bool {
+  @timeline.plans.size == 1 and @origin_count == @settled_count
+}
+
 // Says that two schedules have had the same revisions and changes.
 spec fn Schedule.has_history_of(self, other: Schedule) -> Bool {
   identical(@timeline, other.timeline)
@@ -120,11 +129,13 @@ spec fn shares_fit(totals: [Int], given: Int) -> Bool {
 // change turns the running total back inside it.
 spec fn Schedule.parts_fit(self, time: Int) -> Bool {
   every i in @closed_count..@periods.size {
-    if @boundaries[i] < time < @boundaries[i + 1] {
-      fits(@timeline.due_at(time) - @running_total(i))
-        and fits(@running_total(i + 1) - @timeline.due_at(time))
-    }
+    if @boundaries[i] < time < @boundaries[i + 1] { @parts_fit_in(i, time) }
   }
+}
+
+spec fn Schedule.parts_fit_in(self, i: Int, time: Int) -> Bool {
+  fits(@timeline.due_at(time) - @running_total(i))
+    and fits(@running_total(i + 1) - @timeline.due_at(time))
 }
 
 spec fn fits(number: Int) -> Bool { Int.min_value() <= number <= Int.max_value() }
@@ -168,7 +179,9 @@ pub fn Schedule.new(take terms: Terms, boundaries: [Int]) -> Schedule fails Prob
       and terms.span.end <= boundaries[boundaries.size - 1]
       and (terms.amount == 0 or terms.weight_before(terms.span.end) > 0))
 
-  schedule = lay_out(Timeline.of(Plan.whole(Curve.new(terms))), boundaries, [], 0, 0)
+  timeline = Timeline.of(Plan.whole(Curve.new(terms)))
+  proof new_shares_fit(timeline, boundaries)
+  schedule = lay_out(timeline, boundaries, [], 0, 0)
   if schedule.terms().span.start < boundaries[0] { fail :span_not_covered }
   schedule
 }
@@ -231,7 +244,9 @@ pub fn Schedule.revised(self, take terms: Terms, method: Method) -> Schedule fai
   if method == :spread_forward
       and not @has_open_correction()
       and curve.is_equivalent_to(@timeline.last().curve) {
-    return Schedule { ..copy self, timeline: @timeline.restated(curve) }
+    timeline = @timeline.restated(curve)
+    proof equivalent_timelines_are_due_alike(timeline, @timeline)
+    return Schedule { ..copy self, timeline }
   }
 
   plan = match method {
@@ -251,6 +266,7 @@ pub fn Schedule.changed_from(self, date: Int, take terms: Terms) -> Schedule fai
   // If no change was dropped or added, this isn't a revision.
   count = @timeline.plans.size
   if @timeline.count_before(date) == count - 1 and timeline.plans.size == count {
+    proof equivalent_timelines_are_due_alike(timeline, @timeline)
     return Schedule { ..copy self, timeline }
   }
 
@@ -275,7 +291,7 @@ pub fn Schedule.divided_at(self, time: Int) -> Schedule fails Problem {
   // With no changes, any time in an open period is accepted, however large the shares are.
   spec is_open = @boundaries[@closed_count] < time < @boundaries[@periods.size]
   claim succeeds == (@boundaries.has(time) or (is_open and @parts_fit(time)))
-  claim if is_open and @timeline.plans.size == 1 { succeeds }
+  claim if is_open and @has_no_trace_of_changes() { succeeds }
 
   claim if succeeds { result.has_history_of(self) }
   claim if succeeds and @boundaries.has(time) { identical(result, self) }
@@ -302,6 +318,9 @@ pub fn Schedule.divided_at(self, time: Int) -> Schedule fails Problem {
   var boundaries = copy @boundaries
   boundaries.insert(index, time)
   proof divided_shares_fit(self, index, time, boundaries)
+  proof if @has_no_trace_of_changes() { one_plan_divides_anywhere(self, index, time) }
+  prove every i in 0..@boundaries.size { (@boundaries[i] < time) == (i < index) }
+  prove @parts_fit(time) == @parts_fit_in(index - 1, time)
   lay_out(copy @timeline, boundaries, @closed_periods(), @settled_count, @origin_count)
 }
 
@@ -446,6 +465,8 @@ fn difference(owed: Int, total: Int) -> Int fails Problem {
 }
 
 fn check_boundaries(boundaries: [Int]) fails Problem {
+  claim succeeds == are_rising(boundaries)
+
   if boundaries.size < 2 { fail :too_few_boundaries }
   for i in 1..boundaries.size {
     if boundaries[i] <= boundaries[i - 1] { fail :boundary_out_of_order(boundaries[i]) }

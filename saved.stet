@@ -24,6 +24,8 @@ pub Schedule is StandIn {
   rejection = "must be a schedule whose periods follow from its terms"
 
   fn stand_in(self) -> Saved {
+    claim is_saved_as(self, result)
+
     settled = Settled {
       count: @settled_count,
       total: total_of(@periods[..@settled_count]),
@@ -58,7 +60,9 @@ fn restore(saved: Saved) -> Schedule? {
   if not can_add_up(settled) { return none }
   if saved.settled is some(it) and it.total != total_of(settled) { return none }
 
-  timeline = try timeline_of(saved)
+  // No save in the old form has changes.
+  if saved.settled is none and saved.changes is not none { return none }
+  timeline = try Timeline.chained(try plans_of(saved))
   origin_count = saved.settled?.origin_count else count
   if origin_count > count { return none }
   if not has_real_origin(timeline.first(), boundaries, settled[..origin_count]) { return none }
@@ -68,18 +72,26 @@ fn restore(saved: Saved) -> Schedule? {
   Schedule { ..schedule, closed_count: saved.closed_count }
 }
 
-fn timeline_of(saved: Saved) -> Timeline? {
-  var plans: List<Plan> = [try plan_of(saved.terms, saved.origin)]
-  if saved.changes is some(changes) {
-    // No save in the old form has changes.
-    if saved.settled is none { return none }
-    for change in changes { plans.push(try plan_of(change.terms, change.origin)) }
-  }
+// Returns the first plan, and then each change's.
+fn plans_of(saved: Saved) -> List<Plan>? {
+  claim if result is some(plans) { are_saved_as(plans, saved) }
+  claim (result is not none)
+    == (is_plan(saved.terms, saved.origin)
+      and every change in saved.listed_changes() { is_plan(change.terms, change.origin) })
 
-  Timeline.chained(plans)
+  var plans: List<Plan> = [try plan_of(saved.terms, saved.origin)]
+  for change in saved.listed_changes() { plans.push(try plan_of(change.terms, change.origin)) }
+  plans
+}
+
+fn Saved.listed_changes(self) -> [SavedChange] {
+  if @changes is some(changes) { changes } else { [] }
 }
 
 fn plan_of(terms: Terms, origin: Origin) -> Plan? {
+  claim (result is not none) == is_plan(terms, origin)
+  claim if result is some(plan) { plan.curve.terms == terms and plan.origin == origin }
+
   Plan.from(origin, Curve.new(terms)) catch _ { return none }
 }
 
@@ -130,30 +142,48 @@ fn has_real_origin(plan: Plan, boundaries: [Int], settled: [Period]) -> Bool {
   plan.origin.time == boundaries[settled.size] and plan.origin.total == wide_total_of(settled)
 }
 
+spec fn is_plan(terms: Terms, origin: Origin) -> Bool {
+  terms.is_well_formed() and can_spread(terms, origin)
+}
+
+spec fn are_saved_as(plans: [Plan], saved: Saved) -> Bool {
+  changes = saved.listed_changes()
+  plans.size == changes.size + 1
+    and plans[0].curve.terms == saved.terms
+    and plans[0].origin == saved.origin
+    and every i in 1..plans.size {
+      plans[i].curve.terms == changes[i - 1].terms and plans[i].origin == changes[i - 1].origin
+    }
+}
+
 spec fn is_saved_as(schedule: Schedule, saved: Saved) -> Bool {
-  schedule.timeline.first().curve.terms == saved.terms
-    and schedule.timeline.first().origin == saved.origin
+  are_saved_as(schedule.timeline.plans, saved)
     and schedule.periods == saved.periods
     and schedule.closed_count == saved.closed_count
     and if saved.settled is some(settled) {
       schedule.settled_count == settled.count
         and schedule.running_total(settled.count) == settled.total
+        and schedule.origin_count == (settled.origin_count else settled.count)
     }
 }
 
 // The checks never turn away a real schedule.
 pub proof fn saved_schedule_reads_back(schedule: Schedule) {
   claim if schedule.stand_in() returns saved and Schedule.from_stand_in(saved) returns read_back {
-    read_back is some(it) and it.terms() == schedule.terms() and are_alike(schedule, it)
+    read_back is some(it)
+      and it.terms() == schedule.terms()
+      and it.changes() == schedule.changes()
+      and are_alike(schedule, it)
   }
 
   if schedule.stand_in() returns saved {
-    real_fields_are_restored(schedule, saved, schedule.settled_count)
+    real_fields_are_restored(schedule, saved, schedule.settled_count, schedule.origin_count)
   }
 }
 
-// Nor do they turn one away if it was saved in the old form.
+// Nor do they turn one away if it was saved in the old form, which was before there were changes.
 pub proof fn old_save_reads_back(schedule: Schedule) {
+  require schedule.has_no_trace_of_changes()
   claim if schedule.stand_in() returns saved
       and Schedule.from_stand_in(Saved { ..saved, settled: none }) returns read_back {
     read_back is some(it)
@@ -162,12 +192,11 @@ pub proof fn old_save_reads_back(schedule: Schedule) {
       and it.closed_count == schedule.closed_count
   }
 
-  is_whole =
-    schedule.timeline.first().origin == (Origin { time: schedule.terms().span.start, total: 0 })
+  is_whole = schedule.timeline.first().is_whole()
   count = if is_whole { schedule.closed_count } else { schedule.settled_count }
 
   if schedule.stand_in() returns saved {
-    real_fields_are_restored(schedule, Saved { ..saved, settled: none }, count)
+    real_fields_are_restored(schedule, Saved { ..saved, settled: none }, count, count)
   }
 }
 
@@ -185,12 +214,28 @@ pub proof fn damage_never_changes_a_period(
       and Schedule.from_stand_in(Saved { ..saved, periods, closed_count }) returns some(it) {
     it.periods[i] == schedule.periods[i]
   }
+
+  if schedule.stand_in() returns saved
+      and Schedule.from_stand_in(Saved { ..saved, periods, closed_count }) returns some(it) {
+    equivalent_timelines_are_due_alike(it.timeline, schedule.timeline)
+  }
 }
 
-proof fn real_fields_are_restored(schedule: Schedule, saved: Saved, count: Size) {
+proof fn real_fields_are_restored(
+  schedule: Schedule,
+  saved: Saved,
+  count: Size,
+  origin_count: Size,
+) {
   require is_saved_as(schedule, saved), settled_count_of(saved, schedule.boundaries) == count
   require schedule.settled_count <= count <= schedule.closed_count
-  require is_anchored(schedule.timeline.first(), schedule.boundaries, schedule.periods[..count])
+  require saved.settled is not none or saved.changes is none
+  require origin_count == (saved.settled?.origin_count else count), origin_count <= count
+  require is_anchored(
+    schedule.timeline.first(),
+    schedule.boundaries,
+    schedule.periods[..origin_count],
+  )
   claim if restore(saved) returns read_back {
     read_back is some(it) and it.boundaries == schedule.boundaries
   }
@@ -198,17 +243,27 @@ proof fn real_fields_are_restored(schedule: Schedule, saved: Saved, count: Size)
   own_shares_fit(schedule, count)
   if boundaries_of(schedule.periods) returns some(boundaries) {
     prove boundaries == schedule.boundaries
-    if Curve.new(schedule.terms()) returns curve
-        and Plan.from(schedule.timeline.first().origin, curve) returns plan {
-      if lay_out(
-        Timeline.of(plan),
-        boundaries,
-        schedule.periods[..count],
-        count,
-        count,
-      ) returns again {
-        prove every i in count..schedule.periods.size { again.periods[i] == schedule.periods[i] }
-        prove again.periods == schedule.periods
+    if plans_of(saved) returns some(plans) {
+      prove every i in 0..plans.size {
+        plans[i].curve.terms == schedule.timeline.plans[i].curve.terms
+          and plans[i].origin == schedule.timeline.plans[i].origin
+      }
+
+      prove are_chained(plans)
+      if Timeline.chained(plans) returns some(timeline) {
+        equivalent_timelines_are_due_alike(timeline, schedule.timeline)
+        prove timeline.totals_at(boundaries[count..])
+          == schedule.timeline.totals_at(boundaries[count..])
+        if lay_out(
+          timeline,
+          boundaries,
+          schedule.periods[..count],
+          count,
+          origin_count,
+        ) returns again {
+          prove every i in count..schedule.periods.size { again.periods[i] == schedule.periods[i] }
+          prove again.periods == schedule.periods
+        }
       }
     }
   }

@@ -2,8 +2,11 @@
 // Like a plan, it knows nothing about periods.
 
 import ./curve { Curve }
-import ./plan { Origin, Plan }
-import ./terms { Problem }
+import ./plan {
+  Origin, Plan, all_is_due_by_the_end, can_spread, due, due_stays_in_range,
+  equivalent_terms_are_due_alike,
+}
+import ./terms { Problem, Terms, weight_is_at_most_the_whole }
 
 // The first plan is the one that the schedule was made or last revised with. Each of the others is
 // a change, which spreads forward from its date and from what was earned by then.
@@ -27,7 +30,45 @@ pub spec fn Timeline.position_at(self, date: Int) -> Int {
   @plans.find_last_where(plan => plan.origin.time < date) else 0
 }
 
-pub spec fn Timeline.due_at(self, time: Int) -> Int { @plans[@position_at(time)].due_at(time) }
+pub spec fn Timeline.terms_at(self, date: Int) -> Terms { @plans[@position_at(date)].curve.terms }
+
+pub spec fn Timeline.due_at(self, time: Int) -> Int {
+  claim Int.min_value() <= result <= Int.max_value() by {
+    due_stays_in_range(@terms_at(time), @plans[@position_at(time)].origin, time)
+  }
+
+  @plans[@position_at(time)].due_at(time)
+}
+
+// The running total at `time`, by the rule that a change to `terms` from `date` has to follow.
+pub spec fn Timeline.due_after(self, date: Int, terms: Terms, time: Int) -> Int {
+  if time <= date { return @due_at(time) }
+  if terms.is_equivalent_to(@terms_at(date)) { return @plans[@position_at(date)].due_at(time) }
+  due(terms, Origin { time: date, total: @due_at(date) }, time)
+}
+
+// Says that the terms are unchanged, or that they have weight after `date` for whatever is left.
+pub spec fn Timeline.can_change(self, date: Int, terms: Terms) -> Bool {
+  terms.is_equivalent_to(@terms_at(date))
+    or can_spread(terms, Origin { time: date, total: @due_at(date) })
+}
+
+// Says that `later` has the plans that are dated before `date`, and then one for `terms` unless
+// they're unchanged. The last plan lists them as they were given.
+pub spec fn Timeline.changes_to(self, later: Timeline, date: Int, terms: Terms) -> Bool {
+  is_unchanged = terms.is_equivalent_to(@terms_at(date))
+  count = @position_at(date) + if is_unchanged { 0 } else { 1 }
+  origin = if is_unchanged {
+    @plans[count].origin
+  } else {
+    Origin { time: date, total: @due_at(date) }
+  }
+
+  later.plans.size == count + 1
+    and (every i in 0..count { identical(later.plans[i], @plans[i]) })
+    and later.plans[count].curve.terms == terms
+    and later.plans[count].origin == origin
+}
 
 pub spec fn Timeline.totals_at(self, times: [Int]) -> [Int] { times.map(time => @due_at(time)) }
 
@@ -54,6 +95,8 @@ pub fn Timeline.chained(take plans: List<Plan>) -> Timeline? {
 
   if plans.is_empty() { return none }
   for i in 1..plans.size {
+    invariant are_chained(plans[..i])
+
     Origin { time, total } = plans[i].origin
     if not plans[0].reaches(time) or (i > 1 and time <= plans[i - 1].origin.time) { return none }
     if total != plans[i - 1].due_by(time) { return none }
@@ -69,6 +112,7 @@ pub fn Timeline.last(self) -> read Plan { @plans[@plans.size - 1] }
 
 // Returns how many changes are dated before `date`, which is the position of the plan in force.
 pub fn Timeline.count_before(self, date: Int) -> Int {
+  claim 0 <= result < @plans.size
   claim result == @position_at(date)
 
   @plans[1..].partition_point(plan => plan.origin.time < date)
@@ -76,12 +120,17 @@ pub fn Timeline.count_before(self, date: Int) -> Int {
 
 // Says whether every plan's span has ended by `time`.
 pub fn Timeline.ends_by(self, time: Int) -> Bool {
+  claim result == every i in 0..@plans.size { @plans[i].curve.terms.span.end <= time }
+
   @plans.all(plan => plan.curve.terms.span.end <= time)
 }
 
 // Returns the running total at `time`, rounded to the nearest whole number.
 pub fn Timeline.due_by(self, time: Int) -> Int {
   claim result == @due_at(time)
+  claim if @ends_by(time) { result == @last().curve.terms.amount } by {
+    all_is_earned_by_the_end(self, time)
+  }
 
   @plans[@count_before(time)].due_by(time)
 }
@@ -98,12 +147,17 @@ pub fn Timeline.earned_by(self, date: Int) -> Int fails Problem {
 // Returns the same timeline, with its last terms listed as `curve` has them.
 pub fn Timeline.restated(self, take curve: Curve) -> Timeline {
   proved require curve.terms.is_equivalent_to(@last().curve.terms)
+  claim result.is_equivalent_to(self) and result.last().curve.terms == curve.terms
+  claim every i in 0..@plans.size - 1 { identical(result.plans[i], @plans[i]) }
 
   Timeline { plans: @plans[..@plans.size - 1] + [@last().restated(curve)] }
 }
 
 // Returns the timeline with `curve` in force from `date`, in place of any changes from then on.
 pub fn Timeline.changed_from(self, date: Int, take curve: Curve) -> Timeline fails Problem {
+  claim succeeds == (@first().knows(date) and @can_change(date, curve.terms))
+  claim if succeeds { @changes_to(result, date, curve.terms) }
+
   origin = Origin { time: date, total: @earned_by(date) }
   count = @count_before(date)
   in_force = @plans[count]
@@ -114,4 +168,68 @@ pub fn Timeline.changed_from(self, date: Int, take curve: Curve) -> Timeline fai
   }
 
   Timeline { plans: @plans[..count + 1] + [Plan.from(origin, curve)] }
+}
+
+pub proof fn all_is_earned_by_the_end(timeline: Timeline, time: Int) {
+  require timeline.ends_by(time)
+  claim timeline.due_at(time) == timeline.last().curve.terms.amount
+
+  late_change_keeps_the_amount(timeline, time, timeline.plans.size - 1)
+}
+
+// A change that's dated after its own span has no weight, so it can't have had anything to spread.
+proof fn late_change_keeps_the_amount(timeline: Timeline, time: Int, i: Int) {
+  require timeline.ends_by(time), timeline.position_at(time) <= i < timeline.plans.size
+  claim timeline.due_at(time) == timeline.plans[i].curve.terms.amount
+  decreases i
+
+  plan = timeline.plans[i]
+  if i == timeline.position_at(time) {
+    all_is_due_by_the_end(plan, time)
+  } else {
+    late_change_keeps_the_amount(timeline, time, i - 1)
+    all_is_due_by_the_end(timeline.plans[i - 1], plan.origin.time)
+    weight_is_at_most_the_whole(plan.curve.terms, plan.origin.time)
+  }
+}
+
+pub proof fn equivalent_timelines_are_due_alike(a: Timeline, b: Timeline) {
+  require a.is_equivalent_to(b)
+  claim every time: Int { a.due_at(time) == b.due_at(time) } by {
+    i = a.position_at(time)
+    prove b.position_at(time) == i
+    equivalent_terms_are_due_alike(
+      a.plans[i].curve.terms,
+      b.plans[i].curve.terms,
+      a.plans[i].origin,
+      time,
+    )
+  }
+}
+
+pub proof fn change_follows_its_rule(earlier: Timeline, later: Timeline, date: Int, terms: Terms) {
+  require earlier.changes_to(later, date, terms)
+  claim every time: Int { later.due_at(time) == earlier.due_after(date, terms, time) } by {
+    prove later.position_at(time)
+      == if time <= date { earlier.position_at(time) } else { later.plans.size - 1 }
+    if terms.is_equivalent_to(earlier.terms_at(date)) {
+      equivalent_terms_are_due_alike(terms, earlier.terms_at(date), later.last().origin, time)
+    }
+  }
+}
+
+// The unit of time that starts at `time` is governed by the changes that are dated up to its start.
+pub proof fn idle_time_earns_nothing(timeline: Timeline, start: Int, end: Int) {
+  require start <= end, every time in start..end { timeline.terms_at(time + 1).is_idle_at(time) }
+  claim timeline.due_at(end) == timeline.due_at(start)
+  decreases end - start
+
+  if start < end {
+    idle_time_earns_nothing(timeline, start, end - 1)
+    plan = timeline.plans[timeline.position_at(end)]
+    prove plan.curve.terms.weight_before(end) == plan.curve.terms.weight_before(end - 1)
+    prove plan.due_at(end) == plan.due_at(end - 1)
+    prove timeline.position_at(end) <= timeline.position_at(end - 1) + 1
+    prove plan.due_at(end - 1) == timeline.due_at(end - 1)
+  }
 }
