@@ -7,7 +7,7 @@ pub module
 must not panic
 must terminate
 
-part calendar, fitting, laws, saved
+part calendar, change_laws, fitting, laws, saved
 
 import json { Json }
 import time { Date }
@@ -95,6 +95,31 @@ spec fn Schedule.is_restated_by(self, terms: Terms, method: Method) -> Bool {
   method == :spread_forward
     and terms.is_equivalent_to(@timeline.last().curve.terms)
     and every i in @closed_count..@periods.size { @periods[i].correction == 0 }
+}
+
+// Says that a call of `changed_from` has no change to add or to drop.
+spec fn Schedule.is_restated_from(self, date: Int, terms: Terms) -> Bool {
+  (every i in 1..@timeline.plans.size { @timeline.plans[i].origin.time < date })
+    and terms.is_equivalent_to(@timeline.last().curve.terms)
+}
+
+// Says that a change has weight, periods and large enough numbers for what it would spread.
+spec fn Schedule.has_room_for(self, date: Int, terms: Terms) -> Bool {
+  given = @running_total(@closed_count)
+  @timeline.can_change(date, terms)
+    and terms.span.end <= @boundaries[@periods.size]
+    and (@closed_count < @periods.size or terms.amount == given)
+    and shares_fit(
+      @boundaries[@closed_count..].map(time => @timeline.due_after(date, terms, time)),
+      given,
+    )
+}
+
+// The terms that a cancellation from `date` has to change to.
+spec fn Schedule.terms_cut_at(self, date: Int) -> Terms {
+  terms = @timeline.terms_at(date)
+  end = max(terms.span.start, min(terms.span.end, date))
+  Terms { ..terms, amount: @timeline.due_at(date), span: Span { start: terms.span.start, end } }
 }
 
 // Says that no change stands, and that none was withdrawn after more periods had closed. It's true
@@ -261,7 +286,32 @@ pub fn Schedule.revised(self, take terms: Terms, method: Method) -> Schedule fai
 // spread by the new terms' weight from then on. It drops any changes that are dated on or after
 // `date`, and adds none if the terms are unchanged from those in force.
 pub fn Schedule.changed_from(self, date: Int, take terms: Terms) -> Schedule fails Problem {
+  claim if succeeds {
+    result.closed_periods() == @closed_periods() and result.terms() == terms
+  }
+
+  claim if succeeds {
+    result.boundaries == @boundaries and result.origin_count == @origin_count
+  }
+
+  claim if succeeds { @timeline.changes_to(result.timeline, date, terms) }
+
+  spec is_restated = @is_restated_from(date, old terms)
+  claim if succeeds and not is_restated { result.settled_count == @closed_count }
+  claim if succeeds and is_restated { are_alike(self, result) }
+
+  // Nothing is refused without one of these reasons.
+  claim succeeds
+    == (terms.is_well_formed()
+      and @timeline.first().knows(date)
+      and (is_restated or @has_room_for(date, terms)))
+
   timeline = @timeline.changed_from(date, Curve.new(terms))
+  proof change_follows_its_rule(@timeline, timeline, date, old terms)
+  prove timeline.totals_at(@boundaries[@closed_count..])
+    == @boundaries[@closed_count..].map(time => @timeline.due_after(date, old terms, time))
+  prove timeline.ends_by(@boundaries[@periods.size])
+    == ((old terms).span.end <= @boundaries[@periods.size])
 
   // If no change was dropped or added, this isn't a revision.
   count = @timeline.plans.size
@@ -276,6 +326,19 @@ pub fn Schedule.changed_from(self, date: Int, take terms: Terms) -> Schedule fai
 // Returns the schedule changed from `date` to the terms in force, with their amount cut to what was
 // earned by then, and their span cut to end there.
 pub fn Schedule.cancelled_from(self, date: Int) -> Schedule fails Problem {
+  spec cut = @terms_cut_at(date)
+  claim if succeeds {
+    result.closed_periods() == @closed_periods() and result.terms() == cut
+  }
+
+  claim if succeeds {
+    result.boundaries == @boundaries and @timeline.changes_to(result.timeline, date, cut)
+  }
+
+  claim succeeds
+    == (@timeline.first().knows(date)
+      and (@is_restated_from(date, cut) or @has_room_for(date, cut)))
+
   terms = @timeline.plans[@timeline.count_before(date)].curve.terms
   span = Span { ..terms.span, end: date.clamp(terms.span.start, terms.span.end) }
   @changed_from(date, Terms { ..terms, amount: @earned_by(date), span })
@@ -343,6 +406,11 @@ pub fn Schedule.terms(self) -> read Terms { @timeline.last().curve.terms }
 
 // Returns the dated changes that stand, in order.
 pub fn Schedule.changes(self) -> List<Change> {
+  claim result.size == @timeline.plans.size - 1 and every i in 0..result.size {
+    result[i].date == @timeline.plans[i + 1].origin.time
+      and result[i].terms == @timeline.plans[i + 1].curve.terms
+  }
+
   @timeline.plans[1..].map(plan => Change { date: plan.origin.time, terms: plan.curve.terms })
 }
 
