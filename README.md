@@ -1,8 +1,8 @@
 # prorate
 A Stet package that spreads a whole amount, such as an annual fee in cents, over periods of any
 lengths. It goes by elapsed time or a weighting curve, passes over pauses, and can revise the amount
-or the span without touching closed periods. It rounds the running total at each boundary and takes
-the differences.
+or the span without touching closed periods. A contract can also change or be cancelled from any
+date. It rounds the running total at each boundary and takes the differences.
 
 Add it to a program with `stet add DIR acme/prorate`, where DIR is this folder and `acme` is any
 scope that you like.
@@ -48,7 +48,7 @@ A weight can't be negative, and building one that is panics. For a number from o
 `Weight.of(number)`, which returns none instead.
 
 ## Schedules
-Each call returns a new schedule, or fails with a `Problem` that says why.
+Each of these calls returns a new schedule, or fails with a `Problem` that says why.
 
 | Call | What it does |
 |-|-|
@@ -56,8 +56,10 @@ Each call returns a new schedule, or fails with a `Problem` that says why.
 | `closed_through(time)` | Closes every period that has ended by `time`. |
 | `revised(terms, :catch_up)` | Gives the open periods their shares under the new terms, and puts a correction for the closed ones in the first open period. |
 | `revised(terms, :spread_forward)` | Spreads what the closed periods haven't received over the rest of the span. |
+| `changed_from(date, terms)` | Keeps what was earned by `date`, and spreads the rest from then on. |
+| `cancelled_from(date)` | Ends the contract at `date`, with what it had earned by then. |
 | `divided_at(time)` | Divides an open period in two. The first part keeps any correction. |
-| `extended(ends)` | Adds periods at the end. Do this first if a revision runs past the last period, or if all are closed. |
+| `extended(ends)` | Adds periods at the end. Do this first if a revision or a change runs past the last period, or if all are closed. |
 
 **Spreading forward with unchanged terms changes no period,** unless an open one holds a correction,
 which is then spread. Terms are unchanged if they have the schedule's amount and span, and give each
@@ -68,40 +70,105 @@ doesn't count as a revision, though `terms()` returns the terms as they were las
 after every period lets the rounding drift, by up to half a unit each time. Catching up never drifts.
 
 Read one with `periods`, `shares()`, `boundaries`, `terms()`, `closed_count`, `closed_periods()`,
-`closed_until()` and `closed_total()`. A period has a `span`, a `share` and a `correction`. **The
-share includes the correction.** To keep a schedule for later, use `json.encode(schedule)` and
-`json.decode<Schedule>(text)`.
+`closed_until()`, `closed_total()`, `earned_by(date)` and `changes()`. A period has a `span`, a
+`share` and a `correction`. **The share includes the correction.** To keep a schedule for later, use
+`json.encode(schedule)` and `json.decode<Schedule>(text)`.
 
 Closing takes time only for the periods that it closes, if you don't keep the old schedule. The
-other changes work out the whole schedule again, in O(n log n) for n periods, stretches and pauses.
+other calls in the table work out the whole schedule again, in O(n log n) for n periods, changes,
+stretches and pauses. `earned_by` takes O(log n).
+
+## Changes and cancellations
+```stet
+import acme/prorate { Schedule, Terms, days, month_boundaries }
+import time { Date }
+
+fn date(text: Str) -> Date { Date.read(text) else panic("that isn't a date") }
+
+fn main() {
+  // $1,200.00 for 2027, closed through June.
+  (first, last) = (date("2027-01-01"), date("2027-12-31"))
+  terms = Terms { amount: 120_000, span: days(first, last) }
+  schedule = Schedule.new(terms, month_boundaries(first, last))
+  closed = schedule.closed_through(date("2027-07-01").day_number())
+
+  // An upgrade from 16 July makes the whole year $1,500.00.
+  july_16 = date("2027-07-16").day_number()
+  upgraded = closed.changed_from(july_16, Terms { ..terms, amount: 150_000 })
+  Console.print("{upgraded.earned_by(july_16)}")  // 64438
+  Console.print("{upgraded.shares()[6..]}")  // [13032, 15694, 15189, 15695, 15188, 15695]
+
+  // After September has closed, news comes of a cancellation from 21 September.
+  autumn = upgraded.closed_through(date("2027-10-01").day_number())
+  cancelled = autumn.cancelled_from(date("2027-09-21").day_number())
+  Console.print("{cancelled.terms().amount}")  // 98359
+  Console.print("{cancelled.shares()[6..]}")  // [13032, 15694, 15189, -5063, 0, 0]
+  Console.print("{cancelled.periods[9].correction}")  // -5063
+}
+```
+
+A date is any time in your units. `earned_by(date)` is the rounded running total that a boundary
+there would have, before any correction. Catching up restates it from the start.
+
+**A change's amount is the new total for the whole contract.** What was earned by its date stands.
+The rest, which may be negative, is spread by the new terms' weight from that date on, so their
+pauses and stretches count only from then. No period is divided or closed. If the date is in closed
+time, the first open period gets a correction: what's earned by its start, less what the closed
+periods hold. `terms()` returns the terms just given, and `changes()` lists each
+`Change { date, terms }` that stands, in order.
+
+- The *terms in force* for a date are those of the latest change that's dated earlier, or else those
+  that the schedule was made or last revised with.
+- **A change drops any that are dated on or after its own date.** If its terms are unchanged from
+  those in force, it adds none and rounds nothing afresh, so that withdraws a mistake.
+- A cancellation is a change to the terms in force, with the amount cut to what was earned and the
+  span cut to end at the date. The span never grows, and is empty if it hadn't started. A later
+  change can reinstate the contract.
+- **A revision drops every change,** unless it spreads forward with unchanged terms and no open
+  correction.
+- **Spreading forward keeps no earlier history.** Until the next catch-up, `earned_by`,
+  `changed_from` and `cancelled_from` fail with `:no_history` for a date before the point that it
+  spread from, unless that was the span's start with nothing given.
 
 ## What's proved
-The claims are in prorate.stet, laws.stet and saved.stet. They hold for every input and any series
-of calls.
+The claims are in prorate.stet, laws.stet, change_laws.stet and saved.stet. They hold for every
+input and any series of calls.
 
 **The shares**
 - The periods add up to the current amount exactly, and adding them in order never overflows.
-- Revising, dividing and extending never change a closed period. Closing changes no share, and never
-  reopens a period.
-- A fully paused period gets nothing but its correction, unless it closed before the last revision.
-  Of the open periods, only the first can have one, and neither a new schedule nor spreading forward
-  makes any. That one is what was due before its period and hadn't been given, to within a half.
-- Until the first revision, and in the open periods after catching up, each running total is within
-  a half of the exact one. After a revision that spreads forward, that holds for what was left. The
-  exact one is defined by adding up the weights one unit of time at a time.
+- Revising, changing, cancelling, dividing and extending never change a closed period. Closing
+  changes no share, and never reopens a period.
+- A period that's fully paused, by the terms in force for each part of it, gets nothing but its
+  correction, unless it closed before the last revision or before a change was last added or
+  dropped. Of the open periods, only the first can have one, and neither a new schedule nor
+  spreading forward makes any. That one is what's earned by its start, less the closed total.
+- Until the first revision or change, and in the open periods after catching up, each running total
+  is within a half of the exact one. After a revision that spreads forward, or a change, that holds
+  for what was left. The exact one is defined by adding up the weights one unit of time at a time.
 - Spreading forward with unchanged terms and no open correction changes no period, however often
   it's done, nor what any later closing, dividing and extending give. It's refused only if the terms
   are malformed.
-- Until the first revision, no share has the opposite sign to the amount. A new schedule for a
-  refund mirrors the one for its charge.
+- Until the first revision or change, no share has the opposite sign to the amount. A new schedule
+  for a refund mirrors the one for its charge.
+
+**Changes and cancellations**
+- Neither alters what was earned by its date, or by any earlier one.
+- At the end of every open period, the shares so far add up to what's earned by then. That's the
+  amount from the last boundary on. If no history was lost, it's 0 until one of the spans starts.
+- A change keeps just the changes that are dated earlier, and adds itself unless its terms are
+  unchanged from those in force. If no others are dated that late, changing back from the same date
+  restores every period and what's earned by every date.
+- A cancellation changes to the terms described above, and nothing more is earned after its date.
+- Closing, dividing and extending keep the changes, and what's earned by every date. A revision
+  drops them, with the exception above.
 
 **Dividing and extending**
 - Dividing a period changes no other period. The two parts add up to it, and the first keeps its
   correction. Dividing at a boundary changes nothing.
 - Extending changes no period that was there, and the new ones start with nothing.
 - Take two schedules that start with the same terms and first boundary. The periods that they share
-  go on agreeing however each is divided or extended, as long as both accept the same revisions and
-  are closed up to the same times.
+  go on agreeing however each is divided or extended, as long as both accept the same revisions,
+  changes and cancellations, and are closed up to the same times.
 
 **What's accepted**
 - `Schedule.new` refuses only a backward span, overlapping stretches, boundaries that are too few,
@@ -110,20 +177,28 @@ of calls.
   period, an amount with no weight or no open period to go to, or a share or a correction that
   wouldn't fit in an Int. Only the first three apply if some open time has weight, and the new
   amount and the closed total are both less than 2^62 from zero.
-- `divided_at` accepts every boundary and every time in an open period, and `extended` accepts any
-  ends that go on rising. Neither accepts anything else.
-- The fields that are saved of any schedule pass the checks below, and give that schedule back.
-  Those fields also read back unchanged from their JSON text. Without `settled`, as in an older
-  save, they give the same terms and periods.
+- `earned_by` refuses only a date whose history wasn't kept, as above. `changed_from` and
+  `cancelled_from` refuse only such a date, or for one of the reasons that `revised` does. If the
+  history was kept, a period is open, and the closed total and what's earned are always less than
+  2^62 from zero, every cancellation is accepted. Then only those first three reasons apply to a
+  change whose amount is that small too, and that has some weight from its date on.
+- `divided_at` accepts every boundary and every time in an open period, unless there has been a
+  dated change and one of the two parts wouldn't fit in an Int. `extended` accepts any ends that go
+  on rising. Neither accepts anything else.
+- The fields that are saved of any schedule pass the checks below, and give that schedule back, with
+  its changes. Those fields also read back unchanged from their JSON text. Without `settled`, as in
+  an older save, those of a schedule that has had no change give the same terms and periods.
 - If a save's periods or closed count are edited and it's still read, each period that was open at
   the last revision, and has kept its place and its span, has kept its share and its correction.
+  Here and below, adding or dropping a change counts as a revision.
 - Every call ends, and none panics or overflows, as long as memory lasts.
 
 ## What's checked at run time
 A schedule that's read from JSON is refused unless every period that was open at its last revision
-has the share and the correction that this revision gave it, by either method. That includes the
-parts of a divided period and added periods. If there has been no revision, it goes for every
-period. Every running total has to fit in an Int. It's proved that nothing else gets through.
+has the share and the correction that this revision gave it. That includes the parts of a divided
+period and added periods. If there has been no revision, it goes for every period. Every running
+total has to fit in an Int. The changes have to be in order, and each has to start from what was
+earned by its date. It's proved that nothing else gets through.
 
 These limits remain:
 - Periods that closed before the last revision are checked only by their totals, since the terms
@@ -131,12 +206,16 @@ These limits remain:
   pause, or a change to their corrections.
 - A save has no checksum, so one that's replaced by another valid one can't be detected. An example
   is a `closed_count` that's lowered, though not to below what it was at the last revision.
-  Another is a save whose `settled` field is removed, which is then checked only as an older one is.
+  Another is a save with no changes whose `settled` field is removed, which is then checked only as
+  an older one is.
 
 A save's `settled` field says how many periods had closed at the last revision, and their total. An
 older save has no such field, and still reads. If it last spread forward, it's checked from there.
 Otherwise, or if that was from the start of the span with nothing given, it counts as revised when
 it's read. So the periods that are open then are covered from then on.
+
+If a save has `changes`, its `terms` are those from before the first of them. A schedule that has
+had no change is saved just as it was before there were any.
 
 ## What's only tested
 - Which `Problem` is reported, and its message.
@@ -144,9 +223,10 @@ it's read. So the periods that are open then are covered from then on.
 - That `json.encode` and `json.decode` of a schedule go through its saved fields, and that the
   format stays the same.
 - That the claims mean what was intended. Generated histories are compared with a slow model that
-  shares no code with the package. They close, revise, restate the terms, divide, extend, and save
-  and read back in either form, with each period damaged in turn. Their revised spans may start
-  before the first period, or run into or past the added ones.
-- A million periods, stretches and pauses go through every call in a few seconds (test/large.stet).
-- The example above runs in a program that has added the package, and `stet add` warns of no panic
+  shares no code with the package. They close, revise, change, cancel, restate the terms, divide,
+  extend, and save and read back in either form, with each period damaged in turn. Their new spans
+  may start before the first period, or run into or past the added ones.
+- A million periods, stretches and pauses go through every call in a few seconds, and so does a
+  series of 3,000 changes (test/large.stet).
+- The examples above run in a program that has added the package, and `stet add` warns of no panic
   or endless loop (test/caller.sh).
