@@ -55,8 +55,8 @@ None.
 - Unchanged terms that are listed another way replace the listing of the terms in force, so the
   latest change then shows them as they were last passed.
 - A contract that's cancelled before its span starts keeps that start, and ends there too.
-- Dividing a period is refused if a part wouldn't fit in an Int. That can only follow a dated change,
-  and takes running totals that are 2^63 or more apart.
+- Dividing a period is refused if a part wouldn't fit in an Int. That can only follow a dated
+  change, and takes running totals that are 2^63 or more apart.
 - Only the latest spreading forward limits the dates, and it goes by the span that it was given.
 - Giving a change again, with the same date and terms, drops it and adds it. So it counts as a
   revision for the checks on reading.

@@ -96,14 +96,39 @@ pub proof fn nothing_is_earned_after_cancelling(schedule: Schedule, date: Int, l
 // Changing back to the terms that were in force leaves no trace in what's earned.
 pub proof fn mistake_can_be_withdrawn(schedule: Schedule, date: Int, mistake: Terms, time: Int) {
   require schedule.is_restated_from(date, schedule.terms())
+  claim if schedule.changed_from(date, mistake) returns mistaken {
+    not (mistaken.changed_from(date, schedule.terms()) fails _)
+  }
+
   claim if schedule.changed_from(date, mistake) returns mistaken
       and mistaken.changed_from(date, schedule.terms()) returns withdrawn {
     earn_alike(schedule, withdrawn, time) and withdrawn.periods == schedule.periods
   }
 
+  last = schedule.timeline.plans.size - 1
+  if schedule.changed_from(date, mistake) returns mistaken {
+    own_shares_fit(schedule, schedule.closed_count)
+    change_follows_its_rule(schedule.timeline, mistaken.timeline, date, mistake)
+    prove schedule.timeline.position_at(date) == last
+      and mistaken.timeline.position_at(date) == last
+    prove schedule.terms().is_equivalent_to(mistaken.timeline.terms_at(date))
+    prove every time_after: Int {
+      mistaken.timeline.due_after(date, schedule.terms(), time_after)
+        == schedule.timeline.due_at(time_after)
+    } by {
+      equivalent_terms_are_due_alike(
+        schedule.terms(),
+        mistaken.timeline.terms_at(date),
+        schedule.timeline.last().origin,
+        time_after,
+      )
+    }
+
+    prove mistaken.has_room_for(date, schedule.terms())
+  }
+
   if schedule.changed_from(date, mistake) returns mistaken
       and mistaken.changed_from(date, schedule.terms()) returns withdrawn {
-    last = schedule.timeline.plans.size - 1
     prove schedule.timeline.position_at(date) == last
       and mistaken.timeline.position_at(date) == last
     prove withdrawn.timeline.is_equivalent_to(schedule.timeline)
