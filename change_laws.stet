@@ -5,16 +5,12 @@ part of prorate
 pub proof fn shares_add_up_to_what_is_earned(schedule: Schedule, i: Int) {
   require schedule.closed_count <= i < schedule.periods.size
   claim schedule.earned_by(schedule.periods[i].span.end) == schedule.running_total(i + 1)
-
-  boundaries_keep_order(schedule.boundaries, schedule.origin_count, i + 1)
 }
 
 pub proof fn correction_is_what_is_earned_less_what_is_closed(schedule: Schedule) {
   require schedule.closed_count < schedule.periods.size
   claim schedule.periods[schedule.closed_count].correction
     == schedule.earned_by(schedule.closed_until()) - schedule.closed_total()
-
-  boundaries_keep_order(schedule.boundaries, schedule.origin_count, schedule.closed_count)
 }
 
 pub proof fn nothing_is_earned_before_any_span(schedule: Schedule, date: Int) {
@@ -25,7 +21,6 @@ pub proof fn nothing_is_earned_before_any_span(schedule: Schedule, date: Int) {
   timeline = schedule.timeline
   start = if timeline.plans.size > 1 { min(date, timeline.plans[1].origin.time) } else { date }
   idle_time_earns_nothing(timeline, start, date)
-  prove timeline.position_at(start) == 0
 }
 
 pub proof fn amount_is_earned_in_the_end(schedule: Schedule, date: Int) {
@@ -33,7 +28,6 @@ pub proof fn amount_is_earned_in_the_end(schedule: Schedule, date: Int) {
   claim schedule.earned_by(date) == schedule.terms().amount
 
   boundaries_keep_order(schedule.boundaries, schedule.origin_count, schedule.periods.size)
-  all_is_earned_by_the_end(schedule.timeline, date)
 }
 
 // Says that two schedules have earned the same by `date`, or that both refuse it.
@@ -71,7 +65,6 @@ pub proof fn change_divides_what_is_left(schedule: Schedule, date: Int, terms: T
   if schedule.changed_from(date, terms) returns changed {
     change_follows_its_rule(schedule.timeline, changed.timeline, date, terms)
     due_is_fair(changed.timeline.last(), later)
-    prove changed.timeline.due_at(later) == changed.timeline.last().due_at(later)
   }
 }
 
@@ -85,10 +78,6 @@ pub proof fn nothing_is_earned_after_cancelling(schedule: Schedule, date: Int, l
 
   if schedule.cancelled_from(date) returns cancelled {
     change_follows_its_rule(schedule.timeline, cancelled.timeline, date, cancelled.terms())
-    prove every time in date..later {
-      cancelled.timeline.position_at(time + 1) == cancelled.timeline.plans.size - 1
-    }
-
     idle_time_earns_nothing(cancelled.timeline, date, later)
   }
 }

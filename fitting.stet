@@ -66,7 +66,6 @@ proof fn divided_shares_fit(schedule: Schedule, index: Int, time: Int, divided: 
   prove totals == before[..at] + [schedule.timeline.due_at(time)] + before[at..]
   prove totals[at] == schedule.timeline.due_at(time)
   prove totals[at + 1] == schedule.running_total(index)
-  prove at == 1 or totals[at - 1] == schedule.running_total(index - 1)
 }
 
 // With no changes, the running total at `time` is between those at its period's ends.
@@ -78,14 +77,10 @@ proof fn one_plan_divides_anywhere(schedule: Schedule, index: Int, time: Int) {
 
   (start, end) = (schedule.boundaries[index - 1], schedule.boundaries[index])
   plan = schedule.timeline.first()
-  period = schedule.periods[index - 1]
-  given = schedule.running_total(index - 1)
-  prove schedule.timeline.due_at(time) == plan.due_at(time)
   prove schedule.running_total(index) == plan.due_at(end)
-  prove period.share == plan.due_at(end) - given
-  prove period.correction == plan.due_at(start) - given
-  due_moves_one_way(schedule.timeline.first(), schedule.boundaries[index - 1], time)
-  due_moves_one_way(schedule.timeline.first(), time, schedule.boundaries[index])
+  prove schedule.periods[index - 1].share == plan.due_at(end) - schedule.running_total(index - 1)
+  due_moves_one_way(plan, start, time)
+  due_moves_one_way(plan, time, end)
 }
 
 // The whole amount is due by the last boundary, so the new periods have nothing to hold.

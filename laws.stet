@@ -247,7 +247,6 @@ pub proof fn spreading_forward_divides_what_is_left(schedule: Schedule, terms: T
   }
 
   if schedule.revised(terms, :spread_forward) returns revised {
-    prove schedule.closed_until() <= schedule.boundaries[i + 1]
     due_is_fair(revised.timeline.first(), schedule.boundaries[i + 1])
   }
 }
@@ -293,7 +292,14 @@ pub proof fn alike_schedules_stay_alike(a: Schedule, b: Schedule, time: Int, end
   if a.divided_at(time) returns new_a and b.divided_at(time) returns new_b {
     dividing_stays_in_step(a, time)
     dividing_stays_in_step(b, time)
-    prove new_a.boundaries == new_b.boundaries
+    prove new_a.boundaries == new_b.boundaries by {
+      // Only one period can hold `time`, so both gain a boundary in the same place.
+      if a.periods.find_where(period => period.span.start < time < period.span.end) is some(i) {
+        dividing_inserts_one_boundary(a, time, i)
+        dividing_inserts_one_boundary(b, time, i)
+      }
+    }
+
     same_books_give_the_same_periods(new_a, new_b)
   }
 

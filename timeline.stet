@@ -95,8 +95,6 @@ pub fn Timeline.chained(take plans: List<Plan>) -> Timeline? {
 
   if plans.is_empty() { return none }
   for i in 1..plans.size {
-    invariant are_chained(plans[..i])
-
     Origin { time, total } = plans[i].origin
     if not plans[0].reaches(time) or (i > 1 and time <= plans[i - 1].origin.time) { return none }
     if total != plans[i - 1].due_by(time) { return none }
@@ -184,12 +182,9 @@ proof fn late_change_keeps_the_amount(timeline: Timeline, time: Int, i: Int) {
   decreases i
 
   plan = timeline.plans[i]
-  if i == timeline.position_at(time) {
-    all_is_due_by_the_end(plan, time)
-  } else {
+  if i > timeline.position_at(time) {
     late_change_keeps_the_amount(timeline, time, i - 1)
     all_is_due_by_the_end(timeline.plans[i - 1], plan.origin.time)
-    weight_is_at_most_the_whole(plan.curve.terms, plan.origin.time)
   }
 }
 
@@ -197,7 +192,6 @@ pub proof fn equivalent_timelines_are_due_alike(a: Timeline, b: Timeline) {
   require a.is_equivalent_to(b)
   claim every time: Int { a.due_at(time) == b.due_at(time) } by {
     i = a.position_at(time)
-    prove b.position_at(time) == i
     equivalent_terms_are_due_alike(
       a.plans[i].curve.terms,
       b.plans[i].curve.terms,
@@ -210,6 +204,7 @@ pub proof fn equivalent_timelines_are_due_alike(a: Timeline, b: Timeline) {
 pub proof fn change_follows_its_rule(earlier: Timeline, later: Timeline, date: Int, terms: Terms) {
   require earlier.changes_to(later, date, terms)
   claim every time: Int { later.due_at(time) == earlier.due_after(date, terms, time) } by {
+    // The same plan is in force up to the date, and the last one after it.
     prove later.position_at(time)
       == if time <= date { earlier.position_at(time) } else { later.plans.size - 1 }
     if terms.is_equivalent_to(earlier.terms_at(date)) {
@@ -227,9 +222,9 @@ pub proof fn idle_time_earns_nothing(timeline: Timeline, start: Int, end: Int) {
   if start < end {
     idle_time_earns_nothing(timeline, start, end - 1)
     plan = timeline.plans[timeline.position_at(end)]
-    prove plan.curve.terms.weight_before(end) == plan.curve.terms.weight_before(end - 1)
     prove plan.due_at(end) == plan.due_at(end - 1)
-    prove timeline.position_at(end) <= timeline.position_at(end - 1) + 1
+
+    // If that plan takes over at `end - 1`, it starts from the total that the one before it had.
     prove plan.due_at(end - 1) == timeline.due_at(end - 1)
   }
 }
