@@ -228,5 +228,6 @@ had no change is saved just as it was before there were any.
   may start before the first period, or run into or past the added ones.
 - A million periods, stretches and pauses go through every call in a few seconds, and so does a
   series of 3,000 changes (test/large.stet).
-- The examples above run in a program that has added the package, and `stet add` warns of no panic
-  or endless loop (test/caller.sh).
+- The examples above print what they say (test/examples.sh). They also run in a program that has
+  added the package, and `stet add` warns of no panic or endless loop. That takes over a minute, so
+  run `sh slow/caller.sh` by hand.
