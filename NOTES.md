@@ -1,7 +1,14 @@
 # Notes
 
 ## Open questions about the spec
-None.
+Should trimming really remove *every* period that starts at or after the span's end? In three cases
+that would break a rule below. The rule wins, so that period stays, with those before it (rule 15).
+- **It's closed.** Removing it would let an extension open its time again, against rule 3.
+- **It holds a correction,** as after a cancellation that's dated in closed time. Without it, the
+  periods wouldn't add up to the amount, against rule 1.
+- **Something is earned in it,** since a change ended the span before its own date. Removing it would
+  break rule 1. If what's earned there comes to 0 in all, an extension could still bring shares
+  back, against rule 7.
 
 ## Rules that must always hold
 1. The periods add up to the current amount, exactly.
@@ -34,6 +41,11 @@ None.
 13. Closing, dividing and extending keep the changes, and what's earned by every date.
 14. After spreading forward, and until the next catch-up, a date before the point that it spread
     from is refused, unless that point was the span's start with nothing given.
+15. Trimming removes the last period for as long as it starts at or after the current span's end,
+    isn't the first, is open, holds no correction, and has nothing earned in any part of it. It's
+    never refused, and trimming again changes nothing.
+16. Every period that remains after trimming has the span, the share and the correction that it had.
+    Trimming isn't a revision. It keeps the terms, the changes, and what's earned by every date.
 
 ## Other rules
 - A closed period keeps its share even if a revision pauses its time.
@@ -60,3 +72,7 @@ None.
 - Only the latest spreading forward limits the dates, and it goes by the span that it was given.
 - Giving a change again, with the same date and terms, drops it and adds it. So it counts as a
   revision for the checks on reading.
+- Terms that a change has replaced may have a span that runs past the last period, in a save too, as
+  long as nothing is earned there. Going back to them is refused until the schedule is extended. So
+  is a cancellation under them whose span would still end after the last period, even an empty one.
+- Trimming can leave no period open. A call that changes the amount then needs an extension first.
