@@ -402,6 +402,14 @@ pub fn Schedule.extended(self, ends: [Int]) -> Schedule fails Problem {
   lay_out(copy @timeline, @boundaries + ends, @closed_periods(), @settled_count, @origin_count)
 }
 
+// Returns the schedule without the periods that start at or after the end of its span. It stops at
+// one that's the first, is closed, holds a correction or has anything earned in it.
+pub fn Schedule.trimmed(take self) -> Schedule {
+  needed = if @has_open_correction() { @closed_count + 1 } else { max(@closed_count, 1) }
+  count = max(needed, @boundaries.partition_point(time => not @timeline.ends_by(time)))
+  Schedule { ..self, boundaries: @boundaries[..count + 1], periods: @periods[..count] }
+}
+
 pub fn Schedule.terms(self) -> read Terms { @timeline.last().curve.terms }
 
 // Returns the dated changes that stand, in order.

@@ -40,6 +40,11 @@ pub spec fn Timeline.due_at(self, time: Int) -> Int {
   @plans[@position_at(time)].due_at(time)
 }
 
+// Says that the running total stays at the current amount from `time` on.
+pub spec fn Timeline.is_all_earned_by(self, time: Int) -> Bool {
+  every later: Int { later < time or @due_at(later) == @last().curve.terms.amount }
+}
+
 // The running total at `time`, by the rule that a change to `terms` from `date` has to follow.
 pub spec fn Timeline.due_after(self, date: Int, terms: Terms, time: Int) -> Int {
   if time <= date { return @due_at(time) }
@@ -116,11 +121,17 @@ pub fn Timeline.count_before(self, date: Int) -> Int {
   @plans[1..].partition_point(plan => plan.origin.time < date)
 }
 
-// Says whether every plan's span has ended by `time`.
+// Says whether the current span has ended by `time`, and nothing is earned after it. The spans of
+// earlier plans may run on.
 pub fn Timeline.ends_by(self, time: Int) -> Bool {
-  claim result == every i in 0..@plans.size { @plans[i].curve.terms.span.end <= time }
+  claim result == (@last().curve.terms.span.end <= time and @is_all_earned_by(time))
 
-  @plans.all(plan => plan.curve.terms.span.end <= time)
+  // Each plan moves the total one way, so it's enough to look at where the later ones start.
+  terms = @last().curve.terms
+  count = @count_before(time)
+  terms.span.end <= time
+    and @plans[count].due_by(time) == terms.amount
+    and @plans[count + 1..].all(plan => plan.origin.total == terms.amount)
 }
 
 // Returns the running total at `time`, rounded to the nearest whole number.

@@ -2,7 +2,7 @@
 
 import json
 import prorate { Schedule, Terms }
-import ./helpers { as_old_save, changed, even, is_read_with, plain, reloaded }
+import ./helpers { as_old_save, changed, even, is_read_with, plain, reloaded, span }
 
 // Says whether a save is still read with a unit moved into period `i`, from the one before.
 fn is_read_with_move(schedule: Schedule, i: Int) -> Bool {
@@ -93,6 +93,7 @@ test "changes that no calls could have left are refused" {
   text = json.encode(spread())
   terms = even(700, 0, 40)
   scaled = Terms { ..terms, usual_weight: 7 }
+  overlong = Terms { ..even(700, 0, 45), pauses: [span(40, 45)] }
   expect json.decode<Schedule>(with_changes(text, [(scaled, 15, 200), (terms, 25, 400)])).periods
     == spread().periods
 
@@ -100,11 +101,28 @@ test "changes that no calls could have left are refused" {
     with_changes(text, [(terms, 15, 200)]),                     // The terms are unchanged.
     with_changes(text, [(scaled, 15, 200), (terms, 15, 200)]),  // Two have the same date.
     with_changes(text, [(scaled, 25, 400), (terms, 30, 500), (scaled, 27, 500)]),
-    with_changes(text, [(even(700, 10, 40), 9, 100)]),                    // It's before the origin.
-    with_changes(text, [(even(800, 0, 45), 15, 200), (terms, 20, 300)]),  // A span isn't covered.
+    with_changes(text, [(even(700, 10, 40), 9, 100)]),  // It's before the origin.
+    with_changes(text, [(overlong, 15, 200)]),          // The current span isn't covered.
+
+    // Something is earned after the last period, and then taken back.
+    with_changes(text, [
+      (even(800, 0, 45), 40, 700),
+      (even(700, 0, 50), 45, 800),
+      (terms, 50, 700),
+    ]),
     with_changes(as_old_save(text), [(scaled, 15, 200)]),
   )
   expect json.decode<Schedule>(damaged) fails json.Error { .. }
+}
+
+test "a replaced span may run past the last period, since trimming leaves it so" {
+  (longer, terms) = (even(800, 0, 45), even(700, 0, 40))
+  text = with_changes(json.encode(spread()), [(longer, 15, 200), (terms, 20, 300)])
+  expect json.decode<Schedule>(text).periods == spread().periods
+
+  extended = plain().closed_through(10).revised(terms, :spread_forward).extended([45])
+  trimmed = extended.changed_from(15, longer).changed_from(20, terms).trimmed()
+  expect json.encode(trimmed.closed_through(30)) == text
 }
 
 test "a change that's withdrawn after spreading forward still reads back" {
