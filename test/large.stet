@@ -40,6 +40,10 @@ fn main() {
   for i in count / 2..count { _ = schedule.earned_by(i * 10) }
   schedule = schedule.cancelled_from(count * 8)
   check(json.decode<Schedule>(json.encode(schedule)), schedule.earned_by(count * 8))
+
+  schedule = schedule.trimmed()
+  if schedule.periods.size != count * 8 / 10 { panic("trimming left the wrong periods") }
+  check(schedule, schedule.terms().amount)
   change_daily()
 }
 
@@ -55,4 +59,5 @@ fn change_daily() {
   read_back = json.decode<Schedule>(json.encode(schedule))
   if read_back.changes().size != change_count { panic("a change was lost") }
   check(read_back, 1_000 * change_count)
+  check(read_back.trimmed(), 1_000 * change_count)
 }

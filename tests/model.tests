@@ -35,6 +35,7 @@ type Step =
   | cancel(Time)
   | divide(Time)
   | extend([Length?; 2])
+  | trim
   | save
   | save_in_old_form
 
@@ -176,11 +177,12 @@ fn Model.periods(self) -> List<Period> {
 
 fn Model.last(self) -> Int { @boundaries[@boundaries.size - 1] }
 
-// A model is refused if its weights are ambiguous, or the amount or the span has nowhere to go.
+// A model is refused if its weights are ambiguous, its span runs backward, or the amount or the
+// span has nowhere to go.
 fn Model.is_possible(self) -> Bool {
   terms = @current()
   not has_overlap(terms)
-    and terms.span.end <= @last()
+    and terms.span.start <= terms.span.end <= @last()
     and @due_by(max(@last(), after_every_date)) == terms.amount
     and @periods().sum(period => period.share) == terms.amount
 }
@@ -221,6 +223,20 @@ fn Model.cancelled(self, date: Int) -> Model? {
   @changed(date, terms)
 }
 
+// Takes one period at a time off the end, until the last one has a reason to stay.
+fn Model.trimmed(self) -> Model {
+  var boundaries = copy @boundaries
+  for i, period in reverse @periods() {
+    Span { start, end } = period.span
+    totals = List.filled_by(end - start + 1, elapsed => @due_by(start + elapsed))
+    if i == 0 or start < @current().span.end { break }
+    if i < @closed.size or period.correction != 0 or totals.min() != totals.max() { break }
+    _ = boundaries.pop()
+  }
+
+  Model { ..self, boundaries }
+}
+
 fn Model.after(self, step: Step) -> Model? {
   open_from = @boundaries[@closed.size]
   last = @last()
@@ -238,6 +254,7 @@ fn Model.after(self, step: Step) -> Model? {
     :divide(time) => Model { ..self, boundaries: (@boundaries + [Int(time)]).sorted() }
     :extend(lengths) if lengths.any(length => length == 0) => return none
     :extend(lengths) => Model { ..self, boundaries: @boundaries + ends_after(last, lengths) }
+    :trim => @trimmed()
     :save => self
 
     // The old form had no changes, and shows only a spreading forward that didn't start from
@@ -276,6 +293,7 @@ fn after(schedule: Schedule, step: Step) -> Schedule? {
     :cancel(date) => schedule.cancelled_from(date)
     :divide(time) => schedule.divided_at(time)
     :extend(lengths) => schedule.extended(ends_after(last, lengths))
+    :trim => schedule.trimmed()
     :save => reloaded(schedule)
     :save_in_old_form => {
       text = json.encode(schedule)
@@ -387,6 +405,18 @@ test "every short history of changes agrees with the model" {
   explore(start, start_model, steps, 4)
 }
 
+test "every short history with trimming agrees with the model" {
+  draft = uneven_draft()
+  var steps: List<Step> = [:trim, :close(7), :close(16), :divide(15), :extend([4, 8]), :save]
+  steps.extend([:cancel(1), :cancel(5), :cancel(14), :restate_from(5, none)])
+  for method in Method.all { steps.push(:revise(draft, Reach { past_last: -4 }, method)) }
+
+  // This ends the span at 12, with all that was earned by 15.
+  model = Model { terms: draft.terms(), boundaries: boundaries_at([7, 13, 16]) }
+  steps.push(:change(15, Draft { ..draft, amount: model.due_by(15), cut_short: 8 }, Reach {}))
+  explore(Schedule.new(model.terms, model.boundaries), model, steps, 4)
+}
+
 test "a period that was divided from the start changes no other, in any history" (
   draft: Draft,
   cuts: [Cut],
@@ -401,6 +431,10 @@ test "a period that was divided from the start changes no other, in any history"
     // Both have to close at the same time, or a revision would find different books.
     divided = if step is :close(_) {
       divided.closed_through(whole.closed_until())
+    } else if step is :trim {
+      // It may lose the second part of the last period, and later steps need both to end together.
+      trimmed = divided.trimmed()
+      trimmed.extended(whole.boundaries.filter(time => not trimmed.boundaries.has(time)))
     } else {
       after(divided, step) else panic("the divided schedule refused a step")
     }
@@ -455,6 +489,9 @@ test "changes of any size add up or are refused, and leave what was earned" (
     }
 
     expect reloaded(next).periods == next.periods and reloaded(next).changes() == next.changes()
+
+    trimmed = reloaded(next.trimmed())
+    expect trimmed.extended(next.boundaries[trimmed.boundaries.size..]).periods == next.periods
     schedule = next
   }
 }
