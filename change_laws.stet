@@ -179,6 +179,8 @@ pub proof fn ordinary_change_is_accepted(schedule: Schedule, date: Int, terms: T
 
 pub proof fn ordinary_cancellation_is_accepted(schedule: Schedule, date: Int) {
   require schedule.is_ordinary_at(date)
+  require schedule.covers_every_span()
+    or schedule.terms_cut_at(date).span.end <= schedule.boundaries[schedule.periods.size]
   claim not (schedule.cancelled_from(date) fails _)
 
   small_totals_fit(schedule, date, schedule.terms_cut_at(date))

@@ -95,7 +95,13 @@ proof fn extended_shares_fit(schedule: Schedule, ends: [Int]) {
     prove every i in schedule.periods.size..all.size {
       schedule.timeline.due_at(all[i]) == schedule.timeline.last().curve.terms.amount
     } by {
-      all_is_earned_by_the_end(schedule.timeline, all[i])
+      boundaries_keep_order(all, schedule.periods.size, i)
+      amount_is_due_after_the_last_period(schedule, all[i])
     }
   }
+}
+
+proof fn amount_is_due_after_the_last_period(schedule: Schedule, time: Int) {
+  require time >= schedule.boundaries[schedule.periods.size]
+  claim schedule.timeline.due_at(time) == schedule.timeline.last().curve.terms.amount
 }

@@ -7,7 +7,7 @@ pub module
 must not panic
 must terminate
 
-part calendar, change_laws, fitting, laws, saved
+part calendar, change_laws, fitting, laws, saved, trim_laws
 
 import json { Json }
 import time { Date }
@@ -19,7 +19,8 @@ import ./plan {
 import ./terms { steady_weight_multiplies, weight_is_at_most_the_whole }
 import ./timeline {
   Timeline, are_chained, all_is_earned_by_the_end, change_follows_its_rule,
-  equivalent_timelines_are_due_alike, idle_time_earns_nothing,
+  change_within_the_end_keeps_it, ended_timeline_stays_ended, equivalent_timelines_are_due_alike,
+  idle_time_earns_nothing,
 }
 
 pub type Span = terms.Span
@@ -120,6 +121,16 @@ spec fn Schedule.terms_cut_at(self, date: Int) -> Terms {
   terms = @timeline.terms_at(date)
   end = max(terms.span.start, min(terms.span.end, date))
   Terms { ..terms, amount: @timeline.due_at(date), span: Span { start: terms.span.start, end } }
+}
+
+// Says that trimming has no reason to keep period `i`, unless it keeps a later one.
+spec fn Schedule.can_spare(self, i: Int) -> Bool {
+  max(@closed_count, 1) <= i < @periods.size
+    and @boundaries[i] >= @timeline.last().curve.terms.span.end
+    and @periods[i].correction == 0
+    and every time in @boundaries[i]..=@boundaries[i + 1] {
+      @timeline.due_at(time) == @timeline.due_at(@boundaries[i + 1])
+    }
 }
 
 // Says that no change stands, and that none was withdrawn after more periods had closed. It's true
@@ -310,6 +321,13 @@ pub fn Schedule.changed_from(self, date: Int, take terms: Terms) -> Schedule fai
   proof change_follows_its_rule(@timeline, timeline, date, old terms)
   prove timeline.totals_at(@boundaries[@closed_count..])
     == @boundaries[@closed_count..].map(time => @timeline.due_after(date, old terms, time))
+  proof change_within_the_end_keeps_it(
+    @timeline,
+    timeline,
+    date,
+    old terms,
+    @boundaries[@periods.size],
+  )
   prove timeline.ends_by(@boundaries[@periods.size])
     == ((old terms).span.end <= @boundaries[@periods.size])
 
@@ -405,8 +423,23 @@ pub fn Schedule.extended(self, ends: [Int]) -> Schedule fails Problem {
 // Returns the schedule without the periods that start at or after the end of its span. It stops at
 // one that's the first, is closed, holds a correction or has anything earned in it.
 pub fn Schedule.trimmed(take self) -> Schedule {
+  // Every period that remains is as it was, and this isn't a revision.
+  claim result.periods.size <= @periods.size and result.periods == @periods[..result.periods.size]
+  claim result.boundaries == @boundaries[..result.boundaries.size]
+  claim result.closed_count == @closed_count and result.has_history_of(self)
+
+  // Only spare periods go, and none is left at the end.
+  claim every i in result.periods.size..@periods.size { @can_spare(i) }
+  claim not @can_spare(result.periods.size - 1)
+
   needed = if @has_open_correction() { @closed_count + 1 } else { max(@closed_count, 1) }
-  count = max(needed, @boundaries.partition_point(time => not @timeline.ends_by(time)))
+  running = @periods.partition_point(period => not @timeline.ends_by(period.span.start))
+  count = max(needed, running)
+  prove @timeline.ends_by(@boundaries[running])
+  prove running == 0 or not @timeline.ends_by(@boundaries[running - 1])
+  proof boundaries_keep_order(@boundaries, running, count)
+  proof ended_timeline_stays_ended(@timeline, @boundaries[running], @boundaries[count])
+  proof periods_after_the_end_are_spare(self, count)
   Schedule { ..self, boundaries: @boundaries[..count + 1], periods: @periods[..count] }
 }
 

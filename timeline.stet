@@ -3,7 +3,7 @@
 
 import ./curve { Curve }
 import ./plan {
-  Origin, Plan, all_is_due_by_the_end, can_spread, due, due_stays_in_range,
+  Origin, Plan, all_is_due_by_the_end, can_spread, due, due_moves_one_way, due_stays_in_range,
   equivalent_terms_are_due_alike,
 }
 import ./terms { Problem, Terms, weight_is_at_most_the_whole }
@@ -89,6 +89,13 @@ pub spec fn Timeline.is_equivalent_to(self, other: Timeline) -> Bool {
 pub fn Timeline.of(take plan: Plan) -> Timeline {
   claim result.plans.size == 1 and identical(result.plans[0], plan)
   claim every time: Int { result.due_at(time) == plan.due_at(time) }
+  claim result.is_all_earned_by(plan.curve.terms.span.end)
+
+  prove every time: Int {
+    time < plan.curve.terms.span.end or plan.due_at(time) == plan.curve.terms.amount
+  } by {
+    if time >= plan.curve.terms.span.end { all_is_due_by_the_end(plan, time) }
+  }
 
   Timeline { plans: [plan] }
 }
@@ -129,6 +136,7 @@ pub fn Timeline.ends_by(self, time: Int) -> Bool {
   // Each plan moves the total one way, so it's enough to look at where the later ones start.
   terms = @last().curve.terms
   count = @count_before(time)
+  proof later_origins_show_what_is_earned(self, time)
   terms.span.end <= time
     and @plans[count].due_by(time) == terms.amount
     and @plans[count + 1..].all(plan => plan.origin.total == terms.amount)
@@ -182,20 +190,35 @@ pub fn Timeline.changed_from(self, date: Int, take curve: Curve) -> Timeline fai
 pub proof fn all_is_earned_by_the_end(timeline: Timeline, time: Int) {
   require timeline.ends_by(time)
   claim timeline.due_at(time) == timeline.last().curve.terms.amount
-
-  late_change_keeps_the_amount(timeline, time, timeline.plans.size - 1)
 }
 
-// A change that's dated after its own span has no weight, so it can't have had anything to spread.
-proof fn late_change_keeps_the_amount(timeline: Timeline, time: Int, i: Int) {
-  require timeline.ends_by(time), timeline.position_at(time) <= i < timeline.plans.size
-  claim timeline.due_at(time) == timeline.plans[i].curve.terms.amount
-  decreases i
+pub proof fn ended_timeline_stays_ended(timeline: Timeline, time: Int, later: Int) {
+  require timeline.ends_by(time), time <= later
+  claim timeline.ends_by(later)
+}
 
-  plan = timeline.plans[i]
-  if i > timeline.position_at(time) {
-    late_change_keeps_the_amount(timeline, time, i - 1)
-    all_is_due_by_the_end(timeline.plans[i - 1], plan.origin.time)
+proof fn later_origins_show_what_is_earned(timeline: Timeline, time: Int) {
+  spec amount = timeline.last().curve.terms.amount
+  spec next = timeline.position_at(time) + 1
+  spec is_level = timeline.due_at(time) == amount
+    and every i in next..timeline.plans.size { timeline.plans[i].origin.total == amount }
+  claim timeline.is_all_earned_by(time) == is_level
+
+  plans = timeline.plans
+  prove every i in next..plans.size {
+    timeline.due_at(plans[i].origin.time) == plans[i].origin.total
+  } by {
+    prove timeline.position_at(plans[i].origin.time) == i - 1
+  }
+
+  if is_level {
+    prove every later: Int { later < time or timeline.due_at(later) == amount } by {
+      if later >= time {
+        i = timeline.position_at(later)
+        due_moves_one_way(plans[i], time, later)
+        if i + 1 < plans.size { due_moves_one_way(plans[i], later, plans[i + 1].origin.time) }
+      }
+    }
   }
 }
 
@@ -220,6 +243,26 @@ pub proof fn change_follows_its_rule(earlier: Timeline, later: Timeline, date: I
       == if time <= date { earlier.position_at(time) } else { later.plans.size - 1 }
     if terms.is_equivalent_to(earlier.terms_at(date)) {
       equivalent_terms_are_due_alike(terms, earlier.terms_at(date), later.last().origin, time)
+    }
+  }
+}
+
+pub proof fn change_within_the_end_keeps_it(
+  earlier: Timeline,
+  later: Timeline,
+  date: Int,
+  terms: Terms,
+  end: Int,
+) {
+  require earlier.changes_to(later, date, terms), earlier.is_all_earned_by(end)
+  claim if terms.span.end <= end { later.is_all_earned_by(end) }
+
+  change_follows_its_rule(earlier, later, date, terms)
+  if terms.span.end <= end {
+    prove every time: Int { time < end or later.due_at(time) == terms.amount } by {
+      // A change that's dated after its own span can't have had anything to spread.
+      if time >= end { all_is_due_by_the_end(later.last(), max(time, date)) }
+      prove later.last().due_at(date) == later.due_at(date)
     }
   }
 }
