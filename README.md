@@ -60,6 +60,7 @@ Each of these calls returns a new schedule, or fails with a `Problem` that says 
 | `cancelled_from(date)` | Ends the contract at `date`, with what it had earned by then. |
 | `divided_at(time)` | Divides an open period in two. The first part keeps any correction. |
 | `extended(ends)` | Adds periods at the end. Do this first if a revision or a change runs past the last period, or if all are closed. |
+| `trimmed()` | Removes the periods that start at or after the end of the span, but never a closed one or one with money in it. It can't fail. |
 
 **Spreading forward with unchanged terms changes no period,** unless an open one holds a correction,
 which is then spread. Terms are unchanged if they have the schedule's amount and span, and give each
@@ -104,6 +105,9 @@ fn main() {
   Console.print("{cancelled.terms().amount}")  // 98359
   Console.print("{cancelled.shares()[6..]}")  // [13032, 15694, 15189, -5063, 0, 0]
   Console.print("{cancelled.periods[9].correction}")  // -5063
+
+  // Trimming removes November and December. October stays, since it holds the correction.
+  Console.print("{cancelled.trimmed().shares()[6..]}")  // [13032, 15694, 15189, -5063]
 }
 ```
 
@@ -130,14 +134,26 @@ periods hold. `terms()` returns the terms just given, and `changes()` lists each
   `changed_from` and `cancelled_from` fail with `:no_history` for a date before the point that it
   spread from, unless that was the span's start with nothing given.
 
+## Trimming
+`trimmed()` goes by the span of `terms()`. The period in which that ends stays whole, and so do all
+earlier ones, even if they're paused. The first period always stays. Trimming isn't a revision.
+
+**A period after the span stays too, with those before it,** if it's closed, if it holds a
+correction, or if anything is earned in any part of it. That last case takes a change whose span
+ends before its own date. So trim before you close the periods that you don't want.
+
+A revision or a change whose span runs past the new last period fails with `:span_not_covered` until
+you extend the schedule. That includes withdrawing a cancellation, and a cancellation under earlier
+terms whose span would still end that late.
+
 ## What's proved
-The claims are in prorate.stet, laws.stet, change_laws.stet and saved.stet. They hold for every
-input and any series of calls.
+The claims are in prorate.stet, laws.stet, change_laws.stet, trim_laws.stet and saved.stet. They
+hold for every input and any series of calls.
 
 **The shares**
 - The periods add up to the current amount exactly, and adding them in order never overflows.
-- Revising, changing, cancelling, dividing and extending never change a closed period. Closing
-  changes no share, and never reopens a period.
+- Revising, changing, cancelling, dividing, extending and trimming never change a closed period.
+  Closing changes no share, and never reopens a period.
 - A period that's fully paused, by the terms in force for each part of it, gets nothing but its
   correction, unless it closed before the last revision or before a change was last added or
   dropped. Of the open periods, only the first can have one, and neither a new schedule nor
@@ -167,8 +183,14 @@ input and any series of calls.
   correction. Dividing at a boundary changes nothing.
 - Extending changes no period that was there, and the new ones start with nothing.
 - Take two schedules that start with the same terms and first boundary. The periods that they share
-  go on agreeing however each is divided or extended, as long as both accept the same revisions,
-  changes and cancellations, and are closed up to the same times.
+  go on agreeing however each is divided, extended or trimmed, as long as both accept the same
+  revisions, changes and cancellations, and are closed up to the same times.
+
+**Trimming**
+- Every period that remains has the span, the share and the correction that it had.
+- It keeps the terms, the changes, and what's earned by every date.
+- It removes just the periods described above. Each was open, with no share and no correction.
+- With nothing to trim, the schedule comes back as it was. Trimming twice is the same as once.
 
 **What's accepted**
 - `Schedule.new` refuses only a backward span, overlapping stretches, boundaries that are too few,
@@ -180,8 +202,9 @@ input and any series of calls.
 - `earned_by` refuses only a date whose history wasn't kept, as above. `changed_from` and
   `cancelled_from` refuse only such a date, or for one of the reasons that `revised` does. If the
   history was kept, a period is open, and the closed total and what's earned are always less than
-  2^62 from zero, every cancellation is accepted. Then only those first three reasons apply to a
-  change whose amount is that small too, and that has some weight from its date on.
+  2^62 from zero, every cancellation is accepted, unless its span ends in time that was trimmed.
+  On the same conditions, only those first three reasons apply to a change whose amount is that
+  small too, and that has some weight from its date on.
 - `divided_at` accepts every boundary and every time in an open period, unless there has been a
   dated change and one of the two parts wouldn't fit in an Int. `extended` accepts any ends that go
   on rising. Neither accepts anything else.
@@ -198,7 +221,8 @@ A schedule that's read from JSON is refused unless every period that was open at
 has the share and the correction that this revision gave it. That includes the parts of a divided
 period and added periods. If there has been no revision, it goes for every period. Every running
 total has to fit in an Int. The changes have to be in order, and each has to start from what was
-earned by its date. It's proved that nothing else gets through.
+earned by its date. The current span has to end by the last boundary, and nothing may be earned after
+that. It's proved that nothing else gets through.
 
 These limits remain:
 - Periods that closed before the last revision are checked only by their totals, since the terms
@@ -224,8 +248,8 @@ had no change is saved just as it was before there were any.
   format stays the same.
 - That the claims mean what was intended. Generated histories are compared with a slow model that
   shares no code with the package. They close, revise, change, cancel, restate the terms, divide,
-  extend, and save and read back in either form, with each period damaged in turn. Their new spans
-  may start before the first period, or run into or past the added ones.
+  extend, trim, and save and read back in either form, with each period damaged in turn. Their new
+  spans may start before the first period, or run into or past the added ones.
 - A million periods, stretches and pauses go through every call in a few seconds, and so does a
   series of 3,000 changes (test/large.stet).
 - The examples above print what they say (test/examples.sh). They also run in a program that has
