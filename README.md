@@ -221,8 +221,8 @@ A schedule that's read from JSON is refused unless every period that was open at
 has the share and the correction that this revision gave it. That includes the parts of a divided
 period and added periods. If there has been no revision, it goes for every period. Every running
 total has to fit in an Int. The changes have to be in order, and each has to start from what was
-earned by its date. The current span has to end by the last boundary, and nothing may be earned after
-that. It's proved that nothing else gets through.
+earned by its date. The current span has to end by the last boundary, and nothing may be earned
+after that. It's proved that nothing else gets through.
 
 These limits remain:
 - Periods that closed before the last revision are checked only by their totals, since the terms

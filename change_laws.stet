@@ -26,8 +26,6 @@ pub proof fn nothing_is_earned_before_any_span(schedule: Schedule, date: Int) {
 pub proof fn amount_is_earned_in_the_end(schedule: Schedule, date: Int) {
   require date >= schedule.boundaries[schedule.periods.size]
   claim schedule.earned_by(date) == schedule.terms().amount
-
-  boundaries_keep_order(schedule.boundaries, schedule.origin_count, schedule.periods.size)
 }
 
 // Says that two schedules have earned the same by `date`, or that both refuse it.
@@ -63,7 +61,6 @@ pub proof fn change_divides_what_is_left(schedule: Schedule, date: Int, terms: T
   }
 
   if schedule.changed_from(date, terms) returns changed {
-    change_follows_its_rule(schedule.timeline, changed.timeline, date, terms)
     due_is_fair(changed.timeline.last(), later)
   }
 }
@@ -104,13 +101,6 @@ pub proof fn mistake_can_be_withdrawn(schedule: Schedule, date: Int, mistake: Te
     prove every time_after: Int {
       mistaken.timeline.due_after(date, schedule.terms(), time_after)
         == schedule.timeline.due_at(time_after)
-    } by {
-      equivalent_terms_are_due_alike(
-        schedule.terms(),
-        mistaken.timeline.terms_at(date),
-        schedule.timeline.last().origin,
-        time_after,
-      )
     }
 
     prove mistaken.has_room_for(date, schedule.terms())
@@ -120,7 +110,6 @@ pub proof fn mistake_can_be_withdrawn(schedule: Schedule, date: Int, mistake: Te
       and mistaken.changed_from(date, schedule.terms()) returns withdrawn {
     prove schedule.timeline.position_at(date) == last
       and mistaken.timeline.position_at(date) == last
-    prove withdrawn.timeline.is_equivalent_to(schedule.timeline)
     equivalent_timelines_are_due_alike(withdrawn.timeline, schedule.timeline)
     same_books_give_the_same_periods(schedule, withdrawn)
   }

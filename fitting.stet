@@ -37,15 +37,11 @@ proof fn own_shares_fit(schedule: Schedule, first: Int) {
   if first < schedule.periods.size {
     prove schedule.periods[..first + 1].sum(period => period.share)
       == given + schedule.periods[first].share
-    prove schedule.periods[first].correction
-      == schedule.timeline.due_at(schedule.boundaries[first]) - given
     prove every i in first + 1..schedule.periods.size {
       schedule.periods[i].share
         == schedule.timeline.due_at(schedule.boundaries[i + 1])
           - schedule.timeline.due_at(schedule.boundaries[i])
     }
-  } else {
-    all_is_earned_by_the_end(schedule.timeline, schedule.boundaries[first])
   }
 }
 
@@ -65,7 +61,6 @@ proof fn divided_shares_fit(schedule: Schedule, index: Int, time: Int, divided: 
   at = index - first
   prove totals == before[..at] + [schedule.timeline.due_at(time)] + before[at..]
   prove totals[at] == schedule.timeline.due_at(time)
-  prove totals[at + 1] == schedule.running_total(index)
 }
 
 // With no changes, the running total at `time` is between those at its period's ends.
@@ -95,7 +90,6 @@ proof fn extended_shares_fit(schedule: Schedule, ends: [Int]) {
     prove every i in schedule.periods.size..all.size {
       schedule.timeline.due_at(all[i]) == schedule.timeline.last().curve.terms.amount
     } by {
-      boundaries_keep_order(all, schedule.periods.size, i)
       amount_is_due_after_the_last_period(schedule, all[i])
     }
   }

@@ -285,10 +285,6 @@ pub proof fn alike_schedules_stay_alike(a: Schedule, b: Schedule, time: Int, end
     are_alike(new_a, new_b)
   }
 
-  if a.closed_through(time) returns new_a and b.closed_through(time) returns new_b {
-    prove new_a.closed_count == new_b.closed_count
-  }
-
   if a.divided_at(time) returns new_a and b.divided_at(time) returns new_b {
     dividing_stays_in_step(a, time)
     dividing_stays_in_step(b, time)
@@ -398,10 +394,6 @@ proof fn open_correction_is_the_shortfall(schedule: Schedule) {
   claim schedule.has_open_correction()
     == (schedule.running_total(schedule.closed_count)
       != schedule.timeline.due_at(schedule.closed_until()))
-
-  if schedule.closed_count == schedule.periods.size {
-    all_is_earned_by_the_end(schedule.timeline, schedule.closed_until())
-  }
 }
 
 pub proof fn closing_stays_in_step(a: Schedule, b: Schedule, a_time: Int, b_time: Int) {
@@ -488,8 +480,6 @@ pub proof fn added_periods_get_nothing(schedule: Schedule, ends: [Int], i: Int) 
   if schedule.extended(ends) returns extended {
     extending_stays_in_step(schedule, ends)
     boundaries_keep_order(extended.boundaries, schedule.periods.size, i)
-    all_is_earned_by_the_end(extended.timeline, extended.boundaries[i])
-    all_is_earned_by_the_end(extended.timeline, extended.boundaries[i + 1])
   }
 }
 

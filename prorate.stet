@@ -18,9 +18,8 @@ import ./plan {
 }
 import ./terms { steady_weight_multiplies, weight_is_at_most_the_whole }
 import ./timeline {
-  Timeline, are_chained, all_is_earned_by_the_end, change_follows_its_rule,
-  change_within_the_end_keeps_it, ended_timeline_stays_ended, equivalent_timelines_are_due_alike,
-  idle_time_earns_nothing,
+  Timeline, are_chained, change_follows_its_rule, change_within_the_end_keeps_it,
+  ended_timeline_stays_ended, equivalent_timelines_are_due_alike, idle_time_earns_nothing,
 }
 
 pub type Span = terms.Span
@@ -328,6 +327,8 @@ pub fn Schedule.changed_from(self, date: Int, take terms: Terms) -> Schedule fai
     old terms,
     @boundaries[@periods.size],
   )
+
+  // So only the new span can fail to be covered, however far the replaced ones run.
   prove timeline.ends_by(@boundaries[@periods.size])
     == ((old terms).span.end <= @boundaries[@periods.size])
 
@@ -540,6 +541,7 @@ fn lay_out(
 
   var correction = difference(timeline.due_by(boundaries[closed.size]), total)
   for i in closed.size..boundaries.size - 1 {
+    // The closed periods stay at the front, and each pass adds the next open one.
     invariant periods.size == i
       and periods[..closed.size] == closed
       and are_between(periods, boundaries)

@@ -145,9 +145,7 @@ pub fn Timeline.ends_by(self, time: Int) -> Bool {
 // Returns the running total at `time`, rounded to the nearest whole number.
 pub fn Timeline.due_by(self, time: Int) -> Int {
   claim result == @due_at(time)
-  claim if @ends_by(time) { result == @last().curve.terms.amount } by {
-    all_is_earned_by_the_end(self, time)
-  }
+  claim if @ends_by(time) { result == @last().curve.terms.amount }
 
   @plans[@count_before(time)].due_by(time)
 }
@@ -185,11 +183,6 @@ pub fn Timeline.changed_from(self, date: Int, take curve: Curve) -> Timeline fai
   }
 
   Timeline { plans: @plans[..count + 1] + [Plan.from(origin, curve)] }
-}
-
-pub proof fn all_is_earned_by_the_end(timeline: Timeline, time: Int) {
-  require timeline.ends_by(time)
-  claim timeline.due_at(time) == timeline.last().curve.terms.amount
 }
 
 pub proof fn ended_timeline_stays_ended(timeline: Timeline, time: Int, later: Int) {
@@ -262,7 +255,6 @@ pub proof fn change_within_the_end_keeps_it(
     prove every time: Int { time < end or later.due_at(time) == terms.amount } by {
       // A change that's dated after its own span can't have had anything to spread.
       if time >= end { all_is_due_by_the_end(later.last(), max(time, date)) }
-      prove later.last().due_at(date) == later.due_at(date)
     }
   }
 }
@@ -276,7 +268,6 @@ pub proof fn idle_time_earns_nothing(timeline: Timeline, start: Int, end: Int) {
   if start < end {
     idle_time_earns_nothing(timeline, start, end - 1)
     plan = timeline.plans[timeline.position_at(end)]
-    prove plan.due_at(end) == plan.due_at(end - 1)
 
     // If that plan takes over at `end - 1`, it starts from the total that the one before it had.
     prove plan.due_at(end - 1) == timeline.due_at(end - 1)

@@ -34,7 +34,9 @@ pub proof fn trimming_twice_is_trimming_once(schedule: Schedule) {
     identical(twice, once)
   }
 
-  if schedule.trimmed() returns once { nothing_to_trim_changes_nothing(once) }
+  if schedule.trimmed() returns once {
+    nothing_to_trim_changes_nothing(once)  // The first call left no spare period at the end.
+  }
 }
 
 // So the periods that remain get what they would have got without it, whatever follows.
@@ -86,6 +88,4 @@ proof fn periods_after_the_end_are_spare(schedule: Schedule, count: Int) {
   claim every i in count..schedule.periods.size { schedule.can_spare(i) } by {
     boundaries_keep_order(schedule.boundaries, count, i)
   }
-
-  open_correction_is_the_shortfall(schedule)
 }
