@@ -155,12 +155,13 @@ hold for every input and any series of calls.
 - Revising, changing, cancelling, dividing, extending and trimming never change a closed period.
   Closing changes no share, and never reopens a period.
 - A period that's fully paused, by the terms in force for each part of it, gets nothing but its
-  correction, unless it closed before the last revision or before a change was last added or
-  dropped. Of the open periods, only the first can have one, and neither a new schedule nor
-  spreading forward makes any. That one is what's earned by its start, less the closed total.
+  correction. That leaves out periods that had closed by the last revision, or by the time a change
+  was last added or dropped.
+- Of the open periods, only the first can have a correction. It's what's earned by that period's
+  start, less the closed total. Neither a new schedule nor spreading forward makes one.
 - Until the first revision or change, and in the open periods after catching up, each running total
-  is within a half of the exact one. After a revision that spreads forward, or a change, that holds
-  for what was left. The exact one is defined by adding up the weights one unit of time at a time.
+  is within a half of the exact one, which comes from adding up the weights one unit of time at a
+  time. Spreading forward with new terms, or changing to them, divides what's left just as closely.
 - Spreading forward with unchanged terms and no open correction changes no period, however often
   it's done, nor what any later closing, dividing and extending give. It's refused only if the terms
   are malformed.
@@ -169,14 +170,18 @@ hold for every input and any series of calls.
 
 **Changes and cancellations**
 - Neither alters what was earned by its date, or by any earlier one.
-- At the end of every open period, the shares so far add up to what's earned by then. That's the
-  amount from the last boundary on. If no history was lost, it's 0 until one of the spans starts.
+- At the end of every open period, the shares so far add up to what's earned by then.
+- From the last boundary on, the whole amount is earned. Nothing is earned before the earliest of
+  the contract's spans starts, unless spreading forward has dropped that history.
 - A change keeps just the changes that are dated earlier, and adds itself unless its terms are
-  unchanged from those in force. If no others are dated that late, changing back from the same date
-  restores every period and what's earned by every date.
-- A cancellation changes to the terms described above, and nothing more is earned after its date.
+  unchanged from those in force.
+- If a change dropped no others, changing straight back from the same date is always accepted. It
+  restores every period, and what's earned by every date. That doesn't cover other calls in between:
+  a period that has closed keeps its share, and a trimmed schedule may need extending first.
+- A cancellation changes to the terms in force, cut to its date and to what was earned by then.
+  Nothing more is earned after that date.
 - Closing, dividing and extending keep the changes, and what's earned by every date. A revision
-  drops them, with the exception above.
+  drops the changes, unless it spreads forward with unchanged terms and no open correction.
 
 **Dividing and extending**
 - Dividing a period changes no other period. The two parts add up to it, and the first keeps its
@@ -184,37 +189,44 @@ hold for every input and any series of calls.
 - Extending changes no period that was there, and the new ones start with nothing.
 - Take two schedules that start with the same terms and first boundary. The periods that they share
   go on agreeing however each is divided, extended or trimmed, as long as both accept the same
-  revisions, changes and cancellations, and are closed up to the same times.
+  revisions, changes and cancellations, and have the same `closed_until()` after each close. Giving
+  both the same time to close through isn't enough, since only one may have a period that ends then.
 
 **Trimming**
 - Every period that remains has the span, the share and the correction that it had.
 - It keeps the terms, the changes, and what's earned by every date.
-- It removes just the periods described above. Each was open, with no share and no correction.
+- It removes every period that starts at or after the span's end, apart from those that the section
+  on trimming says stay, and no others. Each was open, with no share and no correction.
 - With nothing to trim, the schedule comes back as it was. Trimming twice is the same as once.
 
 **What's accepted**
+
+A number is *ordinary* here if it's less than 2^62 from zero.
 - `Schedule.new` refuses only a backward span, overlapping stretches, boundaries that are too few,
   don't rise or don't cover the span, or an amount with no weight to go to.
-- `revised` refuses only a backward span, overlapping stretches, a span that ends after the last
-  period, an amount with no weight or no open period to go to, or a share or a correction that
-  wouldn't fit in an Int. Only the first three apply if some open time has weight, and the new
-  amount and the closed total are both less than 2^62 from zero.
-- `earned_by` refuses only a date whose history wasn't kept, as above. `changed_from` and
-  `cancelled_from` refuse only such a date, or for one of the reasons that `revised` does. If the
-  history was kept, a period is open, and the closed total and what's earned are always less than
-  2^62 from zero, every cancellation is accepted, unless its span ends in time that was trimmed.
-  On the same conditions, only those first three reasons apply to a change whose amount is that
-  small too, and that has some weight from its date on.
+- `revised` refuses *bad terms*, which have a backward span, overlapping stretches, or a span that
+  ends after the last period. Otherwise it refuses only an amount with no weight or no open period
+  to go to, or a share or a correction that wouldn't fit in an Int. Neither happens if the new terms
+  give some open time weight, and the new amount and the closed total are ordinary.
+- `earned_by` refuses only a date whose history was dropped by spreading forward. `changed_from` and
+  `cancelled_from` refuse only such a date, or for one of the reasons that `revised` does.
+- Suppose that a date's history was kept, a period is open, and the closed total and what's earned
+  by every date are ordinary. Then a cancellation from that date is accepted, unless its span would
+  end in time that was trimmed. A change is accepted too, if its terms aren't bad, have an ordinary
+  amount, and have some weight from that date on.
 - `divided_at` accepts every boundary and every time in an open period, unless there has been a
   dated change and one of the two parts wouldn't fit in an Int. `extended` accepts any ends that go
   on rising. Neither accepts anything else.
-- The fields that are saved of any schedule pass the checks below, and give that schedule back, with
-  its changes. Those fields also read back unchanged from their JSON text. Without `settled`, as in
-  an older save, those of a schedule that has had no change give the same terms and periods.
-- If a save's periods or closed count are edited and it's still read, each period that was open at
-  the last revision, and has kept its place and its span, has kept its share and its correction.
-  Here and below, adding or dropping a change counts as a revision.
 - Every call ends, and none panics or overflows, as long as memory lasts.
+
+**Saves**
+- The fields that are saved of any schedule pass the checks below, and give that schedule back, with
+  its changes. Those fields also read back unchanged from their JSON text.
+- A schedule that has had no change also comes back from the older form of save, which has no
+  `settled` field, with the same terms and periods.
+- If only a save's periods or closed count are edited and it's still read, each period that was open
+  at the last revision, and has kept its place and its span, has kept its share and its correction.
+  Here and below, adding or dropping a change counts as a revision.
 
 ## What's checked at run time
 A schedule that's read from JSON is refused unless every period that was open at its last revision
@@ -231,7 +243,8 @@ These limits remain:
 - A save has no checksum, so one that's replaced by another valid one can't be detected. An example
   is a `closed_count` that's lowered, though not to below what it was at the last revision.
   Another is a save with no changes whose `settled` field is removed, which is then checked only as
-  an older one is.
+  an older one is. A third is an edit to the terms that moves no share, such as losing a pause. That
+  can still alter what's earned inside a period, and so what a cancellation charges.
 
 A save's `settled` field says how many periods had closed at the last revision, and their total. An
 older save has no such field, and still reads. If it last spread forward, it's checked from there.
