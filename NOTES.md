@@ -1,15 +1,5 @@
 # Notes
 
-## Open questions about the spec
-Should trimming really remove *every* period that starts at or after the span's end? In three cases
-that would break a rule below. The rule wins, so that period stays, with those before it (rule 15).
-- **It's closed.** Removing it would let an extension open its time again, against rule 3.
-- **It holds a correction,** as after a cancellation that's dated in closed time. Without it, the
-  periods wouldn't add up to the amount, against rule 1.
-- **Something is earned in it,** since a change ended the span before its own date. Removing it
-  would break rule 1. If what's earned there comes to 0 in all, an extension could bring shares
-  back, against rule 7.
-
 ## Rules that must always hold
 1. The periods add up to the current amount, exactly.
 2. Dividing one period in two never changes any other period's share.
