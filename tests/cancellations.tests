@@ -75,3 +75,7 @@ test "a save from before there were changes can be cancelled" {
   expect cancelled.shares() == [100, 200, -100, 0] and corrections(cancelled) == [0, 0, -100, 0]
   expect reloaded(cancelled).periods == cancelled.periods
 }
+
+test "late news of a change can't charge for time after a cancellation" {
+  expect plain().cancelled_from(25).changed_from(15, even(650, 0, 40)) fails _
+}
