@@ -79,6 +79,28 @@ pub proof fn nothing_is_earned_after_cancelling(schedule: Schedule, date: Int, l
   }
 }
 
+// Nor does news that's dated earlier charge or credit them for that time, while the cancellation
+// stands.
+pub proof fn late_news_earns_nothing_after_a_cancellation(
+  schedule: Schedule,
+  i: Int,
+  date: Int,
+  terms: Terms,
+  later: Int,
+) {
+  require schedule.timeline.is_cancellation(i)
+  require date < schedule.timeline.plans[i].origin.time <= later
+
+  spec left = schedule.timeline.plans[i].origin.time
+  claim if schedule.changed_from(date, terms) returns changed {
+    changed.earned_by(later) == changed.earned_by(left)
+  }
+
+  if schedule.changed_from(date, terms) returns changed {
+    idle_time_earns_nothing(changed.timeline, left, later)
+  }
+}
+
 // Changing back to the terms that were in force leaves no trace in what's earned.
 pub proof fn mistake_can_be_withdrawn(schedule: Schedule, date: Int, mistake: Terms, time: Int) {
   require schedule.is_restated_from(date, schedule.terms())

@@ -29,6 +29,8 @@ pub data Terms is Json {
 
 pub spec fn Span.holds(self, time: Int) -> Bool { @start <= time < @end }
 
+pub spec fn Span.holds_time_from(self, date: Int) -> Bool { max(@start, date) < @end }
+
 // Says that no span runs backward, and that no two stretches share any time.
 pub spec fn Terms.is_well_formed(self) -> Bool {
   @span.start <= @span.end

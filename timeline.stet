@@ -32,6 +32,11 @@ pub spec fn Timeline.position_at(self, date: Int) -> Int {
 
 pub spec fn Timeline.terms_at(self, date: Int) -> Terms { @plans[@position_at(date)].curve.terms }
 
+// Says that plan `i` is a change whose span holds no time from its own date on.
+pub spec fn Timeline.is_cancellation(self, i: Int) -> Bool {
+  1 <= i < @plans.size and not @plans[i].curve.terms.span.holds_time_from(@plans[i].origin.time)
+}
+
 pub spec fn Timeline.due_at(self, time: Int) -> Int {
   claim Int.min_value() <= result <= Int.max_value() by {
     due_stays_in_range(@terms_at(time), @plans[@position_at(time)].origin, time)

@@ -72,6 +72,16 @@ fn boundaries_at(cuts: [Cut]) -> List<Int> {
 
 fn holds(within: Span, time: Int) -> Bool { within.start <= time < within.end }
 
+fn holds_time_from(within: Span, date: Int) -> Bool {
+  for time in within.start..within.end {
+    if time >= date { return true }
+  }
+
+  false
+}
+
+fn is_cancellation(change: Change) -> Bool { not holds_time_from(change.terms.span, change.date) }
+
 fn weight(terms: Terms, from: Int, to: Int) -> Int {
   var total = 0
   for time in from..to {
@@ -206,6 +216,9 @@ fn Model.revised(self, terms: Terms, method: Method) -> Model {
 
 fn Model.changed(self, date: Int, terms: Terms) -> Model? {
   _ = try @earned_by(date)
+  later_cancellations = @changes.filter(change => change.date > date and is_cancellation(change))
+  if later_cancellations.any(it => holds_time_from(terms.span, it.date)) { return none }
+
   earlier = @changes.filter(change => change.date < date)
   if not are_unchanged(@in_force(date), terms) {
     return Model { ..self, changes: earlier + [Change { date, terms }], checked_from: @closed.size }
