@@ -1,5 +1,10 @@
 # Notes
 
+## Open questions about the spec
+- Should a cancellation outlast an earlier change that ends by its date? Cancel from 25, and change
+  from 15 to a span of 0..25. That drops the cancellation (rule 11), and isn't one itself. So rule
+  17 doesn't stop a further change from 10 from running to 40.
+
 ## Rules that must always hold
 1. The periods add up to the current amount, exactly.
 2. Dividing one period in two never changes any other period's share.
@@ -36,6 +41,9 @@
     never refused, and trimming again changes nothing.
 16. Every period that remains after trimming has the span, the share and the correction that it had.
     Trimming isn't a revision. It keeps the terms, the changes, and what's earned by every date.
+17. A change never charges for time on or after a later cancellation's date, unless that
+    cancellation was withdrawn first. It's refused if its span holds any such time. A *cancellation*
+    is any listed change whose span holds no time from its own date on, whichever call made it.
 
 ## Other rules
 - A closed period keeps its share even if a revision pauses its time.

@@ -125,14 +125,36 @@ periods hold. `terms()` returns the terms just given, and `changes()` lists each
   that the schedule was made or last revised with.
 - **A change drops any that are dated on or after its own date.** If its terms are unchanged from
   those in force, it adds none and rounds nothing afresh, so that withdraws a mistake.
-- A cancellation is a change to the terms in force, with the amount cut to what was earned and the
+- `cancelled_from` changes to the terms in force, with the amount cut to what was earned and the
   span cut to end at the date. The span never grows, and is empty if it hadn't started. A later
   change can reinstate the contract.
+- A *cancellation* is any listed change whose span holds no time from its own date on, whichever
+  call made it. A change from that same date withdraws it, and a revision drops it.
+- **A change can't undo a later cancellation.** If its span holds any time from that one's date on,
+  it fails with `:later_cancellation`, which gives the earliest such date. If it holds none, it
+  drops the cancellation like any other change.
 - **A revision drops every change,** unless it spreads forward with unchanged terms and no open
   correction.
 - **Spreading forward keeps no earlier history.** Until the next catch-up, `earned_by`,
   `changed_from` and `cancelled_from` fail with `:no_history` for a date before the point that it
   spread from, unless that was the span's start with nothing given.
+
+To record late news, withdraw the cancellation, make the change, and cancel again:
+
+```stet
+import acme/prorate { Schedule, Span, Terms }
+
+fn main() {
+  terms = Terms { amount: 400, span: Span { start: 0, end: 40 } }
+  cancelled = Schedule.new(terms, [0, 10, 20, 30, 40]).cancelled_from(25)
+  Console.print("{cancelled.shares()}")  // [100, 100, 50, 0]
+
+  // News comes of an upgrade from 15, before the customer left.
+  withdrawn = cancelled.changed_from(25, terms)
+  upgraded = withdrawn.changed_from(15, Terms { ..terms, amount: 650 })
+  Console.print("{upgraded.cancelled_from(25).shares()}")  // [100, 150, 100, 0]
+}
+```
 
 ## Trimming
 `trimmed()` goes by the span of `terms()`. The period in which that ends stays whole, and so do all
@@ -180,6 +202,8 @@ hold for every input and any series of calls.
   a period that has closed keeps its share, and a trimmed schedule may need extending first.
 - A cancellation changes to the terms in force, cut to its date and to what was earned by then.
   Nothing more is earned after that date.
+- If a change is accepted while a cancellation with a later date stands, nothing is earned after
+  the cancellation's date.
 - Closing, dividing and extending keep the changes, and what's earned by every date. A revision
   drops the changes, unless it spreads forward with unchanged terms and no open correction.
 
@@ -210,10 +234,11 @@ A number is *ordinary* here if it's less than 2^62 from zero.
   give some open time weight, and the new amount and the closed total are ordinary.
 - `earned_by` refuses only a date whose history was dropped by spreading forward. `changed_from` and
   `cancelled_from` refuse only such a date, or for one of the reasons that `revised` does.
+  `changed_from` also refuses every span that holds time from a later cancellation's date on.
 - Suppose that a date's history was kept, a period is open, and the closed total and what's earned
   by every date are ordinary. Then a cancellation from that date is accepted, unless its span would
-  end in time that was trimmed. A change is accepted too, if its terms aren't bad, have an ordinary
-  amount, and have some weight from that date on.
+  end in time that was trimmed. A change is accepted too, if its terms aren't bad, undo no later
+  cancellation, have an ordinary amount, and have some weight from that date on.
 - `divided_at` accepts every boundary and every time in an open period, unless there has been a
   dated change and one of the two parts wouldn't fit in an Int. `extended` accepts any ends that go
   on rising. Neither accepts anything else.

@@ -174,11 +174,12 @@ pub proof fn revision_drops_the_changes(
 }
 
 // The exact claim on `changed_from` depends on the rounding rule. This one needs only what a caller
-// knows: the terms make sense, some `time` from the date on has weight, a period is open, and no
-// total is near the limits of an Int.
+// knows: the terms make sense and undo no cancellation, some `time` from the date on has weight, a
+// period is open, and no total is near the limits of an Int.
 pub proof fn ordinary_change_is_accepted(schedule: Schedule, date: Int, terms: Terms, time: Int) {
   require schedule.is_ordinary_at(date)
   require terms.is_well_formed(), terms.span.end <= schedule.boundaries[schedule.periods.size]
+  require not schedule.timeline.undoes_cancellation(date, terms.span)
   require time >= date, terms.weight_at(time) > 0, terms.amount.abs() < 1 << 62
   claim not (schedule.changed_from(date, terms) fails _)
 

@@ -294,7 +294,8 @@ pub fn Schedule.revised(self, take terms: Terms, method: Method) -> Schedule fai
 
 // Returns a schedule in which what was earned by `date` stands, and the rest of the new amount is
 // spread by the new terms' weight from then on. It drops any changes that are dated on or after
-// `date`, and adds none if the terms are unchanged from those in force.
+// `date`, and adds none if the terms are unchanged from those in force. It's refused if the new
+// span holds any time from a later cancellation's date on.
 pub fn Schedule.changed_from(self, date: Int, take terms: Terms) -> Schedule fails Problem {
   claim if succeeds {
     result.closed_periods() == @closed_periods() and result.terms() == terms
@@ -314,6 +315,7 @@ pub fn Schedule.changed_from(self, date: Int, take terms: Terms) -> Schedule fai
   claim succeeds
     == (terms.is_well_formed()
       and @timeline.first().knows(date)
+      and not @timeline.undoes_cancellation(date, terms.span)
       and (is_restated or @has_room_for(date, terms)))
 
   timeline = @timeline.changed_from(date, Curve.new(terms))

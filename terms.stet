@@ -110,6 +110,7 @@ pub type Problem =
   | not_in_open_period(Int)
   | too_large
   | no_history(date: Int, since: Int)
+  | later_cancellation(Int)
 
 pub Problem is Shown {
   fn text(self) -> Text {
@@ -124,6 +125,7 @@ pub Problem is Shown {
       :not_in_open_period(time) => "{time} isn't in an open period"
       :too_large => "a period's share or correction doesn't fit in an Int"
       :no_history(date, since) => "spreading forward from {since} kept no history for {date}"
+      :later_cancellation(date) => "the change would undo the cancellation from {date}"
     }
   }
 }

@@ -6,7 +6,7 @@ import ./plan {
   Origin, Plan, all_is_due_by_the_end, can_spread, due, due_moves_one_way, due_stays_in_range,
   equivalent_terms_are_due_alike,
 }
-import ./terms { Problem, Terms, weight_is_at_most_the_whole }
+import ./terms { Problem, Span, Terms, weight_is_at_most_the_whole }
 
 // The first plan is the one that the schedule was made or last revised with. Each of the others is
 // a change, which spreads forward from its date and from what was earned by then.
@@ -35,6 +35,15 @@ pub spec fn Timeline.terms_at(self, date: Int) -> Terms { @plans[@position_at(da
 // Says that plan `i` is a change whose span holds no time from its own date on.
 pub spec fn Timeline.is_cancellation(self, i: Int) -> Bool {
   1 <= i < @plans.size and not @plans[i].curve.terms.span.holds_time_from(@plans[i].origin.time)
+}
+
+// Says that `span` holds time on or after the date of a cancellation that's later than `date`.
+pub spec fn Timeline.undoes_cancellation(self, date: Int, span: Span) -> Bool {
+  any i in 1..@plans.size {
+    @is_cancellation(i)
+      and date < @plans[i].origin.time
+      and span.holds_time_from(@plans[i].origin.time)
+  }
 }
 
 pub spec fn Timeline.due_at(self, time: Int) -> Int {
@@ -175,10 +184,14 @@ pub fn Timeline.restated(self, take curve: Curve) -> Timeline {
 
 // Returns the timeline with `curve` in force from `date`, in place of any changes from then on.
 pub fn Timeline.changed_from(self, date: Int, take curve: Curve) -> Timeline fails Problem {
-  claim succeeds == (@first().knows(date) and @can_change(date, curve.terms))
+  claim succeeds
+    == (@first().knows(date)
+      and not @undoes_cancellation(date, curve.terms.span)
+      and @can_change(date, curve.terms))
   claim if succeeds { @changes_to(result, date, curve.terms) }
 
   origin = Origin { time: date, total: @earned_by(date) }
+  @check_later_cancellations(date, curve.terms.span)
   count = @count_before(date)
   in_force = @plans[count]
 
@@ -189,6 +202,21 @@ pub fn Timeline.changed_from(self, date: Int, take curve: Curve) -> Timeline fai
 
   Timeline { plans: @plans[..count + 1] + [Plan.from(origin, curve)] }
 }
+
+// A change drops the later ones. That mustn't bring back a customer who has left.
+fn Timeline.check_later_cancellations(self, date: Int, span: Span) fails Problem {
+  claim fails == @undoes_cancellation(date, span)
+
+  for i in @count_before(date) + 1..@plans.size {
+    from = @plans[i].origin.time
+    if date < from and has_ended(@plans[i].curve.terms.span, from) and not has_ended(span, from) {
+      fail :later_cancellation(from)
+    }
+  }
+}
+
+// An empty span has no time left, even before it starts.
+fn has_ended(span: Span, date: Int) -> Bool { span.end <= date or span.end <= span.start }
 
 pub proof fn ended_timeline_stays_ended(timeline: Timeline, time: Int, later: Int) {
   require timeline.ends_by(time), time <= later

@@ -1,7 +1,7 @@
 // Cancelling a contract from a date.
 
 import json
-import prorate { Schedule, Terms }
+import prorate { Method, Schedule, Terms }
 import ./helpers { change_dates, changed, corrections, even, plain, reloaded, span, stretch }
 
 test "a cancellation in closed time takes back what wasn't earned" {
@@ -77,5 +77,48 @@ test "a save from before there were changes can be cancelled" {
 }
 
 test "late news of a change can't charge for time after a cancellation" {
-  expect plain().cancelled_from(25).changed_from(15, even(650, 0, 40)) fails _
+  cancelled = each(plain().cancelled_from(25), plain().changed_from(25, even(250, 0, 25)))
+  schedule = each(cancelled, reloaded(cancelled))
+  terms = each(even(650, 0, 40), even(400, 0, 40), even(350, 0, 26))
+  expect schedule.changed_from(15, terms) fails :later_cancellation(25)
+}
+
+test "an earlier change that holds no time after a cancellation takes its place" {
+  cancelled = plain().cancelled_from(25)
+  shorter = cancelled.changed_from(15, even(350, 0, 25))
+  expect shorter.shares() == [100, 150, 100, 0] and change_dates(shorter) == [15]
+  expect cancelled.cancelled_from(15).shares() == [100, 50, 0, 0]
+  expect cancelled.changed_from(15, even(150, 30, 30)).shares() == [100, 50, 0, 0]
+}
+
+test "late news is recorded by withdrawing the cancellation, changing and cancelling again" {
+  schedule = plain()
+    .cancelled_from(25)
+    .closed_through(30)
+    .changed_from(25, even(400, 0, 40))
+    .changed_from(15, even(650, 0, 40))
+    .cancelled_from(25)
+  expect schedule.shares() == [100, 100, 50, 100] and corrections(schedule) == [0, 0, 0, 100]
+  expect change_dates(schedule) == [15, 25]
+}
+
+test "a cancellation stands after reinstating, and the earliest in the way is reported" {
+  reinstated = plain().cancelled_from(15).changed_from(30, even(270, 0, 40))
+  twice = reinstated.cancelled_from(35)
+  expect twice.shares() == [100, 50, 0, 60]
+  expect each(reinstated, twice).changed_from(5, even(750, 0, 40)) fails :later_cancellation(15)
+  expect twice.changed_from(15, even(750, 0, 40)) fails :later_cancellation(35)
+  expect changed().cancelled_from(35).changed_from(5, even(750, 0, 40)) fails :later_cancellation(
+    35
+  )
+}
+
+test "a cancellation from before the span's start stands too" {
+  never_started = Schedule.new(even(400, 30, 40), plain().boundaries).cancelled_from(20)
+  expect never_started.changed_from(5, even(500, 30, 40)) fails :later_cancellation(20)
+}
+
+test "a revision drops a cancellation" {
+  revised = plain().cancelled_from(25).revised(even(800, 0, 40), each(Method.all))
+  expect revised.shares() == [200, 200, 200, 200] and revised.changes().is_empty()
 }

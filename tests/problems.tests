@@ -14,6 +14,7 @@ test message {
   :not_in_open_period(5)                       => "5 isn't in an open period"
   :too_large                                   => "a period's share or correction doesn't fit in an Int"
   :no_history(9, 10)                           => "spreading forward from 10 kept no history for 9"
+  :later_cancellation(25)                      => "the change would undo the cancellation from 25"
 }
 
 test "bad terms are reported in the same way, whether they're new, revised or changed" {
