@@ -483,6 +483,17 @@ pub proof fn added_periods_get_nothing(schedule: Schedule, ends: [Int], i: Int) 
   }
 }
 
+// No period is open just because it was added after its time had closed. The results are alike, so
+// this holds for any number of extensions.
+pub proof fn closing_and_extending_go_in_either_order(schedule: Schedule, time: Int, ends: [Int]) {
+  claim if schedule.closed_through(time) returns closed
+      and closed.extended(ends) returns closed_first
+      and schedule.extended(ends) returns extended
+      and extended.closed_through(time) returns extended_first {
+    are_alike(closed_first, extended_first)
+  }
+}
+
 proof fn boundaries_keep_order(boundaries: [Int], i: Int, j: Int) {
   require are_rising(boundaries), 0 <= i <= j < boundaries.size
   claim i == j or boundaries[i] < boundaries[j]

@@ -127,6 +127,8 @@ const after_every_date = 33
 // Whatever wasn't given out before `since` is spread by `terms` over the time after it, until the
 // first change. Reading has to notice damage to any period from the position `checked_from` on.
 // `revised_from` is what that was at the last revision, before any change moved it.
+// `closed_ahead` is the latest time that it was closed through and that its periods haven't
+// reached.
 data Model {
   terms: Terms,
   changes: List<Change> = [],
@@ -135,6 +137,7 @@ data Model {
   since: Int = long_ago,
   checked_from: Int = 0,
   revised_from: Int = 0,
+  closed_ahead: Int? = none,
 }
 
 fn spread(terms: Terms, since: Int, given: Int, time: Int) -> Int {
@@ -197,6 +200,20 @@ fn Model.is_possible(self) -> Bool {
     and @periods().sum(period => period.share) == terms.amount
 }
 
+fn Model.closed_through(self, time: Int) -> Model {
+  latest = max(time, @closed_ahead else @boundaries[@closed.size])
+  Model {
+    ..self,
+    closed: @periods().filter(period => period.span.end <= latest),
+    closed_ahead: if latest > @last() { latest } else { none },
+  }
+}
+
+fn Model.extended(self, ends: [Int]) -> Model {
+  longer = Model { ..self, boundaries: @boundaries + ends }
+  if @closed_ahead is some(time) { longer.closed_through(time) } else { longer }
+}
+
 fn Model.revised(self, terms: Terms, method: Method) -> Model {
   has_correction = @periods()[@closed.size..].any(period => period.correction != 0)
   if method == :spread_forward and are_unchanged(@current(), terms) and not has_correction {
@@ -254,9 +271,7 @@ fn Model.after(self, step: Step) -> Model? {
   open_from = @boundaries[@closed.size]
   last = @last()
   next = match step {
-    :close(time) => {
-      Model { ..self, closed: @periods().filter(it => it.span.end <= max(time, open_from)) }
-    }
+    :close(time) => @closed_through(time)
     :revise(draft, reach, method) => @revised(draft.reaching(reach, last), method)
     :restate(busier, method) => @revised(restated(@current(), busier), method)
     :change(date, draft, reach) => try @changed(date, draft.reaching(reach, last))
@@ -266,17 +281,17 @@ fn Model.after(self, step: Step) -> Model? {
     :divide(time) if time < open_from or time > last => return none
     :divide(time) => Model { ..self, boundaries: (@boundaries + [Int(time)]).sorted() }
     :extend(lengths) if lengths.any(length => length == 0) => return none
-    :extend(lengths) => Model { ..self, boundaries: @boundaries + ends_after(last, lengths) }
+    :extend(lengths) => @extended(ends_after(last, lengths))
     :trim => @trimmed()
     :save => self
 
-    // The old form had no changes, and shows only a spreading forward that didn't start from
-    // nothing.
+    // The old form had no changes or remembered time, and shows only a spreading forward that
+    // didn't start from nothing.
     :save_in_old_form if @changes.size > 0 or @revised_from < @checked_from => return none
     :save_in_old_form if @has_all_history() => {
-      Model { ..self, checked_from: @closed.size, revised_from: @closed.size }
+      Model { ..self, checked_from: @closed.size, revised_from: @closed.size, closed_ahead: none }
     }
-    :save_in_old_form => self
+    :save_in_old_form => Model { ..self, closed_ahead: none }
   }
 
   if next.is_possible() { next } else { none }
@@ -427,6 +442,16 @@ test "every short history with trimming agrees with the model" {
   // This ends the span at 12, with all that was earned by 15.
   model = Model { terms: draft.terms(), boundaries: boundaries_at([7, 13, 16]) }
   steps.push(:change(15, Draft { ..draft, amount: model.due_by(15), cut_short: 8 }, Reach {}))
+  explore(Schedule.new(model.terms, model.boundaries), model, steps, 4)
+}
+
+test "every short history of closing past the last period agrees with the model" {
+  draft = uneven_draft()
+  var steps: List<Step> = [:close(22), :close(28), :extend([4, none]), :extend([2, 8]), :trim]
+  steps.extend([:divide(27), :cancel(19), :restate_from(5, 3), :save, :save_in_old_form])
+  for method in Method.all { steps.push(:revise(draft, Reach { past_last: 0 }, method)) }
+
+  model = Model { terms: draft.terms(), boundaries: boundaries_at([7, 13]) }
   explore(Schedule.new(model.terms, model.boundaries), model, steps, 4)
 }
 
