@@ -4,6 +4,9 @@
 - Should a cancellation outlast an earlier change that ends by its date? Cancel from 25, and change
   from 15 to a span of 0..25. That drops the cancellation (rule 11), and isn't one itself. So rule
   17 doesn't stop a further change from 10 from running to 40.
+- Should a time inside an open period be remembered, if trimming then removes that period? Cancel
+  from 15, close through 25, trim to 20, and extend to 25. That period is open, since 25 wasn't past
+  the last period when it was given. Trimming before closing would leave it closed.
 
 ## Rules that must always hold
 1. The periods add up to the current amount, exactly.
@@ -44,6 +47,9 @@
 17. A change never charges for time on or after a later cancellation's date, unless that
     cancellation was withdrawn first. It's refused if its span holds any such time. A *cancellation*
     is any listed change whose span holds no time from its own date on, whichever call made it.
+18. Closing through the last period's end or later, and then extending, gives the same periods, open
+    and closed, as extending first. The latest time that's past the last period is remembered until
+    the periods reach it. It survives every other call, and saving. Earlier saves remember none.
 
 ## Other rules
 - A closed period keeps its share even if a revision pauses its time.

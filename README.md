@@ -53,7 +53,7 @@ Each of these calls returns a new schedule, or fails with a `Problem` that says 
 | Call | What it does |
 |-|-|
 | `Schedule.new(terms, boundaries)` | Makes a period between each boundary and the next. They have to rise, and cover the span. |
-| `closed_through(time)` | Closes every period that has ended by `time`. |
+| `closed_through(time)` | Closes every period that has ended by `time`, even one that's added later (see below). |
 | `revised(terms, :catch_up)` | Gives the open periods their shares under the new terms, and puts a correction for the closed ones in the first open period. |
 | `revised(terms, :spread_forward)` | Spreads what the closed periods haven't received over the rest of the span. |
 | `changed_from(date, terms)` | Keeps what was earned by `date`, and spreads the rest from then on. |
@@ -61,6 +61,11 @@ Each of these calls returns a new schedule, or fails with a `Problem` that says 
 | `divided_at(time)` | Divides an open period in two. The first part keeps any correction. |
 | `extended(ends)` | Adds periods at the end. Do this first if a revision or a change runs past the last period, or if all are closed. |
 | `trimmed()` | Removes the periods that start at or after the end of the span, but never a closed one or one with money in it. It can't fail. |
+
+**Closing through a far-off time closes later extensions too.** A schedule that's closed through a
+time past its last period remembers the latest such time, until its periods reach it. Added periods
+that have ended by then are closed at once, with nothing in them, and that can't be undone. So to
+close just the periods that it has, pass its last boundary, and not `Int.max_value()`.
 
 **Spreading forward with unchanged terms changes no period,** unless an open one holds a correction,
 which is then spread. Terms are unchanged if they have the schedule's amount and span, and give each
@@ -211,10 +216,14 @@ hold for every input and any series of calls.
 - Dividing a period changes no other period. The two parts add up to it, and the first keeps its
   correction. Dividing at a boundary changes nothing.
 - Extending changes no period that was there, and the new ones start with nothing.
+- Closing through any time and then extending gives the same periods, open and closed, as extending
+  first. The latest time that's past the last period is remembered until an extension reaches it,
+  and no other call or save loses it.
 - Take two schedules that start with the same terms and first boundary. The periods that they share
   go on agreeing however each is divided, extended or trimmed, as long as both accept the same
-  revisions, changes and cancellations, and have the same `closed_until()` after each close. Giving
-  both the same time to close through isn't enough, since only one may have a period that ends then.
+  revisions, changes and cancellations, and have the same `closed_until()` after each close and
+  each extension. Giving both the same time to close through isn't enough, since only one may have a
+  period that ends then.
 
 **Trimming**
 - Every period that remains has the span, the share and the correction that it had.
@@ -259,7 +268,8 @@ has the share and the correction that this revision gave it. That includes the p
 period and added periods. If there has been no revision, it goes for every period. Every running
 total has to fit in an Int. The changes have to be in order, and each has to start from what was
 earned by its date. The current span has to end by the last boundary, and nothing may be earned
-after that. It's proved that nothing else gets through.
+after that. A remembered time has to be past the last boundary, with every period closed. It's
+proved that nothing else gets through.
 
 These limits remain:
 - Periods that closed before the last revision are checked only by their totals, since the terms
@@ -269,15 +279,17 @@ These limits remain:
   is a `closed_count` that's lowered, though not to below what it was at the last revision.
   Another is a save with no changes whose `settled` field is removed, which is then checked only as
   an older one is. A third is an edit to the terms that moves no share, such as losing a pause. That
-  can still alter what's earned inside a period, and so what a cancellation charges.
+  can still alter what's earned inside a period, and so what a cancellation charges. A fourth is a
+  remembered time that's removed, or moved to another past the last period.
 
 A save's `settled` field says how many periods had closed at the last revision, and their total. An
 older save has no such field, and still reads. If it last spread forward, it's checked from there.
 Otherwise, or if that was from the start of the span with nothing given, it counts as revised when
 it's read. So the periods that are open then are covered from then on.
 
-If a save has `changes`, its `terms` are those from before the first of them. A schedule that has
-had no change is saved just as it was before there were any.
+If a save has `changes`, its `terms` are those from before the first of them. A remembered time is
+saved as `closed_ahead`. Each of those fields is left out when there's nothing to put in it. An
+earlier save remembers no time, so close it again if it was closed past its last period.
 
 ## What's only tested
 - Which `Problem` is reported, and its message.

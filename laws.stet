@@ -111,7 +111,17 @@ pub proof fn other_calls_leave_it_unrevised(schedule: Schedule, time: Int, ends:
   claim if schedule.extended(ends) returns extended { extended.is_unrevised() }
 
   if schedule.divided_at(time) returns divided { relaying_leaves_it_unrevised(schedule, divided) }
-  if schedule.extended(ends) returns extended { relaying_leaves_it_unrevised(schedule, extended) }
+  if schedule.extended(ends) returns extended {
+    prove every i in 0..extended.periods.size {
+      extended.periods[i].correction == 0 and follows(extended.timeline, extended.periods[i])
+    } by {
+      if i < schedule.periods.size {
+        extending_changes_no_period(schedule, ends, i)
+      } else {
+        added_periods_get_nothing(schedule, ends, i)
+      }
+    }
+  }
 }
 
 pub proof fn unchanged_terms_leave_it_unrevised(schedule: Schedule, terms: Terms) {
@@ -266,6 +276,7 @@ spec fn are_alike(a: Schedule, b: Schedule) -> Bool {
     and a.periods == b.periods
     and a.boundaries == b.boundaries
     and a.closed_count == b.closed_count
+    and a.closed_ahead == b.closed_ahead
     and a.settled_count == b.settled_count
     and a.origin_count == b.origin_count
 }
@@ -300,9 +311,14 @@ pub proof fn alike_schedules_stay_alike(a: Schedule, b: Schedule, time: Int, end
   }
 
   if a.extended(ends) returns new_a and b.extended(ends) returns new_b {
-    extending_stays_in_step(a, ends)
-    extending_stays_in_step(b, ends)
-    same_books_give_the_same_periods(new_a, new_b)
+    same_periods_extend_alike(a, b, ends)
+    prove every i in 0..new_a.periods.size { (i < new_a.closed_count) == (i < new_b.closed_count) }
+    prove new_a.closed_count == new_b.closed_count by {
+      first_open = min(new_a.closed_count, new_b.closed_count)
+      prove if first_open < new_a.periods.size {
+        new_a.periods[first_open] == new_b.periods[first_open]
+      }
+    }
   }
 }
 
@@ -350,7 +366,7 @@ spec fn are_in_step(a: Schedule, b: Schedule) -> Bool {
     and a.running_total(a.closed_count) == b.running_total(b.closed_count)
 }
 
-// The next six laws show that dividing a period changes no other, whenever it's done. Schedules
+// The next seven laws show that dividing a period changes no other, whenever it's done. Schedules
 // that are in step agree on each open period that both have. They're in step if they differ only in
 // their inner boundaries, and stay so as they're divided, extended, revised and closed.
 pub proof fn schedules_in_step_agree(a: Schedule, b: Schedule, i: Int, j: Int) {
@@ -374,7 +390,17 @@ pub proof fn dividing_stays_in_step(schedule: Schedule, time: Int) {
 }
 
 pub proof fn extending_stays_in_step(schedule: Schedule, ends: [Int]) {
-  claim if schedule.extended(ends) returns extended { are_in_step(schedule, extended) }
+  claim if schedule.extended(ends) returns extended {
+    if extended.closed_count == schedule.closed_count { are_in_step(schedule, extended) }
+  }
+}
+
+// An extension may close periods, and then it's like closing.
+pub proof fn extending_both_stays_in_step(a: Schedule, b: Schedule, a_ends: [Int], b_ends: [Int]) {
+  require are_in_step(a, b)
+  claim if a.extended(a_ends) returns new_a and b.extended(b_ends) returns new_b {
+    if new_a.closed_until() == new_b.closed_until() { are_in_step(new_a, new_b) }
+  }
 }
 
 pub proof fn revising_stays_in_step(a: Schedule, b: Schedule, terms: Terms, method: Method) {
@@ -483,6 +509,25 @@ pub proof fn added_periods_get_nothing(schedule: Schedule, ends: [Int], i: Int) 
   }
 }
 
+proof fn same_periods_extend_alike(a: Schedule, b: Schedule, ends: [Int]) {
+  require a.periods == b.periods, a.boundaries == b.boundaries
+  claim if a.extended(ends) returns new_a and b.extended(ends) returns new_b {
+    new_a.periods == new_b.periods
+  }
+
+  if a.extended(ends) returns new_a and b.extended(ends) returns new_b {
+    prove every i in 0..new_a.periods.size { new_a.periods[i] == new_b.periods[i] } by {
+      if i < a.periods.size {
+        extending_changes_no_period(a, ends, i)
+        extending_changes_no_period(b, ends, i)
+      } else {
+        added_periods_get_nothing(a, ends, i)
+        added_periods_get_nothing(b, ends, i)
+      }
+    }
+  }
+}
+
 // No period is open just because it was added after its time had closed. The results are alike, so
 // this holds for any number of extensions.
 pub proof fn closing_and_extending_go_in_either_order(schedule: Schedule, time: Int, ends: [Int]) {
@@ -492,6 +537,39 @@ pub proof fn closing_and_extending_go_in_either_order(schedule: Schedule, time: 
       and extended.closed_through(time) returns extended_first {
     are_alike(closed_first, extended_first)
   }
+
+  if schedule.closed_through(time) returns closed
+      and closed.extended(ends) returns closed_first
+      and schedule.extended(ends) returns extended
+      and extended.closed_through(time) returns extended_first {
+    same_periods_extend_alike(closed, schedule, ends)
+    prove closed_first.periods == extended_first.periods
+    prove closed_first.closed_ahead == extended_first.closed_ahead
+    prove every i in 0..extended.periods.size {
+      (i < closed_first.closed_count) == (i < extended_first.closed_count)
+    } by {
+      if i >= schedule.periods.size {
+        boundaries_keep_order(extended.boundaries, schedule.periods.size, i + 1)
+      }
+    }
+
+    prove closed_first.closed_count == extended_first.closed_count
+  }
+}
+
+// So it makes no difference what's done between the close and the extension.
+pub proof fn other_calls_keep_the_closed_time(
+  schedule: Schedule,
+  time: Int,
+  terms: Terms,
+  method: Method,
+) {
+  spec ahead = schedule.closed_ahead
+  claim if schedule.revised(terms, method) returns revised { revised.closed_ahead == ahead }
+  claim if schedule.changed_from(time, terms) returns changed { changed.closed_ahead == ahead }
+  claim if schedule.cancelled_from(time) returns cancelled { cancelled.closed_ahead == ahead }
+  claim if schedule.divided_at(time) returns divided { divided.closed_ahead == ahead }
+  claim if schedule.trimmed() returns trimmed { trimmed.closed_ahead == ahead }
 }
 
 proof fn boundaries_keep_order(boundaries: [Int], i: Int, j: Int) {

@@ -43,6 +43,7 @@ pub data Change { date: Int, terms: Terms }
 // The first `closed_count` periods are closed, and the rest are open. The first `settled_count` had
 // already closed at the last revision, or when a change was last added or dropped, so the timeline
 // can't vouch for them. The first `origin_count` had closed when its first plan was made.
+// `closed_ahead` is the latest time that it was closed through and that no period has reached.
 pub type Schedule {
   timeline: Timeline,
   pub readonly boundaries: List<Int>,
@@ -50,11 +51,15 @@ pub type Schedule {
   pub readonly closed_count: Size,
   settled_count: Size,
   origin_count: Size,
+  closed_ahead: Int? = none,
 }
   claim @origin_count <= @settled_count <= @closed_count <= @periods.size
   claim @periods.size == @boundaries.size - 1
   claim are_rising(@boundaries) and are_between(@periods, @boundaries)
   claim @timeline.ends_by(@boundaries[@periods.size])
+  claim if @closed_ahead is some(time) {
+    @closed_count == @periods.size and @boundaries[@periods.size] < time
+  }
 
   // Adding up the shares in order never overflows, in `closed_total` or in a caller's code.
   claim totals_fit(@periods)
@@ -221,9 +226,17 @@ pub fn Schedule.new(take terms: Terms, boundaries: [Int]) -> Schedule fails Prob
   schedule
 }
 
-// Returns the schedule with every period closed that has ended by `time`. It never reopens one.
+// Returns the schedule with every period closed that has ended by `time`. It never reopens one. A
+// time past the last period is remembered, and closes any added period that has ended by then.
 pub fn Schedule.closed_through(take self, time: Int) -> Schedule {
-  claim identical(result, Schedule { ..self, closed_count: result.closed_count })
+  claim result.has_history_of(self)
+  claim result.boundaries == @boundaries and result.periods == @periods
+  claim if time > (@closed_ahead else @boundaries[@periods.size]) {
+    result.closed_ahead == time
+  } else {
+    result.closed_ahead == @closed_ahead
+  }
+
   claim every i in 0..@periods.size {
     (i < result.closed_count) == (i < @closed_count or @periods[i].span.end <= time)
   }
@@ -231,7 +244,9 @@ pub fn Schedule.closed_through(take self, time: Int) -> Schedule {
   var count = @closed_count
   while count < @periods.size and @periods[count].span.end <= time { count += 1 }
 
-  Schedule { ..self, closed_count: count }
+  latest = max(time, @closed_ahead else time)
+  closed_ahead = if latest > @boundaries[@periods.size] { latest } else { none }
+  Schedule { ..self, closed_count: count, closed_ahead }
 }
 
 // Returns a schedule for new terms, with the same closed periods and no dated changes. Spreading
@@ -242,7 +257,9 @@ pub fn Schedule.revised(self, take terms: Terms, method: Method) -> Schedule fai
     result.closed_periods() == @closed_periods() and result.terms() == terms
   }
 
-  claim if succeeds { result.boundaries == @boundaries }
+  claim if succeeds {
+    result.boundaries == @boundaries and result.closed_ahead == @closed_ahead
+  }
 
   spec is_restated = @is_restated_by(old terms, method)
   claim if succeeds and not is_restated {
@@ -289,7 +306,7 @@ pub fn Schedule.revised(self, take terms: Terms, method: Method) -> Schedule fai
     :spread_forward => Plan.from(Origin { time: @closed_until(), total: @closed_total() }, curve)
   }
 
-  lay_out(Timeline.of(plan), @boundaries, @closed_periods(), @closed_count, @closed_count)
+  @with_timeline(Timeline.of(plan), @closed_count)
 }
 
 // Returns a schedule in which what was earned by `date` stands, and the rest of the new amount is
@@ -305,6 +322,7 @@ pub fn Schedule.changed_from(self, date: Int, take terms: Terms) -> Schedule fai
     result.boundaries == @boundaries and result.origin_count == @origin_count
   }
 
+  claim if succeeds { result.closed_ahead == @closed_ahead }
   claim if succeeds { @timeline.changes_to(result.timeline, date, terms) }
 
   spec is_restated = @is_restated_from(date, old terms)
@@ -341,7 +359,7 @@ pub fn Schedule.changed_from(self, date: Int, take terms: Terms) -> Schedule fai
     return Schedule { ..copy self, timeline }
   }
 
-  lay_out(timeline, @boundaries, @closed_periods(), @closed_count, @origin_count)
+  @with_timeline(timeline, @origin_count)
 }
 
 // Returns the schedule changed from `date` to the terms in force, with their amount cut to what was
@@ -410,9 +428,23 @@ pub fn Schedule.divided_at(self, time: Int) -> Schedule fails Problem {
 
 // Returns the schedule with more periods after its last, which end at `ends`. They get nothing
 // until a revision or a change lengthens the span, or needs an open period for its correction.
+// Those that have ended by a time that it was already closed through are closed at once.
 pub fn Schedule.extended(self, ends: [Int]) -> Schedule fails Problem {
   claim if succeeds {
-    result.closed_periods() == @closed_periods() and result.terms() == @terms()
+    result.periods[..@closed_count] == @closed_periods() and result.terms() == @terms()
+  }
+
+  claim if succeeds and @closed_ahead is none {
+    result.closed_count == @closed_count and result.closed_ahead is none
+  }
+
+  claim if succeeds and @closed_ahead is some(time) {
+    result.closed_count >= @closed_count
+      and (every i in 0..result.periods.size {
+        (i < result.closed_count) == (result.periods[i].span.end <= time)
+      })
+      and result.closed_ahead
+        == if time > result.boundaries[result.periods.size] { time } else { none }
   }
 
   claim if succeeds { result.boundaries == @boundaries + ends }
@@ -420,7 +452,9 @@ pub fn Schedule.extended(self, ends: [Int]) -> Schedule fails Problem {
   claim succeeds == are_rising(@boundaries + ends)
 
   proof extended_shares_fit(self, ends)
-  lay_out(copy @timeline, @boundaries + ends, @closed_periods(), @settled_count, @origin_count)
+  longer =
+    lay_out(copy @timeline, @boundaries + ends, @closed_periods(), @settled_count, @origin_count)
+  if @closed_ahead is some(time) { longer.closed_through(time) } else { longer }
 }
 
 // Returns the schedule without the periods that start at or after the end of its span. It stops at
@@ -501,6 +535,16 @@ fn Schedule.has_open_correction(self) -> Bool {
   @closed_count < @periods.size and @periods[@closed_count].correction != 0
 }
 
+// Lays the open periods out again after a revision or a change, which settles the closed ones.
+fn Schedule.with_timeline(self, take timeline: Timeline, origin_count: Size) -> Schedule
+    fails Problem {
+  proved require origin_count <= @closed_count
+  proved require is_anchored(timeline.first(), @boundaries, @periods[..origin_count])
+
+  schedule = lay_out(timeline, @boundaries, @closed_periods(), @closed_count, origin_count)
+  Schedule { ..schedule, closed_ahead: @closed_ahead }
+}
+
 // Every share is worked out here. It keeps the closed periods, and gives each open one what it
 // takes to bring the running total up to the timeline's.
 fn lay_out(
@@ -530,7 +574,9 @@ fn lay_out(
   }
 
   claim if succeeds {
-    result.closed_count == closed.size and result.closed_periods() == closed
+    result.closed_count == closed.size
+      and result.closed_periods() == closed
+      and result.closed_ahead is none
   }
 
   check_boundaries(boundaries)

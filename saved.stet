@@ -18,6 +18,7 @@ internal data Saved is Json {
   closed_count: Size,
   settled: Settled? = none,            // Only old saves lack this.
   changes: List<SavedChange>? = none,  // This is left out if there are none.
+  closed_ahead: Int? = none,           // So is this, if no time is remembered.
 }
 
 pub Schedule is StandIn {
@@ -41,6 +42,7 @@ pub Schedule is StandIn {
       closed_count: @closed_count,
       settled,
       changes: if changes.is_empty() { none } else { changes },
+      closed_ahead: @closed_ahead,
     }
   }
 
@@ -69,7 +71,15 @@ fn restore(saved: Saved) -> Schedule? {
 
   schedule = lay_out(timeline, boundaries, settled, count, origin_count) catch _ { return none }
   if schedule.periods != saved.periods { return none }
-  Schedule { ..schedule, closed_count: saved.closed_count }
+
+  // A time is remembered only if it's past the last period, so it has closed them all.
+  if saved.closed_ahead is some(time) {
+    if time <= boundaries[saved.periods.size] or saved.closed_count < saved.periods.size {
+      return none
+    }
+  }
+
+  Schedule { ..schedule, closed_count: saved.closed_count, closed_ahead: saved.closed_ahead }
 }
 
 // Returns the first plan, and then each change's.
@@ -160,6 +170,7 @@ spec fn is_saved_as(schedule: Schedule, saved: Saved) -> Bool {
   are_saved_as(schedule.timeline.plans, saved)
     and schedule.periods == saved.periods
     and schedule.closed_count == saved.closed_count
+    and schedule.closed_ahead == saved.closed_ahead
     and if saved.settled is some(settled) {
       schedule.settled_count == settled.count
         and schedule.running_total(settled.count) == settled.total
@@ -218,6 +229,10 @@ pub proof fn damage_never_changes_a_period(
   if schedule.stand_in() returns saved
       and Schedule.from_stand_in(Saved { ..saved, periods, closed_count }) returns some(it) {
     equivalent_timelines_are_due_alike(it.timeline, schedule.timeline)
+    prove it.settled_count == schedule.settled_count
+    prove follows(it.timeline, it.periods[i]) and follows(schedule.timeline, schedule.periods[i])
+    prove (i == it.settled_count) or it.periods[i].correction == 0
+    prove it.periods[i].correction == schedule.periods[i].correction
   }
 }
 

@@ -467,8 +467,10 @@ test "a period that was divided from the start changes no other, in any history"
     whole = after(whole, step) else continue
 
     // Both have to close at the same time, or a revision would find different books.
-    divided = if step is :close(_) {
-      divided.closed_through(whole.closed_until())
+    divided = if step is :close(time) {
+      divided.closed_through(
+        if whole.closed_count < whole.periods.size { whole.closed_until() } else { time }
+      )
     } else if step is :trim {
       // It may lose the second part of the last period, and later steps need both to end together.
       trimmed = divided.trimmed()
