@@ -1,7 +1,9 @@
 // Spreading forward with the terms that a schedule already has.
 
 import prorate { Schedule, Terms }
-import ./helpers { corrections, even, fee, fee_closed_through_february, reloaded, span, stretch }
+import ./helpers {
+  corrections, even, fee, fee_closed_through_february, half_closed, reloaded, span, stretch,
+}
 
 test "applying the same terms after each close moves no share" {
   terms = even(20, 0, 364)
@@ -86,4 +88,10 @@ test "unchanged terms still spread an open correction, and leave a closed one" {
   expect spread.shares() == [33_696, 0, 48_941, 47_363] and corrections(spread) == [0, 0, 0, 0]
   expect caught_up.closed_through(90).revised(fee(130_000), :spread_forward).periods
     == caught_up.periods
+}
+
+test "unchanged terms can't bring a future change forward to spread a correction" {
+  rising = half_closed().changed_from(15, even(500, 0, 40)).changed_from(35, even(700, 0, 40))
+  expect rising.shares() == [100, 100, 160, 340] and corrections(rising) == [0, 0, 20, 0]
+  expect rising.revised(even(700, 0, 40), :spread_forward) fails _
 }
