@@ -173,6 +173,14 @@ pub proof fn revision_drops_the_changes(
   }
 }
 
+// Passing the current terms again never loses a change that's still to come, or moves its money.
+pub proof fn unchanged_terms_keep_future_changes(schedule: Schedule, terms: Terms, i: Int) {
+  require terms.is_equivalent_to(schedule.terms())
+  require 1 <= i < schedule.timeline.plans.size
+  require schedule.timeline.plans[i].origin.time > schedule.boundaries[schedule.closed_count]
+  claim if schedule.revised(terms, :spread_forward) returns again { are_alike(schedule, again) }
+}
+
 // The exact claim on `changed_from` depends on the rounding rule. This one needs only what a caller
 // knows: the terms make sense and undo no cancellation, some `time` from the date on has weight, a
 // period is open, and no total is near the limits of an Int.

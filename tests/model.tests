@@ -214,10 +214,11 @@ fn Model.extended(self, ends: [Int]) -> Model {
   if @closed_ahead is some(time) { longer.closed_through(time) } else { longer }
 }
 
-fn Model.revised(self, terms: Terms, method: Method) -> Model {
+fn Model.revised(self, terms: Terms, method: Method) -> Model? {
   has_correction = @periods()[@closed.size..].any(period => period.correction != 0)
-  if method == :spread_forward and are_unchanged(@current(), terms) and not has_correction {
-    return @relisted(terms)
+  if method == :spread_forward and are_unchanged(@current(), terms) {
+    if not has_correction { return @relisted(terms) }
+    if @changes.any(change => change.date > @boundaries[@closed.size]) { return none }
   }
 
   since = if method == :catch_up { long_ago } else { @boundaries[@closed.size] }
@@ -272,8 +273,8 @@ fn Model.after(self, step: Step) -> Model? {
   last = @last()
   next = match step {
     :close(time) => @closed_through(time)
-    :revise(draft, reach, method) => @revised(draft.reaching(reach, last), method)
-    :restate(busier, method) => @revised(restated(@current(), busier), method)
+    :revise(draft, reach, method) => try @revised(draft.reaching(reach, last), method)
+    :restate(busier, method) => try @revised(restated(@current(), busier), method)
     :change(date, draft, reach) => try @changed(date, draft.reaching(reach, last))
     :restate_from(date, busier) => try @changed(date, restated(@in_force(date), busier))
     :cancel(date) => try @cancelled(date)
