@@ -50,6 +50,8 @@
 18. Closing through the last period's end or later, and then extending, gives the same periods, open
     and closed, as extending first. The latest time that's past the last period is remembered until
     the periods reach it. It survives every other call, and saving. Earlier saves remember none.
+19. Spreading forward with unchanged terms never drops a change that's dated after the closed time.
+    With an open correction it's refused, and with none, rule 10 applies.
 
 ## Other rules
 - A closed period keeps its share even if a revision pauses its time.

@@ -72,6 +72,10 @@ which is then spread. Terms are unchanged if they have the schedule's amount and
 unit of time in that span the same weight, however the stretches and pauses are listed. Such a call
 doesn't count as a revision, though `terms()` returns the terms as they were last passed.
 
+**Spread a correction before you record future changes.** Spreading it drops every change. So with
+unchanged terms and an open correction, a change that's dated after the first open period's start
+makes the call fail with `:future_change`, which gives the earliest such date.
+
 **Terms that differ at all are rounded afresh.** So spreading forward with slightly different terms
 after every period lets the rounding drift, by up to half a unit each time. Catching up never drifts.
 
@@ -192,6 +196,7 @@ hold for every input and any series of calls.
 - Spreading forward with unchanged terms and no open correction changes no period, however often
   it's done, nor what any later closing, dividing and extending give. It's refused only if the terms
   are malformed.
+- Spreading forward with unchanged terms never drops a change that's dated after the closed time.
 - Until the first revision or change, no share has the opposite sign to the amount. A new schedule
   for a refund mirrors the one for its charge.
 
@@ -238,11 +243,13 @@ A number is *ordinary* here if it's less than 2^62 from zero.
 - `Schedule.new` refuses only a backward span, overlapping stretches, boundaries that are too few,
   don't rise or don't cover the span, or an amount with no weight to go to.
 - `revised` refuses *bad terms*, which have a backward span, overlapping stretches, or a span that
-  ends after the last period. Otherwise it refuses only an amount with no weight or no open period
-  to go to, or a share or a correction that wouldn't fit in an Int. Neither happens if the new terms
-  give some open time weight, and the new amount and the closed total are ordinary.
+  ends after the last period. It also refuses to spread forward with unchanged terms if there's an
+  open correction and a change after the closed time. Otherwise it refuses only *for lack of room*:
+  an amount has no weight or no open period to go to, or a share or a correction wouldn't fit in an
+  Int. Neither happens if the new terms give some open time weight, and the new amount and the
+  closed total are ordinary.
 - `earned_by` refuses only a date whose history was dropped by spreading forward. `changed_from` and
-  `cancelled_from` refuse only such a date, or for one of the reasons that `revised` does.
+  `cancelled_from` refuse only such a date, bad terms, or for lack of room.
   `changed_from` also refuses every span that holds time from a later cancellation's date on.
 - Suppose that a date's history was kept, a period is open, and the closed total and what's earned
   by every date are ordinary. Then a cancellation from that date is accepted, unless its span would

@@ -332,8 +332,8 @@ proof fn same_books_give_the_same_periods(a: Schedule, b: Schedule) {
 }
 
 // The exact claim on `revised` depends on the rounding rule. This one needs only what a caller
-// knows: the terms make sense, some open `time` has weight, and neither total is near the limits of
-// an Int.
+// knows: the terms make sense, no future change is in the way, some open `time` has weight, and
+// neither total is near the limits of an Int.
 pub proof fn ordinary_revision_is_accepted(
   schedule: Schedule,
   terms: Terms,
@@ -341,6 +341,7 @@ pub proof fn ordinary_revision_is_accepted(
   time: Int,
 ) {
   require terms.is_well_formed(), terms.span.end <= schedule.boundaries[schedule.periods.size]
+  require not schedule.loses_future_change(terms, method)
   require time >= schedule.boundaries[schedule.closed_count], terms.weight_at(time) > 0
   require terms.amount.abs() < 1 << 62,
     schedule.running_total(schedule.closed_count).abs() < 1 << 62

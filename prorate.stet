@@ -102,6 +102,17 @@ spec fn Schedule.is_restated_by(self, terms: Terms, method: Method) -> Bool {
     and every i in @closed_count..@periods.size { @periods[i].correction == 0 }
 }
 
+// Says that a call of `revised` has only a correction to spread, and would drop a change that's
+// dated after the closed time to do it.
+spec fn Schedule.loses_future_change(self, terms: Terms, method: Method) -> Bool {
+  method == :spread_forward
+    and terms.is_equivalent_to(@timeline.last().curve.terms)
+    and (any i in @closed_count..@periods.size { @periods[i].correction != 0 })
+    and any i in 1..@timeline.plans.size {
+      @timeline.plans[i].origin.time > @boundaries[@closed_count]
+    }
+}
+
 // Says that a call of `changed_from` has no change to add or to drop.
 spec fn Schedule.is_restated_from(self, date: Int, terms: Terms) -> Bool {
   (every i in 1..@timeline.plans.size { @timeline.plans[i].origin.time < date })
@@ -251,7 +262,8 @@ pub fn Schedule.closed_through(take self, time: Int) -> Schedule {
 
 // Returns a schedule for new terms, with the same closed periods and no dated changes. Spreading
 // forward changes no period and drops no change if the amount, the span and the weights are
-// unchanged, and no open period has a correction.
+// unchanged, and no open period has a correction. If one has, those terms are refused while a
+// change is dated after the closed time.
 pub fn Schedule.revised(self, take terms: Terms, method: Method) -> Schedule fails Problem {
   claim if succeeds {
     result.closed_periods() == @closed_periods() and result.terms() == terms
@@ -279,6 +291,7 @@ pub fn Schedule.revised(self, take terms: Terms, method: Method) -> Schedule fai
   claim if not is_restated {
     succeeds
       == (terms.is_well_formed()
+        and not @loses_future_change(terms, method)
         and can_spread(terms, origin_for(self, terms, method))
         and terms.span.end <= @boundaries[@periods.size]
         and (@closed_count < @periods.size or terms.amount == @closed_total())
@@ -292,13 +305,16 @@ pub fn Schedule.revised(self, take terms: Terms, method: Method) -> Schedule fai
 
   curve = Curve.new(terms)
 
-  // A new origin would round what's left afresh, and that moves shares.
-  if method == :spread_forward
-      and not @has_open_correction()
-      and curve.is_equivalent_to(@timeline.last().curve) {
-    timeline = @timeline.restated(curve)
-    proof equivalent_timelines_are_due_alike(timeline, @timeline)
-    return Schedule { ..copy self, timeline }
+  if method == :spread_forward and curve.is_equivalent_to(@timeline.last().curve) {
+    // A new origin would round what's left afresh, and that moves shares.
+    if not @has_open_correction() {
+      timeline = @timeline.restated(curve)
+      proof equivalent_timelines_are_due_alike(timeline, @timeline)
+      return Schedule { ..copy self, timeline }
+    }
+
+    // Spreading the correction drops every change, so a later one would take effect early.
+    if @timeline.next_change(@closed_until()) is some(date) { fail :future_change(date) }
   }
 
   plan = match method {

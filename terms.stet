@@ -111,6 +111,7 @@ pub type Problem =
   | too_large
   | no_history(date: Int, since: Int)
   | later_cancellation(Int)
+  | future_change(Int)
 
 pub Problem is Shown {
   fn text(self) -> Text {
@@ -126,6 +127,7 @@ pub Problem is Shown {
       :too_large => "a period's share or correction doesn't fit in an Int"
       :no_history(date, since) => "spreading forward from {since} kept no history for {date}"
       :later_cancellation(date) => "the change would undo the cancellation from {date}"
+      :future_change(date) => "spreading the correction would drop the change from {date}"
     }
   }
 }

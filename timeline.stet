@@ -142,6 +142,13 @@ pub fn Timeline.count_before(self, date: Int) -> Int {
   @plans[1..].partition_point(plan => plan.origin.time < date)
 }
 
+// Returns the date of the first change that's later than `time`.
+pub fn Timeline.next_change(self, time: Int) -> Int? {
+  claim (result is not none) == any i in 1..@plans.size { @plans[i].origin.time > time }
+
+  @plans[1..].first_where(plan => plan.origin.time > time)?.origin.time
+}
+
 // Says whether the current span has ended by `time`, and nothing is earned after it. The spans of
 // earlier plans may run on.
 pub fn Timeline.ends_by(self, time: Int) -> Bool {

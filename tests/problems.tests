@@ -15,6 +15,7 @@ test message {
   :too_large                                   => "a period's share or correction doesn't fit in an Int"
   :no_history(9, 10)                           => "spreading forward from 10 kept no history for 9"
   :later_cancellation(25)                      => "the change would undo the cancellation from 25"
+  :future_change(35)                           => "spreading the correction would drop the change from 35"
 }
 
 test "bad terms are reported in the same way, whether they're new, revised or changed" {

@@ -90,8 +90,35 @@ test "unchanged terms still spread an open correction, and leave a closed one" {
     == caught_up.periods
 }
 
+// This has a correction of 20 in its first open period, which starts at 20.
+fn corrected() -> Schedule { half_closed().changed_from(15, even(500, 0, 40)) }
+
+fn rising() -> Schedule { corrected().changed_from(35, even(700, 0, 40)) }
+
 test "unchanged terms can't bring a future change forward to spread a correction" {
-  rising = half_closed().changed_from(15, even(500, 0, 40)).changed_from(35, even(700, 0, 40))
-  expect rising.shares() == [100, 100, 160, 340] and corrections(rising) == [0, 0, 20, 0]
-  expect rising.revised(even(700, 0, 40), :spread_forward) fails _
+  expect rising().shares() == [100, 100, 160, 340] and corrections(rising()) == [0, 0, 20, 0]
+
+  terms = each(even(700, 0, 40), Terms { ..even(700, 0, 40), stretches: [stretch(3, 9, 100)] })
+  expect each(rising(), reloaded(rising())).revised(terms, :spread_forward) fails :future_change(35)
+}
+
+test "the earliest change after the closed time is reported, even if it's a cancellation" {
+  twice = corrected().changed_from(21, even(600, 0, 40)).changed_from(35, even(700, 0, 40))
+  expect twice.revised(twice.terms(), :spread_forward) fails :future_change(21)
+
+  cancelled = corrected().cancelled_from(35)
+  expect cancelled.revised(cancelled.terms(), :spread_forward) fails :future_change(35)
+}
+
+test "other revisions drop a future change" {
+  expect rising().revised(even(702, 0, 40), :spread_forward).shares() == [100, 100, 251, 251]
+  expect rising().revised(even(700, 0, 40), :catch_up).shares() == [100, 100, 325, 175]
+}
+
+test "a correction can be spread if no change is later than the closed time" {
+  risen = corrected().changed_from(20, even(700, 0, 40))
+  expect risen.revised(even(700, 0, 40), :spread_forward).shares() == [100, 100, 250, 250]
+
+  spread = corrected().revised(even(500, 0, 40), :spread_forward)
+  expect spread.changed_from(35, even(700, 0, 40)).shares() == [100, 100, 150, 350]
 }
