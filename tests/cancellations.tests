@@ -122,3 +122,7 @@ test "a revision drops a cancellation" {
   revised = plain().cancelled_from(25).revised(even(800, 0, 40), each(Method.all))
   expect revised.shares() == [200, 200, 200, 200] and revised.changes().is_empty()
 }
+
+test "a cancellation can't be moved later without withdrawing it" {
+  expect plain().cancelled_from(15).cancelled_from(25) fails _
+}
