@@ -101,6 +101,25 @@ pub proof fn late_news_earns_nothing_after_a_cancellation(
   }
 }
 
+// Whoever is told that a contract is cancelled from a date can rely on that date. No earlier
+// cancellation has stopped the earnings before it, whichever call made either.
+pub proof fn accepted_cancellation_is_the_one_that_counts(
+  schedule: Schedule,
+  date: Int,
+  terms: Terms,
+) {
+  claim if schedule.cancelled_from(date) returns cancelled {
+    not cancelled.timeline.is_cancellation(cancelled.timeline.position_at(date))
+  }
+
+  claim if schedule.changed_from(date, terms) returns changed {
+    in_force = changed.timeline.position_at(date)
+    if changed.timeline.is_cancellation(in_force + 1) {
+      not changed.timeline.is_cancellation(in_force)
+    }
+  }
+}
+
 // Changing back to the terms that were in force leaves no trace in what's earned.
 pub proof fn mistake_can_be_withdrawn(schedule: Schedule, date: Int, mistake: Terms, time: Int) {
   require schedule.is_restated_from(date, schedule.terms())

@@ -169,6 +169,10 @@ fn Model.in_force(self, date: Int) -> Terms {
   change.terms
 }
 
+fn Model.is_cancelled_before(self, date: Int) -> Bool {
+  @changes.last_where(it => it.date < date) is some(change) and is_cancellation(change)
+}
+
 fn Model.current(self) -> Terms { @in_force(after_every_date) }
 
 fn Model.relisted(self, terms: Terms) -> Model {
@@ -239,6 +243,7 @@ fn Model.changed(self, date: Int, terms: Terms) -> Model? {
 
   earlier = @changes.filter(change => change.date < date)
   if not are_unchanged(@in_force(date), terms) {
+    if is_cancellation(Change { date, terms }) and @is_cancelled_before(date) { return none }
     return Model { ..self, changes: earlier + [Change { date, terms }], checked_from: @closed.size }
   }
 
@@ -247,6 +252,7 @@ fn Model.changed(self, date: Int, terms: Terms) -> Model? {
 }
 
 fn Model.cancelled(self, date: Int) -> Model? {
+  if @is_cancelled_before(date) { return none }
   var terms = @in_force(date)
   terms.amount = try @earned_by(date)
   if date < terms.span.end { terms.span.end = date }
@@ -443,6 +449,20 @@ test "every short history with trimming agrees with the model" {
   // This ends the span at 12, with all that was earned by 15.
   model = Model { terms: draft.terms(), boundaries: boundaries_at([7, 13, 16]) }
   steps.push(:change(15, Draft { ..draft, amount: model.due_by(15), cut_short: 8 }, Reach {}))
+  explore(Schedule.new(model.terms, model.boundaries), model, steps, 4)
+}
+
+test "every short history of cancellations agrees with the model" {
+  draft = uneven_draft()
+  model = Model { terms: draft.terms(), boundaries: boundaries_at([7, 13]) }
+  var steps: List<Step> = [:close(7), :cancel(1), :cancel(5), :cancel(14), :cancel(16), :save]
+  steps.extend([:change(3, draft, Reach {}), :change(15, draft, Reach {}), :restate_from(15, none)])
+
+  // After a cancellation from 5, these are cancellations that `changed_from` makes.
+  for cut_short in [6, 8] {
+    steps.push(:change(14, Draft { ..draft, amount: model.due_by(5), cut_short }, Reach {}))
+  }
+
   explore(Schedule.new(model.terms, model.boundaries), model, steps, 4)
 }
 
