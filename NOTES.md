@@ -7,6 +7,9 @@
 - Should a time inside an open period be remembered, if trimming then removes that period? Cancel
   from 15, close through 25, trim to 20, and extend to 25. That period is open, since 25 wasn't past
   the last period when it was given. Trimming before closing would leave it closed.
+- Does rule 20 cover `changed_from`? It's taken to, when the change would be listed as a
+  cancellation, since that would undercharge just as silently. Going back to the cancellation's own
+  terms lists nothing, and is accepted, since that's how a reinstatement is withdrawn.
 
 ## Rules that must always hold
 1. The periods add up to the current amount, exactly.
@@ -52,6 +55,7 @@
     the periods reach it. It survives every other call, and saving. Earlier saves remember none.
 19. Spreading forward with unchanged terms never drops a change that's dated after the closed time.
     With an open correction it's refused, and with none, rule 10 applies.
+20. A cancellation is refused if the terms in force for its date are a cancellation's.
 
 ## Other rules
 - A closed period keeps its share even if a revision pauses its time.
@@ -82,3 +86,7 @@
   long as nothing is earned there. Going back to them is refused until the schedule is extended. So
   is a cancellation under them whose span would still end after the last period, even an empty one.
 - Trimming can leave no period open. A call that changes the amount then needs an extension first.
+- Bad terms and a date with no history are reported first. A cancellation or a future change that's
+  in the way comes next, ahead of a span that isn't covered or an amount with nowhere to go.
+- An earlier save may list one cancellation straight after another. It still reads, and
+  `:already_cancelled` gives the date of the one that's in force.

@@ -142,6 +142,10 @@ periods hold. `terms()` returns the terms just given, and `changes()` lists each
 - **A change can't undo a later cancellation.** If its span holds any time from that one's date on,
   it fails with `:later_cancellation`, which gives the earliest such date. If it holds none, it
   drops the cancellation like any other change.
+- **To move a cancellation later, withdraw the first one.** If the terms in force for a date are a
+  cancellation's, cancelling from it fails with `:already_cancelled`, which gives that one's date. So
+  does a change that would be listed as a cancellation. Cancelling again from the same date or an
+  earlier one replaces it.
 - **A revision drops every change,** unless it spreads forward with unchanged terms and no open
   correction.
 - **Spreading forward keeps no earlier history.** Until the next catch-up, `earned_by`,
@@ -250,11 +254,14 @@ A number is *ordinary* here if it's less than 2^62 from zero.
   closed total are ordinary.
 - `earned_by` refuses only a date whose history was dropped by spreading forward. `changed_from` and
   `cancelled_from` refuse only such a date, bad terms, or for lack of room.
-  `changed_from` also refuses every span that holds time from a later cancellation's date on.
+  `changed_from` also refuses every span that holds time from a later cancellation's date on. And if
+  the terms in force are a cancellation's, `cancelled_from` is refused, and so is a change that would
+  be listed as another.
 - Suppose that a date's history was kept, a period is open, and the closed total and what's earned
-  by every date are ordinary. Then a cancellation from that date is accepted, unless its span would
-  end in time that was trimmed. A change is accepted too, if its terms aren't bad, undo no later
-  cancellation, have an ordinary amount, and have some weight from that date on.
+  by every date are ordinary. Then a cancellation from that date is accepted, unless the contract is
+  already cancelled or its span would end in time that was trimmed. A change is accepted too, if its
+  terms aren't bad, undo no later cancellation, have an ordinary amount, and have some weight from
+  that date on.
 - `divided_at` accepts every boundary and every time in an open period, unless there has been a
   dated change and one of the two parts wouldn't fit in an Int. `extended` accepts any ends that go
   on rising. Neither accepts anything else.

@@ -217,7 +217,7 @@ pub proof fn ordinary_change_is_accepted(schedule: Schedule, date: Int, terms: T
 }
 
 pub proof fn ordinary_cancellation_is_accepted(schedule: Schedule, date: Int) {
-  require schedule.is_ordinary_at(date)
+  require schedule.is_ordinary_at(date), not schedule.timeline.is_cancelled_before(date)
   require schedule.covers_every_span()
     or schedule.terms_cut_at(date).span.end <= schedule.boundaries[schedule.periods.size]
   claim not (schedule.cancelled_from(date) fails _)

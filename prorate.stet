@@ -328,7 +328,8 @@ pub fn Schedule.revised(self, take terms: Terms, method: Method) -> Schedule fai
 // Returns a schedule in which what was earned by `date` stands, and the rest of the new amount is
 // spread by the new terms' weight from then on. It drops any changes that are dated on or after
 // `date`, and adds none if the terms are unchanged from those in force. It's refused if the new
-// span holds any time from a later cancellation's date on.
+// span holds any time from a later cancellation's date on, or if it would cancel a contract that's
+// already cancelled.
 pub fn Schedule.changed_from(self, date: Int, take terms: Terms) -> Schedule fails Problem {
   claim if succeeds {
     result.closed_periods() == @closed_periods() and result.terms() == terms
@@ -350,6 +351,7 @@ pub fn Schedule.changed_from(self, date: Int, take terms: Terms) -> Schedule fai
     == (terms.is_well_formed()
       and @timeline.first().knows(date)
       and not @timeline.undoes_cancellation(date, terms.span)
+      and not @timeline.repeats_cancellation(date, terms)
       and (is_restated or @has_room_for(date, terms)))
 
   timeline = @timeline.changed_from(date, Curve.new(terms))
@@ -379,7 +381,8 @@ pub fn Schedule.changed_from(self, date: Int, take terms: Terms) -> Schedule fai
 }
 
 // Returns the schedule changed from `date` to the terms in force, with their amount cut to what was
-// earned by then, and their span cut to end there.
+// earned by then, and their span cut to end there. It's refused if those terms are a
+// cancellation's.
 pub fn Schedule.cancelled_from(self, date: Int) -> Schedule fails Problem {
   spec cut = @terms_cut_at(date)
   claim if succeeds {
@@ -392,8 +395,10 @@ pub fn Schedule.cancelled_from(self, date: Int) -> Schedule fails Problem {
 
   claim succeeds
     == (@timeline.first().knows(date)
+      and not @timeline.is_cancelled_before(date)
       and (@is_restated_from(date, cut) or @has_room_for(date, cut)))
 
+  @timeline.check_not_cancelled(date)
   terms = @timeline.plans[@timeline.count_before(date)].curve.terms
   span = Span { ..terms.span, end: date.clamp(terms.span.start, terms.span.end) }
   @changed_from(date, Terms { ..terms, amount: @earned_by(date), span })

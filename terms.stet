@@ -112,6 +112,7 @@ pub type Problem =
   | no_history(date: Int, since: Int)
   | later_cancellation(Int)
   | future_change(Int)
+  | already_cancelled(Int)
 
 pub Problem is Shown {
   fn text(self) -> Text {
@@ -128,6 +129,7 @@ pub Problem is Shown {
       :no_history(date, since) => "spreading forward from {since} kept no history for {date}"
       :later_cancellation(date) => "the change would undo the cancellation from {date}"
       :future_change(date) => "spreading the correction would drop the change from {date}"
+      :already_cancelled(date) => "the contract is already cancelled from {date}"
     }
   }
 }

@@ -37,6 +37,17 @@ pub spec fn Timeline.is_cancellation(self, i: Int) -> Bool {
   1 <= i < @plans.size and not @plans[i].curve.terms.span.holds_time_from(@plans[i].origin.time)
 }
 
+pub spec fn Timeline.is_cancelled_before(self, date: Int) -> Bool {
+  @is_cancellation(@position_at(date))
+}
+
+// Says that a change to `terms` would list a cancellation straight after another.
+pub spec fn Timeline.repeats_cancellation(self, date: Int, terms: Terms) -> Bool {
+  @is_cancelled_before(date)
+    and not terms.span.holds_time_from(date)
+    and not terms.is_equivalent_to(@terms_at(date))
+}
+
 // Says that `span` holds time on or after the date of a cancellation that's later than `date`.
 pub spec fn Timeline.undoes_cancellation(self, date: Int, span: Span) -> Bool {
   any i in 1..@plans.size {
@@ -194,6 +205,7 @@ pub fn Timeline.changed_from(self, date: Int, take curve: Curve) -> Timeline fai
   claim succeeds
     == (@first().knows(date)
       and not @undoes_cancellation(date, curve.terms.span)
+      and not @repeats_cancellation(date, curve.terms)
       and @can_change(date, curve.terms))
   claim if succeeds { @changes_to(result, date, curve.terms) }
 
@@ -207,7 +219,17 @@ pub fn Timeline.changed_from(self, date: Int, take curve: Curve) -> Timeline fai
     return Timeline { plans: @plans[..count] + [in_force.restated(curve)] }
   }
 
+  if has_ended(curve.terms.span, date) { @check_not_cancelled(date) }
   Timeline { plans: @plans[..count + 1] + [Plan.from(origin, curve)] }
+}
+
+// Nothing is earned under a cancellation's terms, so a second one couldn't move the end later.
+pub fn Timeline.check_not_cancelled(self, date: Int) fails Problem {
+  claim fails == @is_cancelled_before(date)
+
+  count = @count_before(date)
+  from = @plans[count].origin.time
+  if count > 0 and has_ended(@plans[count].curve.terms.span, from) { fail :already_cancelled(from) }
 }
 
 // A change drops the later ones. That mustn't bring back a customer who has left.

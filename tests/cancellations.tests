@@ -40,7 +40,7 @@ test "a cancellation never lengthens the span" {
   expect plain().cancelled_from(each(40, 99)).changes().is_empty()
   expect plain().cancelled_from(99).terms() == even(400, 0, 40)
 
-  again = plain().cancelled_from(15).cancelled_from(each(15, 30))
+  again = plain().cancelled_from(15).cancelled_from(15)
   expect again.terms() == even(150, 0, 15) and change_dates(again) == [15]
 }
 
@@ -124,5 +124,31 @@ test "a revision drops a cancellation" {
 }
 
 test "a cancellation can't be moved later without withdrawing it" {
-  expect plain().cancelled_from(15).cancelled_from(25) fails _
+  cancelled = each(plain().cancelled_from(15), plain().changed_from(15, even(150, 0, 12)))
+  schedule = each(cancelled, reloaded(cancelled), cancelled.trimmed())
+  expect schedule.cancelled_from(each(16, 25, 30, 99)) fails :already_cancelled(15)
+  expect schedule.changed_from(25, even(each(150, 250), 0, 25)) fails :already_cancelled(15)
+
+  withdrawn = cancelled.changed_from(15, even(400, 0, 40))
+  expect withdrawn.cancelled_from(25).shares() == [100, 100, 50, 0]
+}
+
+test "cancelling again from the same date or an earlier one replaces the cancellation" {
+  expect plain().cancelled_from(15).cancelled_from(15).shares() == [100, 50, 0, 0]
+  expect plain().cancelled_from(15).cancelled_from(12).shares() == [100, 20, 0, 0]
+}
+
+test "a span that has just run out isn't a cancellation" {
+  expect plain().cancelled_from(50).cancelled_from(60).changes().is_empty()
+  expect change_dates(plain().changed_from(15, even(350, 0, 25)).cancelled_from(30)) == [15]
+  expect Schedule.new(even(0, 0, 0), [0, 40]).cancelled_from(25).changes().is_empty()
+}
+
+test "a reinstatement is withdrawn by going back to the cancellation's terms" {
+  cancelled = plain().cancelled_from(15)
+  reinstated = cancelled.changed_from(30, even(270, 0, 40))
+  expect reinstated.cancelled_from(each(20, 30)) fails :already_cancelled(15)
+
+  withdrawn = reinstated.changed_from(30, cancelled.terms())
+  expect withdrawn.periods == cancelled.periods and change_dates(withdrawn) == [15]
 }

@@ -16,6 +16,7 @@ test message {
   :no_history(9, 10)                           => "spreading forward from 10 kept no history for 9"
   :later_cancellation(25)                      => "the change would undo the cancellation from 25"
   :future_change(35)                           => "spreading the correction would drop the change from 35"
+  :already_cancelled(15)                       => "the contract is already cancelled from 15"
 }
 
 test "bad terms are reported in the same way, whether they're new, revised or changed" {

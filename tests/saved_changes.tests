@@ -125,6 +125,14 @@ test "a replaced span may run past the last period, since trimming leaves it so"
   expect json.encode(trimmed.closed_through(30)) == text
 }
 
+test "an earlier save may list one cancellation straight after another" {
+  cancellations = [(even(200, 0, 20), 20, 200), (even(200, 0, 25), 25, 200)]
+  text = json.encode(plain().cancelled_from(20)).cut_text(`,"changes"`).0 + `}`
+  schedule = json.decode<Schedule>(with_changes(text, cancellations))
+  expect schedule.shares() == [100, 100, 0, 0] and schedule.changes().size == 2
+  expect schedule.cancelled_from(30) fails :already_cancelled(25)
+}
+
 test "a change that's withdrawn after spreading forward still reads back" {
   mistaken = plain()
     .closed_through(10)
