@@ -14,7 +14,7 @@ pub fn days(first: Date, last: Date) -> Span fails Problem {
 
 // Returns the boundaries of the calendar months from the one that holds `first` to the one that
 // holds `last`.
-pub fn month_boundaries(first: Date, last: Date) -> List<Int> {
+pub fn month_boundaries(first: Date, last: Date) -> List<Int> fails Problem {
   var boundaries: List<Int> = [first.year_month().first_day().day_number()]
   for month in first.year_month().through(last.year_month()) {
     boundaries.push(month.last_day().day_number() + 1)

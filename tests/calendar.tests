@@ -26,6 +26,11 @@ test "dates in the wrong order are refused" {
   expect month_boundaries(date("2027-03-01"), date("2027-02-01")).size == 1
 }
 
+test "months in the wrong order are refused, even within one month" {
+  (first, last) = (date("2027-05-20"), date("2027-05-01"))
+  expect month_boundaries(first, last) fails _
+}
+
 type Gap = Int where 0 <= it <= 800
 
 test "the months' boundaries are just the days that begin a month" (first: Date, gap: Gap) {
