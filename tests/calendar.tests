@@ -1,5 +1,6 @@
-import prorate { Schedule, Terms, days, month_boundaries }
+import prorate { Problem, Schedule, Terms, days, month_boundaries }
 import time { Date }
+import ./helpers { span }
 
 fn date(text: Str) -> Date { Date.read(text) else panic("that isn't a date") }
 
@@ -48,4 +49,20 @@ test "the months' boundaries are just the days that begin a month" (first: Date,
   var end = whole.end
   while last.plus_days(end - whole.end + 1) is some(next) and next.day != 1 { end += 1 }
   expect month_boundaries(first, last) == expected + [end]
+}
+
+type Offset = Int where -70 <= it <= 70
+
+test "days and months refuse just the dates that are reversed, and alike" (
+  first: Date,
+  offset: Offset,
+) {
+  last = first.plus_days(offset) else return
+  if offset >= 0 {
+    expect days(first, last).start >= month_boundaries(first, last)[0]
+  } else {
+    problem: Problem = :backward_span(span(first.day_number(), last.day_number()))
+    expect days(first, last) fails problem
+    expect month_boundaries(first, last) fails problem
+  }
 }
