@@ -35,7 +35,7 @@ demo/main.stet is a longer example, with a busy season.
 Amounts and times are Ints, in units that you choose. An amount may be negative. A
 `Span { start, end }` includes its start and not its end. For dates, `days(first, last)` includes
 both days, and `month_boundaries(first, last)` gives the months that hold them. Both count in
-`Date.day_number()`.
+`Date.day_number()`, and fail with `:backward_span` if `last` is before `first`.
 
 | Field of `Terms` | What it is |
 |-|-|

@@ -24,12 +24,13 @@ test "months reach both ends of the calendar" {
 test "dates in the wrong order are refused" {
   expect by_month(5, "2027-03-20", "2027-03-10") fails :backward_span(_)
   expect by_month(5, "2027-03-11", "2027-03-10") fails :backward_span(_)
-  expect month_boundaries(date("2027-03-01"), date("2027-02-01")).size == 1
 }
 
 test "months in the wrong order are refused, even within one month" {
-  (first, last) = (date("2027-05-20"), date("2027-05-01"))
-  expect month_boundaries(first, last) fails _
+  (may_1, may_20) = (date("2027-05-01"), date("2027-05-20"))
+  expect month_boundaries(may_20, may_1) fails :backward_span(_)
+  expect month_boundaries(may_1, date(each("2027-04-30", "2027-02-01"))) fails :backward_span(_)
+  expect month_boundaries(may_20, may_20) == [may_1.day_number(), date("2027-06-01").day_number()]
 }
 
 type Gap = Int where 0 <= it <= 800
