@@ -192,22 +192,33 @@ pub proof fn saved_schedule_reads_back(schedule: Schedule) {
   }
 }
 
-// Nor do they turn one away if it was saved in the old form, which was before there were changes.
+// Nor do they turn one away if it was saved in the old form, which was before there were changes or
+// a remembered time.
 pub proof fn old_save_reads_back(schedule: Schedule) {
   require schedule.has_no_trace_of_changes()
   claim if schedule.stand_in() returns saved
-      and Schedule.from_stand_in(Saved { ..saved, settled: none }) returns read_back {
+      and Schedule.from_stand_in(Saved {
+        ..saved,
+        settled: none,
+        closed_ahead: none,
+      }) returns read_back {
     read_back is some(it)
       and it.terms() == schedule.terms()
       and it.periods == schedule.periods
       and it.closed_count == schedule.closed_count
+      and it.closed_ahead is none
   }
 
   is_whole = schedule.timeline.first().is_whole()
   count = if is_whole { schedule.closed_count } else { schedule.settled_count }
 
   if schedule.stand_in() returns saved {
-    real_fields_are_restored(schedule, Saved { ..saved, settled: none }, count, count)
+    real_fields_are_restored(
+      Schedule { ..schedule, closed_ahead: none },
+      Saved { ..saved, settled: none, closed_ahead: none },
+      count,
+      count,
+    )
   }
 }
 

@@ -44,6 +44,11 @@ fn main() {
   schedule = schedule.trimmed()
   if schedule.periods.size != count * 8 / 10 { panic("trimming left the wrong periods") }
   check(schedule, schedule.terms().amount)
+
+  // Half of the added periods have ended by the time that's remembered.
+  ends = List.filled_by(count, i => count * 10 + i + 1)
+  schedule = schedule.closed_through(ends[count / 2 - 1]).extended(ends)
+  if schedule.periods.size - schedule.closed_count != count / 2 { panic("a close was lost") }
   change_daily()
 }
 
