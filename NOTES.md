@@ -21,7 +21,7 @@
    nearest whole number. So rounding never drifts, and a charge never turns into a credit.
 6. Catching up puts the running total back where the new terms would have had it from the start.
    Spreading forward makes no correction, and divides what's left by the weight that's left, unless
-   rule 10 applies. Both drop every dated change, again unless rule 10 applies.
+   rule 10 applies. Both drop every dated change, unless rule 10 or 19 applies.
 7. Extending changes no period that was there, and the new ones get nothing until a revision or a
    change.
 8. A call is refused only for a reason that README.md lists.
@@ -86,7 +86,7 @@
   long as nothing is earned there. Going back to them is refused until the schedule is extended. So
   is a cancellation under them whose span would still end after the last period, even an empty one.
 - Trimming can leave no period open. A call that changes the amount then needs an extension first.
-- Bad terms and a date with no history are reported first. A cancellation or a future change that's
-  in the way comes next, ahead of a span that isn't covered or an amount with nowhere to go.
+- Malformed terms and a date with no history are reported first. A cancellation or a future change
+  that's in the way comes next, ahead of a span that isn't covered or an amount with nowhere to go.
 - An earlier save may list one cancellation straight after another. It still reads, and
   `:already_cancelled` gives the date of the one that's in force.

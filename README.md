@@ -53,13 +53,13 @@ Each of these calls returns a new schedule, or fails with a `Problem` that says 
 | Call | What it does |
 |-|-|
 | `Schedule.new(terms, boundaries)` | Makes a period between each boundary and the next. They have to rise, and cover the span. |
-| `closed_through(time)` | Closes every period that has ended by `time`, even one that's added later (see below). |
+| `closed_through(time)` | Closes every period that has ended by `time`. A time past the last period is remembered for those that are added. |
 | `revised(terms, :catch_up)` | Gives the open periods their shares under the new terms, and puts a correction for the closed ones in the first open period. |
 | `revised(terms, :spread_forward)` | Spreads what the closed periods haven't received over the rest of the span. |
 | `changed_from(date, terms)` | Keeps what was earned by `date`, and spreads the rest from then on. |
 | `cancelled_from(date)` | Ends the contract at `date`, with what it had earned by then. |
 | `divided_at(time)` | Divides an open period in two. The first part keeps any correction. |
-| `extended(ends)` | Adds periods at the end. Do this first if a revision or a change runs past the last period, or if all are closed. |
+| `extended(ends)` | Adds periods at the end. Do this first if a revision or a change runs past the last period, or if all are closed. Those that end by a remembered time are closed at once. |
 | `trimmed()` | Removes the periods that start at or after the end of the span, but never a closed one or one with money in it. It can't fail. |
 
 **Closing through a far-off time closes later extensions too.** A schedule that's closed through a
@@ -143,8 +143,8 @@ periods hold. `terms()` returns the terms just given, and `changes()` lists each
   it fails with `:later_cancellation`, which gives the earliest such date. If it holds none, it
   drops the cancellation like any other change.
 - **To move a cancellation later, withdraw the first one.** If the terms in force for a date are a
-  cancellation's, cancelling from it fails with `:already_cancelled`, which gives that one's date. So
-  does a change that would be listed as a cancellation. Cancelling again from the same date or an
+  cancellation's, cancelling from it fails with `:already_cancelled`, which gives that one's date.
+  So does a change that would be listed as a cancellation. Cancelling again from the same date or an
   earlier one replaces it.
 - **A revision drops every change,** unless it spreads forward with unchanged terms and no open
   correction.
@@ -248,15 +248,15 @@ A number is *ordinary* here if it's less than 2^62 from zero.
   don't rise or don't cover the span, or an amount with no weight to go to.
 - `revised` refuses *bad terms*, which have a backward span, overlapping stretches, or a span that
   ends after the last period. It also refuses to spread forward with unchanged terms if there's an
-  open correction and a change after the closed time. Otherwise it refuses only *for lack of room*:
+  open correction and a change after the closed time. Otherwise it refuses only a *lack of room*:
   an amount has no weight or no open period to go to, or a share or a correction wouldn't fit in an
   Int. Neither happens if the new terms give some open time weight, and the new amount and the
   closed total are ordinary.
 - `earned_by` refuses only a date whose history was dropped by spreading forward. `changed_from` and
-  `cancelled_from` refuse only such a date, bad terms, or for lack of room.
-  `changed_from` also refuses every span that holds time from a later cancellation's date on. And if
-  the terms in force are a cancellation's, `cancelled_from` is refused, and so is a change that would
-  be listed as another.
+  `cancelled_from` refuse only such a date, bad terms, a lack of room, or one of these two:
+  - A change is always refused if its span holds time from a later cancellation's date on.
+  - If the terms in force are a cancellation's, `cancelled_from` is always refused, and so is a
+    change that would be listed as another.
 - Suppose that a date's history was kept, a period is open, and the closed total and what's earned
   by every date are ordinary. Then a cancellation from that date is accepted, unless the contract is
   already cancelled or its span would end in time that was trimmed. A change is accepted too, if its
@@ -306,7 +306,7 @@ saved as `closed_ahead`. Each of those fields is left out when there's nothing t
 earlier save remembers no time, so close it again if it was closed past its last period.
 
 ## What's only tested
-- Which `Problem` is reported, and its message.
+- Which `Problem` is reported, the date that it gives, and its message.
 - The date helpers.
 - That `json.encode` and `json.decode` of a schedule go through its saved fields, and that the
   format stays the same.

@@ -1,4 +1,6 @@
 # Reviews
+Since these were written, cases 1, 2, 9 and 10 have been fixed. The owner has decided that the
+others stay as they are.
 
 ## 2027-01-06, at 8b0e4ea (after trimming was added)
 **No bug found.**
