@@ -313,12 +313,7 @@ pub proof fn alike_schedules_stay_alike(a: Schedule, b: Schedule, time: Int, end
   if a.extended(ends) returns new_a and b.extended(ends) returns new_b {
     same_periods_extend_alike(a, b, ends)
     prove every i in 0..new_a.periods.size { (i < new_a.closed_count) == (i < new_b.closed_count) }
-    prove new_a.closed_count == new_b.closed_count by {
-      first_open = min(new_a.closed_count, new_b.closed_count)
-      prove if first_open < new_a.periods.size {
-        new_a.periods[first_open] == new_b.periods[first_open]
-      }
-    }
+    prove new_a.closed_count == new_b.closed_count
   }
 }
 

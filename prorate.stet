@@ -356,8 +356,6 @@ pub fn Schedule.changed_from(self, date: Int, take terms: Terms) -> Schedule fai
 
   timeline = @timeline.changed_from(date, Curve.new(terms))
   proof change_follows_its_rule(@timeline, timeline, date, old terms)
-  prove timeline.totals_at(@boundaries[@closed_count..])
-    == @boundaries[@closed_count..].map(time => @timeline.due_after(date, old terms, time))
   proof change_within_the_end_keeps_it(
     @timeline,
     timeline,
