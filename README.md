@@ -65,7 +65,8 @@ Each of these calls returns a new schedule, or fails with a `Problem` that says 
 **Closing through a far-off time closes later extensions too.** A schedule that's closed through a
 time past its last period remembers the latest such time, until its periods reach it. Added periods
 that have ended by then are closed at once, with nothing in them, and that can't be undone. So to
-close just the periods that it has, pass its last boundary, and not `Int.max_value()`.
+close just the periods that it has, pass its last boundary, and not `Int.max_value()`. A time inside
+an open period isn't remembered, even if trimming then removes that period.
 
 **Spreading forward with unchanged terms changes no period,** unless an open one holds a correction,
 which is then spread. Terms are unchanged if they have the schedule's amount and span, and give each
@@ -142,6 +143,8 @@ periods hold. `terms()` returns the terms just given, and `changes()` lists each
 - **A change can't undo a later cancellation.** If its span holds any time from that one's date on,
   it fails with `:later_cancellation`, which gives the earliest such date. If it holds none, it
   drops the cancellation like any other change.
+- **Only a cancellation that's still listed is protected.** Once an earlier change has dropped it, a
+  further change may run past its date.
 - **To move a cancellation later, withdraw the first one.** If the terms in force for a date are a
   cancellation's, cancelling from it fails with `:already_cancelled`, which gives that one's date.
   So does a change that would be listed as a cancellation. Cancelling again from the same date or an
