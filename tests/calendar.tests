@@ -33,6 +33,16 @@ test "months in the wrong order are refused, even within one month" {
   expect month_boundaries(may_20, may_20) == [may_1.day_number(), date("2027-06-01").day_number()]
 }
 
+test "a day means its start, so a month's last day doesn't close it" {
+  (first, last) = (date("2027-01-01"), date("2027-12-31"))
+  terms = Terms { amount: 36_500, span: days(first, last) }
+  schedule = Schedule.new(terms, month_boundaries(first, last))
+  (january_31, february_1) = (date("2027-01-31").day_number(), date("2027-02-01").day_number())
+  expect schedule.closed_through(january_31).closed_count == 0
+  expect schedule.closed_through(february_1).closed_count == 1
+  expect schedule.earned_by(january_31) == 3_000 and schedule.earned_by(february_1) == 3_100
+}
+
 type Gap = Int where 0 <= it <= 800
 
 test "the months' boundaries are just the days that begin a month" (first: Date, gap: Gap) {

@@ -91,6 +91,12 @@ test "an earlier change that holds no time after a cancellation takes its place"
   expect cancelled.changed_from(15, even(150, 30, 30)).shares() == [100, 50, 0, 0]
 }
 
+test "a cancellation that an earlier change has dropped is no longer protected" {
+  dropped = plain().cancelled_from(25).changed_from(15, even(350, 0, 25))
+  schedule = dropped.changed_from(10, even(700, 0, 40))
+  expect schedule.shares() == [100, 200, 200, 200] and change_dates(schedule) == [10]
+}
+
 test "late news is recorded by withdrawing the cancellation, changing and cancelling again" {
   schedule = plain()
     .cancelled_from(25)

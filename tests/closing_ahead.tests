@@ -42,6 +42,15 @@ test "the time is forgotten once the periods reach it" {
   expect plain().closed_through(45).extended([50]).trimmed().extended([45]).closed_count == 4
 }
 
+test "a time inside an open period isn't remembered, even if trimming removes that period" {
+  cancelled = plain().cancelled_from(15)
+  closed_first = cancelled.closed_through(25).trimmed().extended([25])
+  expect closed_first.shares() == [100, 50, 0] and closed_first.closed_count == 2
+
+  trimmed_first = cancelled.trimmed().closed_through(25).extended([25])
+  expect trimmed_first.shares() == [100, 50, 0] and trimmed_first.closed_count == 3
+}
+
 // Callers have this in their databases, so later versions have to go on reading it.
 const saved = `{"terms":{"amount":30,"span":{"start":0,"end":2},"stretches":[],"pauses":[],`
   + `"usual_weight":100},"origin":{"time":0,"total":0},"periods":[`

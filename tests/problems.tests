@@ -1,5 +1,5 @@
 import prorate { Method, Problem, Schedule, Terms }
-import ./helpers { even, half_closed, span, stretch }
+import ./helpers { even, half_closed, plain, span, stretch }
 
 fn message(problem: Problem) -> Text { "{problem}" }
 
@@ -35,4 +35,22 @@ test "bad terms are reported in the same way, whether they're new, revised or ch
   expect Schedule.new(terms, [0, 20, 40]) fails problem
   expect half_closed().revised(terms, each(Method.all)) fails problem
   expect half_closed().changed_from(15, terms) fails problem
+}
+
+test "a later cancellation is reported after malformed terms, and before an uncovered span" {
+  cancelled = plain().cancelled_from(25)
+  overlong = even(650, 0, 50)
+  expect cancelled.changed_from(15, overlong) fails :later_cancellation(25)
+
+  malformed = Terms { ..overlong, pauses: [span(9, 8)] }
+  expect cancelled.changed_from(15, malformed) fails :backward_span(span(9, 8))
+}
+
+test "a date with no history is reported after malformed terms, and before a later cancellation" {
+  spread = plain().closed_through(10).revised(even(700, 0, 40), :spread_forward)
+  cancelled = spread.cancelled_from(25)
+  expect cancelled.changed_from(5, even(650, 0, 40)) fails :no_history(5, 10)
+
+  malformed = Terms { ..even(650, 0, 40), pauses: [span(9, 8)] }
+  expect cancelled.changed_from(5, malformed) fails :backward_span(span(9, 8))
 }

@@ -57,6 +57,12 @@ test "a schedule that's read back carries on as the original would" {
   }
 }
 
+test "fields that could have been left out are read, and left out when it's saved again" {
+  text = json.encode(half_closed().revised(even(600, 0, 40), :catch_up))
+  padded = text.trim_suffix(`}}`) + `,"origin_count":2},"changes":[],"closed_ahead":null}`
+  expect json.encode(json.decode<Schedule>(padded)) == text
+}
+
 test "a damaged schedule is refused" {
   (good, bad) = each(
     (`"amount":30`, `"amount":31`),

@@ -2,7 +2,7 @@
 
 import json
 import prorate { Schedule, Terms }
-import ./helpers { as_old_save, changed, even, is_read_with, plain, reloaded, span }
+import ./helpers { as_old_save, changed, corrections, even, is_read_with, plain, reloaded, span }
 
 // Says whether a save is still read with a unit moved into period `i`, from the one before.
 fn is_read_with_move(schedule: Schedule, i: Int) -> Bool {
@@ -142,4 +142,26 @@ test "a change that's withdrawn after spreading forward still reads back" {
   expect schedule.shares() == [100, 250, 300, 50] and schedule.changes().is_empty()
   expect reloaded(schedule).periods == schedule.periods
   expect reloaded(schedule).earned_by(9) fails :no_history(9, 10)
+}
+
+test "a save keeps both counts, a cancellation and a remembered time together" {
+  schedule = plain()
+    .closed_through(10)
+    .revised(even(700, 0, 40), :spread_forward)
+    .closed_through(20)
+    .cancelled_from(25)
+    .closed_through(55)
+  expect schedule.shares() == [100, 200, 100, 0]
+
+  ending = `"settled":{"count":2,"total":300,"origin_count":1},"changes":[`
+    + `{"terms":{"amount":400,"span":{"start":0,"end":25},"stretches":[],"pauses":[],`
+    + `"usual_weight":100},"origin":{"time":25,"total":400}}],"closed_ahead":55}`
+  expect json.encode(schedule).ends_with(ending)
+
+  extended = reloaded(schedule).extended([50, 60])
+  expect extended.closed_count == 5
+
+  reinstated = extended.changed_from(25, even(900, 0, 60))
+  expect reinstated.shares() == [100, 200, 100, 0, 0, 500]
+  expect corrections(reinstated) == [0, 0, 0, 0, 0, 357]
 }

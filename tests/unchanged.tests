@@ -2,7 +2,8 @@
 
 import prorate { Schedule, Terms }
 import ./helpers {
-  corrections, even, fee, fee_closed_through_february, half_closed, reloaded, span, stretch,
+  change_dates, corrections, even, fee, fee_closed_through_february, half_closed, plain, reloaded,
+  span, stretch,
 }
 
 test "applying the same terms after each close moves no share" {
@@ -88,6 +89,14 @@ test "unchanged terms still spread an open correction, and leave a closed one" {
   expect spread.shares() == [33_696, 0, 48_941, 47_363] and corrections(spread) == [0, 0, 0, 0]
   expect caught_up.closed_through(90).revised(fee(130_000), :spread_forward).periods
     == caught_up.periods
+}
+
+test "terms are unchanged if the latest change has them, even where it doesn't apply yet" {
+  terms = Terms { ..even(400, 0, 40), pauses: [span(10, 20)] }
+  expect plain().revised(terms, :spread_forward).shares() == [133, 0, 134, 133]
+
+  again = plain().changed_from(25, terms).revised(terms, :spread_forward)
+  expect again.shares() == [100, 100, 100, 100] and change_dates(again) == [25]
 }
 
 // This has a correction of 20 in its first open period, which starts at 20.
