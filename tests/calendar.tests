@@ -1,8 +1,6 @@
 import prorate { Problem, Schedule, Terms, days, month_boundaries }
 import time { Date }
-import ./helpers { span }
-
-fn date(text: Str) -> Date { Date.read(text) else panic("that isn't a date") }
+import ./helpers { date, span }
 
 fn by_month(amount: Int, first: Str, last: Str) -> List<Int> {
   terms = Terms { amount, span: days(date(first), date(last)) }

@@ -1,18 +1,16 @@
 // Changing a contract from a date.
 
 import prorate { Change, Schedule, Terms, days, month_boundaries }
-import time { Date }
 import ./helpers {
-  change_dates, changed, corrections, earnings, even, half_closed, plain, span, stretch,
+  change_dates, changed, corrections, date, earnings, even, half_closed, plain, span, stretch,
 }
 
-fn date(month: Int, day: Int) -> Date { Date.of(2027, month, day) else panic("that isn't a date") }
-
 test "an annual fee rises in the middle of July" {
-  terms = Terms { amount: 120_000, span: days(date(1, 1), date(12, 31)) }
-  schedule = Schedule.new(terms, month_boundaries(date(1, 1), date(12, 31)))
-  closed = schedule.closed_through(date(7, 1).day_number())
-  from = date(7, 16).day_number()
+  (first, last) = (date("2027-01-01"), date("2027-12-31"))
+  terms = Terms { amount: 120_000, span: days(first, last) }
+  schedule = Schedule.new(terms, month_boundaries(first, last))
+  closed = schedule.closed_through(date("2027-07-01").day_number())
+  from = date("2027-07-16").day_number()
   raised = closed.changed_from(from, Terms { ..terms, amount: 150_000 })
   expect raised.shares()
     == [10192, 9205, 10192, 9863, 10192, 9863, 13032, 15694, 15189, 15695, 15188, 15695]

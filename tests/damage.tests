@@ -3,17 +3,7 @@
 import json
 import prorate { Schedule, Terms }
 import ./helpers {
-  corrections, even, fee, fee_closed_through_february, half_closed, is_read_with, reloaded, span,
-}
-
-fn is_read_as(schedule: Schedule, shares: [Int], corrections: [Int]) -> Bool {
-  var periods = copy schedule.periods
-  for i, edit period in periods {
-    period.share = shares[i]
-    period.correction = corrections[i]
-  }
-
-  is_read_with(schedule, periods)
+  corrections, even, fee, fee_closed_through_february, half_closed, is_read_as, reloaded, span,
 }
 
 test "every period of a schedule that was never revised has to follow its terms" {

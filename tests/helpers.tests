@@ -1,5 +1,8 @@
 import json
-import prorate { Period, Schedule, Span, Stretch, Terms, Weight }
+import prorate { Schedule, Span, Stretch, Terms, Weight }
+import time { Date }
+
+pub fn date(text: Str) -> Date { Date.read(text) else panic("that isn't a date") }
 
 pub fn span(start: Int, end: Int) -> Span { Span { start, end } }
 
@@ -46,8 +49,30 @@ pub fn reloaded(schedule: Schedule) -> Schedule { json.decode<Schedule>(json.enc
 // Returns a save as it was written before it had the field `settled`.
 pub fn as_old_save(text: Str) -> Text { text.cut_text(`,"settled"`).0 + `}` }
 
-// Saves a schedule, puts other periods in the text, and says whether it's still read.
-pub fn is_read_with(schedule: Schedule, periods: List<Period>) -> Bool {
+// Saves a schedule, gives its periods these shares and corrections in the text, and says whether
+// it's still read.
+pub fn is_read_as(schedule: Schedule, shares: [Int], corrections: [Int]) -> Bool {
+  var periods = copy schedule.periods
+  for i, edit period in periods {
+    period.share = shares[i]
+    period.correction = corrections[i]
+  }
+
   text = json.encode(schedule).replace(json.encode(schedule.periods), json.encode(periods))
   json.try_decode<Schedule>(text) is not none
+}
+
+// Says whether a save is still read with a unit moved from one period to another, either plainly or
+// as a correction.
+pub fn is_read_with_move(
+  schedule: Schedule,
+  from: Int,
+  to: Int,
+  as_correction: Bool = false,
+) -> Bool {
+  var shares = schedule.shares(), marked = corrections(schedule)
+  shares[from] -= 1
+  shares[to] += 1
+  if as_correction { marked[to] += 1 }
+  is_read_as(schedule, shares, marked)
 }

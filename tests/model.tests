@@ -3,7 +3,9 @@
 
 import json { Json }
 import prorate { Change, Method, Period, Schedule, Span, Terms }
-import ./helpers { as_old_save, is_read_with, reloaded, span, stretch }
+import ./helpers {
+  as_old_save, corrections, is_read_as, is_read_with_move, reloaded, span, stretch,
+}
 
 // The world is small, so that spans, pauses and boundaries often meet.
 type Time = Int where -4 <= it <= 32
@@ -344,19 +346,16 @@ fn after(schedule: Schedule, step: Step) -> Schedule? {
 // that had closed by the last revision, and doesn't cross the point that spreading started from.
 fn try_damage(schedule: Schedule, model: Model) {
   for i in 0..schedule.periods.size {
-    var marked = copy schedule.periods
-    marked[i].correction += 1
-    expect is_read_with(schedule, marked) == (i < model.checked_from)
+    var marked = corrections(schedule)
+    marked[i] += 1
+    expect is_read_as(schedule, schedule.shares(), marked) == (i < model.checked_from)
     if i == 0 { continue }
 
     // A unit comes from the period before, either plainly or as a correction.
     is_at_origin = model.boundaries[i] == model.since and not model.has_all_history()
-    for correction in 0..=1 {
-      var moved = copy schedule.periods
-      moved[i - 1].share -= 1
-      moved[i].share += 1
-      moved[i].correction += correction
-      expect is_read_with(schedule, moved) == (i < model.checked_from and not is_at_origin)
+    for as_correction in [false, true] {
+      expect is_read_with_move(schedule, from: i - 1, to: i, as_correction: as_correction)
+        == (i < model.checked_from and not is_at_origin)
     }
   }
 }

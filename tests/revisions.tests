@@ -1,5 +1,5 @@
 import prorate { Method, Schedule, Terms }
-import ./helpers { corrections, even, half_closed, span }
+import ./helpers { corrections, even, half_closed, plain, span }
 
 test "a period closes once it has ended, and never reopens" {
   schedule = half_closed()
@@ -103,7 +103,7 @@ test "spreading forward rounds afresh each time that the terms differ" {
 
 test "backdating makes a correction even if no period has closed" {
   terms = Terms { ..even(400, -10, 40), pauses: [span(0, 10)] }
-  revised = Schedule.new(even(400, 0, 40), [0, 10, 20, 30, 40]).revised(terms, :catch_up)
+  revised = plain().revised(terms, :catch_up)
   expect revised.shares() == [100, 100, 100, 100] and corrections(revised) == [100, 0, 0, 0]
   expect Schedule.new(terms, revised.boundaries) fails :span_not_covered
 }

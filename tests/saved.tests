@@ -1,6 +1,6 @@
 import json
 import prorate { Method, Period, Schedule, Terms }
-import ./helpers { as_old_save, even, half_closed, reloaded, span, stretch }
+import ./helpers { as_old_save, even, half_closed, plain, reloaded, span, stretch }
 
 // Returns an old save with the field that's written now.
 fn with_settled(old_save: Str, count: Int, total: Int) -> Text {
@@ -153,7 +153,7 @@ test "a schedule with no periods, or with too few for its span, is refused" {
 // Each of these adds up, and its open period is right.
 test "a period that closed after spreading forward has to hold what that gave it" {
   paused = Terms { ..even(701, 0, 40), pauses: [span(20, 30)] }
-  first_closed = Schedule.new(even(400, 0, 40), [0, 10, 20, 30, 40]).closed_through(10)
+  first_closed = plain().closed_through(10)
   text = json.encode(first_closed.revised(paused, :spread_forward).closed_through(30))
   expect json.decode<Schedule>(text).shares() == [100, 301, 0, 300]
 

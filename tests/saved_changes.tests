@@ -2,14 +2,8 @@
 
 import json
 import prorate { Schedule, Terms }
-import ./helpers { as_old_save, changed, corrections, even, is_read_with, plain, reloaded, span }
-
-// Says whether a save is still read with a unit moved into period `i`, from the one before.
-fn is_read_with_move(schedule: Schedule, i: Int) -> Bool {
-  var periods = copy schedule.periods
-  periods[i - 1].share -= 1
-  periods[i].share += 1
-  is_read_with(schedule, periods)
+import ./helpers {
+  as_old_save, changed, corrections, even, is_read_with_move, plain, reloaded, span,
 }
 
 test "a save keeps the changes, and checks the periods that have closed since" {
@@ -17,20 +11,19 @@ test "a save keeps the changes, and checks the periods that have closed since" {
   read_back = reloaded(closed)
   expect read_back.changes() == changed().changes() and read_back.earned_by(27) == 370
   expect read_back.periods == closed.periods and read_back.terms() == closed.terms()
-
-  var edited = copy closed.periods
-  edited[0].share = 101
-  edited[1].share = 149
-  expect not is_read_with(closed, edited)
+  expect not is_read_with_move(closed, from: 1, to: 0)
 }
 
 test "adding or dropping a change counts as a revision, and restating the terms doesn't" {
   closed = changed().closed_through(20)
-  expect not is_read_with_move(closed.changed_from(26, even(501, 0, 40)), 1)
+  expect not is_read_with_move(closed.changed_from(26, even(501, 0, 40)), from: 0, to: 1)
 
   schedule = closed.changed_from(each(5, 25, 30), even(each(400, 650), 0, 40)).closed_through(40)
   expect reloaded(schedule).periods == schedule.periods
-  expect is_read_with_move(schedule, 1) and not is_read_with_move(schedule, each(2, 3))
+  expect is_read_with_move(schedule, from: 0, to: 1)
+
+  from = each(1, 2)
+  expect not is_read_with_move(schedule, from, to: from + 1)
 }
 
 // This spread forward from 10, and was closed through 30.

@@ -2,12 +2,10 @@
 
 import json
 import prorate { Method, Schedule, Terms, days, month_boundaries }
-import time { Date }
 import ./helpers {
-  change_dates, corrections, earnings, even, half_closed, is_read_with, plain, reloaded, span,
+  change_dates, corrections, date, earnings, even, half_closed, is_read_with_move, plain, reloaded,
+  span,
 }
-
-fn date(text: Str) -> Date { Date.read(text) else panic("that isn't a date") }
 
 fn short() -> Schedule { plain().cancelled_from(15).trimmed() }
 
@@ -89,10 +87,8 @@ test "a trimmed schedule can be divided, cancelled, changed and saved" {
 
 test "trimming isn't a revision, so reading still checks the periods that had closed" {
   trimmed = plain().cancelled_from(15).closed_through(20).trimmed()
-  var edited = copy trimmed.periods
-  edited[0].share -= 1
-  edited[1].share += 1
-  expect is_read_with(trimmed, trimmed.periods) and not is_read_with(trimmed, edited)
+  expect reloaded(trimmed).periods == trimmed.periods
+  expect not is_read_with_move(trimmed, from: 0, to: 1)
 }
 
 test "a closed period stays, even after the span" {

@@ -65,7 +65,7 @@ test "malformed terms are refused even if no weight differs" {
 }
 
 test "unchanged terms keep an earlier spreading, after it's saved and read back" {
-  schedule = Schedule.new(even(400, 0, 40), [0, 10, 20, 30, 40]).closed_through(10)
+  schedule = plain().closed_through(10)
   spread = schedule.revised(even(501, 0, 40), :spread_forward)
   expect spread.shares() == [100, 134, 133, 134]
 
