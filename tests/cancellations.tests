@@ -3,6 +3,7 @@
 import json
 import prorate { Method, Schedule, Terms }
 import ./helpers { change_dates, changed, corrections, even, plain, reloaded, span, stretch }
+import ./save_texts { spread_forward_save }
 
 test "a cancellation in closed time takes back what wasn't earned" {
   cancelled = changed().closed_through(30).cancelled_from(22)
@@ -60,15 +61,7 @@ test "a cancellation can't be dated before spreading forward" {
 }
 
 test "a save from before there were changes can be cancelled" {
-  schedule = json.decode<Schedule>(
-    `{"terms":{"amount":700,"span":{"start":0,"end":40},"stretches":[],"pauses":[],`
-      + `"usual_weight":100},"origin":{"time":10,"total":100},"periods":[`
-      + `{"span":{"start":0,"end":10},"share":100,"correction":0},`
-      + `{"span":{"start":10,"end":20},"share":200,"correction":0},`
-      + `{"span":{"start":20,"end":30},"share":200,"correction":0},`
-      + `{"span":{"start":30,"end":40},"share":200,"correction":0}],"closed_count":2,`
-      + `"settled":{"count":1,"total":100}}`
-  )
+  schedule = json.decode<Schedule>(spread_forward_save)
   expect schedule.shares() == [100, 200, 200, 200]
 
   cancelled = schedule.cancelled_from(15)

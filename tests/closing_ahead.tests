@@ -3,6 +3,7 @@
 import json
 import prorate { Method, Schedule }
 import ./helpers { even, plain, reloaded }
+import ./save_texts { closed_ahead_save }
 
 test "a customer who returns is charged nothing in time that was closed" {
   closed = plain().cancelled_from(15).trimmed().closed_through(40)
@@ -51,22 +52,16 @@ test "a time inside an open period isn't remembered, even if trimming removes th
   expect trimmed_first.shares() == [100, 50, 0] and trimmed_first.closed_count == 3
 }
 
-// Callers have this in their databases, so later versions have to go on reading it.
-const saved = `{"terms":{"amount":30,"span":{"start":0,"end":2},"stretches":[],"pauses":[],`
-  + `"usual_weight":100},"origin":{"time":0,"total":0},"periods":[`
-  + `{"span":{"start":0,"end":2},"share":30,"correction":0}],"closed_count":1,`
-  + `"settled":{"count":0,"total":0},"closed_ahead":3}`
-
 test "the format is fixed for the time, and an earlier save remembers none" {
-  expect json.encode(Schedule.new(even(30, 0, 2), [0, 2]).closed_through(3)) == saved
-  expect json.decode<Schedule>(saved).extended([3, 4]).closed_count == 2
+  expect json.encode(Schedule.new(even(30, 0, 2), [0, 2]).closed_through(3)) == closed_ahead_save
+  expect json.decode<Schedule>(closed_ahead_save).extended([3, 4]).closed_count == 2
 
-  earlier = saved.replace(`,"closed_ahead":3`, "")
+  earlier = closed_ahead_save.replace(`,"closed_ahead":3`, "")
   expect json.decode<Schedule>(earlier).extended([3, 4]).closed_count == 1
 }
 
 test "a time that no close could have left is refused" {
   (good, bad) =
     each((`"closed_ahead":3`, `"closed_ahead":2`), (`"closed_count":1`, `"closed_count":0`))
-  expect json.decode<Schedule>(saved.replace(good, bad)) fails json.Error { .. }
+  expect json.decode<Schedule>(closed_ahead_save.replace(good, bad)) fails json.Error { .. }
 }

@@ -5,6 +5,7 @@ import prorate { Schedule, Terms }
 import ./helpers {
   corrections, even, fee, fee_closed_through_february, half_closed, is_read_as, reloaded, span,
 }
+import ./save_texts { old_open_correction_save }
 
 test "every period of a schedule that was never revised has to follow its terms" {
   closed = fee_closed_through_february()
@@ -43,14 +44,9 @@ test "a period that closed before its time was paused still reads back" {
 }
 
 test "an old save is checked from the periods that were open when it was read" {
-  old_save = `{"terms":{"amount":600,"span":{"start":0,"end":30},"stretches":[],"pauses":[],`
-    + `"usual_weight":100},"origin":{"time":0,"total":0},"periods":[`
-    + `{"span":{"start":0,"end":10},"share":100,"correction":0},`
-    + `{"span":{"start":10,"end":20},"share":300,"correction":100},`
-    + `{"span":{"start":20,"end":30},"share":200,"correction":0}],"closed_count":1}`
-  expect json.decode<Schedule>(old_save).shares() == [100, 300, 200]
+  expect json.decode<Schedule>(old_open_correction_save).shares() == [100, 300, 200]
 
-  schedule = json.decode<Schedule>(old_save).closed_through(20)
+  schedule = json.decode<Schedule>(old_open_correction_save).closed_through(20)
   expect reloaded(schedule).periods == schedule.periods
   expect not is_read_as(schedule, [100, 300, 200], [0, 0, 0])
 }

@@ -46,9 +46,6 @@ pub fn earnings(schedule: Schedule, dates: [Int]) -> List<Int> {
 
 pub fn reloaded(schedule: Schedule) -> Schedule { json.decode<Schedule>(json.encode(schedule)) }
 
-// Returns a save as it was written before it had the field `settled`.
-pub fn as_old_save(text: Str) -> Text { text.cut_text(`,"settled"`).0 + `}` }
-
 // Saves a schedule, gives its periods these shares and corrections in the text, and says whether
 // it's still read.
 pub fn is_read_as(schedule: Schedule, shares: [Int], corrections: [Int]) -> Bool {

@@ -3,9 +3,8 @@
 
 import json { Json }
 import prorate { Change, Method, Period, Schedule, Span, Terms }
-import ./helpers {
-  as_old_save, corrections, is_read_as, is_read_with_move, reloaded, span, stretch,
-}
+import ./helpers { corrections, is_read_as, is_read_with_move, reloaded, span, stretch }
+import ./save_texts { as_old_save }
 
 // The world is small, so that spans, pauses and boundaries often meet.
 type Time = Int where -4 <= it <= 32

@@ -1,33 +1,15 @@
 import json
-import prorate { Method, Period, Schedule, Terms }
-import ./helpers { as_old_save, even, half_closed, plain, reloaded, span, stretch }
-
-// Returns an old save with the field that's written now.
-fn with_settled(old_save: Str, count: Int, total: Int) -> Text {
-  old_save.trim_suffix(`}`) + `,"settled":{"count":` + "{count}" + `,"total":` + "{total}" + `}}`
-}
-
-// Callers have this in their databases, so later versions have to go on reading it.
-const saved = `{"terms":{"amount":30,"span":{"start":0,"end":2},"stretches":[],"pauses":[],`
-  + `"usual_weight":100},"origin":{"time":0,"total":0},"periods":[`
-  + `{"span":{"start":0,"end":1},"share":10,"correction":0},`
-  + `{"span":{"start":1,"end":2},"share":20,"correction":5}],"closed_count":1}`
+import prorate { Method, Schedule, Terms }
+import ./helpers { even, half_closed, plain, reloaded, span, stretch }
+import ./save_texts { as_old_save, old_caught_up_save, old_weighted_save, with_settled, written }
 
 test "the format is fixed" {
   schedule = Schedule.new(even(20, 0, 2), [0, 1, 2]).closed_through(1)
   revised = schedule.revised(even(30, 0, 2), :catch_up)
-  current = with_settled(saved, 1, 10)
+  current = with_settled(old_caught_up_save, 1, 10)
   expect json.encode(revised) == current
-  expect json.decode<Schedule>(each(saved, current[..])).periods == revised.periods
+  expect json.decode<Schedule>(each(old_caught_up_save, current[..])).periods == revised.periods
 }
-
-// This one has every field. What's left after the origin is -5, which a boundary cuts in half.
-const saved_in_full = `{"terms":{"amount":5,"span":{"start":-1,"end":5},`
-  + `"stretches":[{"span":{"start":3,"end":9},"weight":7}],"pauses":[{"start":2,"end":4}],`
-  + `"usual_weight":7},"origin":{"time":1,"total":10},"periods":[`
-  + `{"span":{"start":0,"end":1},"share":10,"correction":0},`
-  + `{"span":{"start":1,"end":3},"share":-3,"correction":0},`
-  + `{"span":{"start":3,"end":5},"share":-2,"correction":0}],"closed_count":2}`
 
 test "the format is fixed for stretches, pauses and a half that's rounded" {
   terms = Terms {
@@ -39,10 +21,10 @@ test "the format is fixed for stretches, pauses and a half that's rounded" {
 
   first_closed = Schedule.new(even(50, 0, 5), [0, 1, 3, 5]).closed_through(1)
   schedule = first_closed.revised(terms, :spread_forward).closed_through(3)
-  current = with_settled(saved_in_full, 1, 10)
+  current = with_settled(old_weighted_save, 1, 10)
   expect json.encode(schedule) == current
 
-  read_back = json.decode<Schedule>(each(saved_in_full, current[..]))
+  read_back = json.decode<Schedule>(each(old_weighted_save, current[..]))
   expect read_back.terms() == terms and read_back.periods == schedule.periods
 }
 
@@ -75,52 +57,26 @@ test "a damaged schedule is refused" {
     (`"closed_count":1`, `"closed_count":0`),
     (`"closed_count":1`, `"closed_count":3`),
   )
-  expect json.decode<Schedule>(saved.replace(good, bad)) fails json.Error { .. }
-  expect json.decode<Schedule>(with_settled(saved, 1, 10).replace(good, bad)) fails json.Error {
-    ..,
-  }
+  expect json.decode<Schedule>(old_caught_up_save.replace(good, bad)) fails json.Error { .. }
+
+  current = with_settled(old_caught_up_save, 1, 10)
+  expect json.decode<Schedule>(current.replace(good, bad)) fails json.Error { .. }
 }
 
 test "a damaged record of the settled periods is refused" {
   (count, total) = each((1, 11), (0, 0), (0, 10), (2, 30), (3, 30), (-1, 0))
-  expect json.decode<Schedule>(with_settled(saved, count, total)) fails json.Error { .. }
+  text = with_settled(old_caught_up_save, count, total)
+  expect json.decode<Schedule>(text) fails json.Error { .. }
 
   // These periods are closed and hold that much, but the origin is before the second.
-  expect json.decode<Schedule>(with_settled(saved_in_full, 2, 7)) fails json.Error { .. }
+  expect json.decode<Schedule>(with_settled(old_weighted_save, 2, 7)) fails json.Error { .. }
 }
 
 test "closed shares that overflow are refused" {
-  huge = saved
+  huge = old_caught_up_save
     .replace(`"share":10`, `"share":9223372036854775807`)
     .replace(`"closed_count":1`, `"closed_count":2`)
   expect json.decode<Schedule>(huge) fails json.Error { .. }
-}
-
-// Returns an old save of an amount over 0..40, in four periods of 10.
-fn written(
-  amount: Int,
-  origin: (Int, Int),
-  shares: [Int],
-  closed_count: Int,
-  correction: Int = 0,
-) -> Text {
-  periods = List.filled_by(shares.size, i => Period {
-    span: span(10 * i, 10 * i + 10),
-    share: shares[i],
-    correction: if i == closed_count { correction } else { 0 },
-  })
-
-  `{"terms":`
-    + json.encode(even(amount, 0, 40))
-    + `,"origin":{"time":`
-    + "{origin.0}"
-    + `,"total":`
-    + "{origin.1}"
-    + `},"periods":`
-    + json.encode(periods)
-    + `,"closed_count":`
-    + "{closed_count}"
-    + `}`
 }
 
 test "the format is fixed after spreading forward, and after closing more" {

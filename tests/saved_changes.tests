@@ -2,9 +2,8 @@
 
 import json
 import prorate { Schedule, Terms }
-import ./helpers {
-  as_old_save, changed, corrections, even, is_read_with_move, plain, reloaded, span,
-}
+import ./helpers { changed, corrections, even, is_read_with_move, plain, reloaded, span }
+import ./save_texts { as_old_save, full_save_ending, twice_changed_save, with_changes }
 
 test "a save keeps the changes, and checks the periods that have closed since" {
   closed = changed().closed_through(30)
@@ -31,24 +30,11 @@ fn spread() -> Schedule {
   plain().closed_through(10).revised(even(700, 0, 40), :spread_forward).closed_through(30)
 }
 
-// Callers have this in their databases, so later versions have to go on reading it.
-const saved = `{"terms":{"amount":700,"span":{"start":0,"end":40},"stretches":[],"pauses":[],`
-  + `"usual_weight":100},"origin":{"time":10,"total":100},"periods":[`
-  + `{"span":{"start":0,"end":10},"share":100,"correction":0},`
-  + `{"span":{"start":10,"end":20},"share":200,"correction":0},`
-  + `{"span":{"start":20,"end":30},"share":200,"correction":0},`
-  + `{"span":{"start":30,"end":40},"share":-50,"correction":-128}],"closed_count":3,`
-  + `"settled":{"count":3,"total":500,"origin_count":1},"changes":[`
-  + `{"terms":{"amount":450,"span":{"start":0,"end":39},"stretches":[],"pauses":[],`
-  + `"usual_weight":100},"origin":{"time":15,"total":200}},`
-  + `{"terms":{"amount":450,"span":{"start":0,"end":35},"stretches":[],"pauses":[],`
-  + `"usual_weight":100},"origin":{"time":27,"total":325}}]}`
-
 test "the format is fixed for changes" {
   schedule = spread().changed_from(15, even(450, 0, 39)).changed_from(27, even(450, 0, 35))
-  expect json.encode(schedule) == saved
-  expect json.encode(json.decode<Schedule>(saved)) == saved
-  expect json.decode<Schedule>(saved).earned_by(9) fails :no_history(9, 10)
+  expect json.encode(schedule) == twice_changed_save
+  expect json.encode(json.decode<Schedule>(twice_changed_save)) == twice_changed_save
+  expect json.decode<Schedule>(twice_changed_save).earned_by(9) fails :no_history(9, 10)
 }
 
 test "a damaged change is refused" {
@@ -63,22 +49,7 @@ test "a damaged change is refused" {
     (`,"origin_count":1`, ""),
     (`"changes"`, `"lost"`),
   )
-  expect json.decode<Schedule>(saved.replace(good, bad)) fails json.Error { .. }
-}
-
-// Returns a save with more changes, each given by its terms, its date and what was earned by then.
-fn with_changes(text: Str, changes: [(Terms, Int, Int)]) -> Text {
-  listed = changes.map(((terms, time, total)) => {
-    `{"terms":`
-      + json.encode(terms)
-      + `,"origin":{"time":`
-      + "{time}"
-      + `,"total":`
-      + "{total}"
-      + `}}`
-  })
-
-  text.trim_suffix(`}`) + `,"changes":[` + listed.join(",") + `]}`
+  expect json.decode<Schedule>(twice_changed_save.replace(good, bad)) fails json.Error { .. }
 }
 
 // In each of these the totals agree, and the periods are right.
@@ -145,11 +116,7 @@ test "a save keeps both counts, a cancellation and a remembered time together" {
     .cancelled_from(25)
     .closed_through(55)
   expect schedule.shares() == [100, 200, 100, 0]
-
-  ending = `"settled":{"count":2,"total":300,"origin_count":1},"changes":[`
-    + `{"terms":{"amount":400,"span":{"start":0,"end":25},"stretches":[],"pauses":[],`
-    + `"usual_weight":100},"origin":{"time":25,"total":400}}],"closed_ahead":55}`
-  expect json.encode(schedule).ends_with(ending)
+  expect json.encode(schedule).ends_with(full_save_ending)
 
   extended = reloaded(schedule).extended([50, 60])
   expect extended.closed_count == 5
