@@ -6,6 +6,8 @@ pub fn date(text: Str) -> Date { Date.read(text) else panic("that isn't a date")
 
 pub fn span(start: Int, end: Int) -> Span { Span { start, end } }
 
+pub fn holds(within: Span, time: Int) -> Bool { within.start <= time < within.end }
+
 // Returns terms that spread an amount evenly from `start` to `end`.
 pub fn even(amount: Int, start: Int, end: Int) -> Terms { Terms { amount, span: span(start, end) } }
 
