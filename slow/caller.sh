@@ -1,6 +1,7 @@
 #!/bin/sh
 # Adds the package to a new program, as a caller would, and runs the examples in README.md.
 set -eu
+. test/support/readme.sh
 
 package=$PWD
 program=$(mktemp -d)
@@ -11,13 +12,4 @@ stet new . tool empty
 stet add "$package" acme/prorate > added.txt 2>&1
 if grep -E 'could panic|may not terminate' added.txt; then exit 1; fi
 
-# Each line that prints has its output in a comment.
-awk '/^```$/ { file = "" } file { print > file } /^```stet$/ { file = "example" ++n ".txt" }' \
-  "$package/README.md"
-for example in example*.txt; do
-  mv "$example" src/main.stet
-  sed -n 's|.*Console\.print.*  // ||p' src/main.stet > expected.txt
-  test -s expected.txt
-  stet run src/main.stet > printed.txt
-  diff expected.txt printed.txt
-done
+check_examples . src/main.stet < "$package/README.md"
