@@ -2,11 +2,6 @@
 
 part of prorate
 
-// What the first `count` periods receive.
-spec fn Schedule.running_total(self, count: Int) -> Int {
-  if 0 <= count <= @periods.size { @periods[..count].sum(period => period.share) } else { 0 }
-}
-
 // Says that `rounded` is within a half of `amount` times the fraction of the weight after `from`
 // that comes before `to`.
 spec fn is_fair(rounded: Int, amount: Int, terms: Terms, from: Int, to: Int) -> Bool {
@@ -270,17 +265,6 @@ pub proof fn unchanged_terms_change_no_period(schedule: Schedule, terms: Terms) 
   }
 }
 
-// Says that two schedules differ at most in how their terms are listed.
-spec fn are_alike(a: Schedule, b: Schedule) -> Bool {
-  are_in_step(a, b)
-    and a.periods == b.periods
-    and a.boundaries == b.boundaries
-    and a.closed_count == b.closed_count
-    and a.closed_ahead == b.closed_ahead
-    and a.settled_count == b.settled_count
-    and a.origin_count == b.origin_count
-}
-
 // So later calls give what they would have given if the terms hadn't been restated.
 pub proof fn alike_schedules_stay_alike(a: Schedule, b: Schedule, time: Int, ends: [Int]) {
   require are_alike(a, b)
@@ -352,14 +336,6 @@ pub proof fn ordinary_revision_is_accepted(
   } by {
     due_stays_in_range(terms, origin, boundary)
   }
-}
-
-// Says that two schedules have equivalent terms and the same books, whatever their other
-// boundaries.
-spec fn are_in_step(a: Schedule, b: Schedule) -> Bool {
-  a.timeline.is_equivalent_to(b.timeline)
-    and a.closed_until() == b.closed_until()
-    and a.running_total(a.closed_count) == b.running_total(b.closed_count)
 }
 
 // The next seven laws show that dividing a period changes no other, whenever it's done. Schedules
@@ -566,9 +542,4 @@ pub proof fn other_calls_keep_the_closed_time(
   claim if schedule.cancelled_from(time) returns cancelled { cancelled.closed_ahead == ahead }
   claim if schedule.divided_at(time) returns divided { divided.closed_ahead == ahead }
   claim if schedule.trimmed() returns trimmed { trimmed.closed_ahead == ahead }
-}
-
-proof fn boundaries_keep_order(boundaries: [Int], i: Int, j: Int) {
-  require are_rising(boundaries), 0 <= i <= j < boundaries.size
-  claim i == j or boundaries[i] < boundaries[j]
 }

@@ -7,7 +7,7 @@ pub module
 must not panic
 must terminate
 
-part calendar, change_laws, fitting, laws, saved, trim_laws
+part calendar, change_laws, laws, lemmas, saved, specs, trim_laws
 
 import json { Json }
 import time { Date }
@@ -73,142 +73,6 @@ pub type Schedule {
   // The timeline starts where a revision could have started it, even in a schedule that was read
   // back.
   claim is_anchored(@timeline.first(), @boundaries, @periods[..@origin_count])
-
-// Says that the running total at the end of each period from `first` on is the timeline's, and that
-// only the first of them can have a correction. Apart from that, a period's share depends only on
-// the timeline and its own span.
-spec fn are_planned(timeline: Timeline, boundaries: [Int], periods: [Period], first: Int) -> Bool {
-  0 <= first <= periods.size < boundaries.size and every i in first..periods.size {
-    periods[..i + 1].sum(period => period.share) == timeline.due_at(boundaries[i + 1])
-      and follows(timeline, periods[i])
-      and (i == first or periods[i].correction == 0)
-  }
-}
-
-// Says that the plan spreads the whole amount over the whole span, or else that it spreads forward
-// from the running total at the end of the settled periods.
-spec fn is_anchored(plan: Plan, boundaries: [Int], settled: [Period]) -> Bool {
-  if plan.is_whole() { return true }
-  settled.size < boundaries.size
-    and plan.origin.time == boundaries[settled.size]
-    and plan.origin.total == settled.sum(period => period.share)
-}
-
-// Says that a call of `revised` has nothing to do: the terms are unchanged, and there's no
-// correction to spread.
-spec fn Schedule.is_restated_by(self, terms: Terms, method: Method) -> Bool {
-  method == :spread_forward
-    and terms.is_equivalent_to(@timeline.last().curve.terms)
-    and every i in @closed_count..@periods.size { @periods[i].correction == 0 }
-}
-
-// Says that a call of `revised` has only a correction to spread, and would drop a change that's
-// dated after the closed time to do it.
-spec fn Schedule.loses_future_change(self, terms: Terms, method: Method) -> Bool {
-  method == :spread_forward
-    and terms.is_equivalent_to(@timeline.last().curve.terms)
-    and (any i in @closed_count..@periods.size { @periods[i].correction != 0 })
-    and any i in 1..@timeline.plans.size {
-      @timeline.plans[i].origin.time > @boundaries[@closed_count]
-    }
-}
-
-// Says that a call of `changed_from` has no change to add or to drop.
-spec fn Schedule.is_restated_from(self, date: Int, terms: Terms) -> Bool {
-  (every i in 1..@timeline.plans.size { @timeline.plans[i].origin.time < date })
-    and terms.is_equivalent_to(@timeline.last().curve.terms)
-}
-
-// Says that a change has weight, periods and large enough numbers for what it would spread.
-spec fn Schedule.has_room_for(self, date: Int, terms: Terms) -> Bool {
-  given = @running_total(@closed_count)
-  @timeline.can_change(date, terms)
-    and terms.span.end <= @boundaries[@periods.size]
-    and (@closed_count < @periods.size or terms.amount == given)
-    and shares_fit(
-      @boundaries[@closed_count..].map(time => @timeline.due_after(date, terms, time)),
-      given,
-    )
-}
-
-// The terms that a cancellation from `date` has to change to.
-spec fn Schedule.terms_cut_at(self, date: Int) -> Terms {
-  terms = @timeline.terms_at(date)
-  end = max(terms.span.start, min(terms.span.end, date))
-  Terms { ..terms, amount: @timeline.due_at(date), span: Span { start: terms.span.start, end } }
-}
-
-// Says that trimming has no reason to keep period `i`, unless it keeps a later one.
-spec fn Schedule.can_spare(self, i: Int) -> Bool {
-  max(@closed_count, 1) <= i < @periods.size
-    and @boundaries[i] >= @timeline.last().curve.terms.span.end
-    and @periods[i].correction == 0
-    and every time in @boundaries[i]..=@boundaries[i + 1] {
-      @timeline.due_at(time) == @timeline.due_at(@boundaries[i + 1])
-    }
-}
-
-// Says that no change stands, and that none was withdrawn after more periods had closed. It's true
-// of a new or newly revised schedule, and only `changed_from` can make it false.
-spec fn Schedule.has_no_trace_of_changes(self) -> Bool {
-  @timeline.plans.size == 1 and @origin_count == @settled_count
-}
-
-// Says that two schedules have had the same revisions and changes.
-spec fn Schedule.has_history_of(self, other: Schedule) -> Bool {
-  identical(@timeline, other.timeline)
-    and @settled_count == other.settled_count
-    and @origin_count == other.origin_count
-}
-
-spec fn origin_for(schedule: Schedule, terms: Terms, method: Method) -> Origin {
-  match method {
-    :catch_up => Origin { time: terms.span.start, total: 0 }
-    :spread_forward => Origin { time: schedule.closed_until(), total: schedule.closed_total() }
-  }
-}
-
-// Says that the correction and each open share would fit in an Int. `totals` has what's due at each
-// boundary of the open periods, and `given` is what the closed ones hold.
-spec fn shares_fit(totals: [Int], given: Int) -> Bool {
-  totals.size > 0 and fits(totals[0] - given) and every i in 1..totals.size {
-    fits(totals[i] - if i == 1 { given } else { totals[i - 1] })
-  }
-}
-
-// Says that both parts of the open period that holds `time` would fit in an Int. They may not if a
-// change turns the running total back inside it.
-spec fn Schedule.parts_fit(self, time: Int) -> Bool {
-  every i in @closed_count..@periods.size {
-    if @boundaries[i] < time < @boundaries[i + 1] { @parts_fit_in(i, time) }
-  }
-}
-
-spec fn Schedule.parts_fit_in(self, i: Int, time: Int) -> Bool {
-  fits(@timeline.due_at(time) - @running_total(i))
-    and fits(@running_total(i + 1) - @timeline.due_at(time))
-}
-
-spec fn fits(number: Int) -> Bool { Int.min_value() <= number <= Int.max_value() }
-
-spec fn totals_fit(periods: [Period]) -> Bool {
-  every count in 0..=periods.size { fits(periods[..count].sum(period => period.share)) }
-}
-
-spec fn are_rising(boundaries: [Int]) -> Bool {
-  boundaries.size >= 2 and every i in 1..boundaries.size { boundaries[i - 1] < boundaries[i] }
-}
-
-spec fn are_between(periods: [Period], boundaries: [Int]) -> Bool {
-  periods.size < boundaries.size and every i in 0..periods.size {
-    periods[i].span.start == boundaries[i] and periods[i].span.end == boundaries[i + 1]
-  }
-}
-
-spec fn follows(timeline: Timeline, period: Period) -> Bool {
-  period.share - period.correction
-    == timeline.due_at(period.span.end) - timeline.due_at(period.span.start)
-}
 
 // Spreads an amount over the periods between `boundaries`, which have to rise and cover its span.
 pub fn Schedule.new(take terms: Terms, boundaries: [Int]) -> Schedule fails Problem {

@@ -75,17 +75,3 @@ pub proof fn only_trimming_uncovers_a_span(
   claim if schedule.changed_from(time, terms) returns changed { changed.covers_every_span() }
   claim if schedule.cancelled_from(time) returns cancelled { cancelled.covers_every_span() }
 }
-
-proof fn periods_after_the_end_are_spare(schedule: Schedule, count: Int) {
-  require max(schedule.closed_count, 1) <= count <= schedule.periods.size
-  require count > schedule.closed_count or not schedule.has_open_correction()
-  require schedule.timeline.ends_by(schedule.boundaries[count])
-  claim schedule.running_total(count) == schedule.terms().amount
-  claim if schedule.can_spare(count - 1) {
-    schedule.timeline.ends_by(schedule.boundaries[count - 1])
-  }
-
-  claim every i in count..schedule.periods.size { schedule.can_spare(i) } by {
-    boundaries_keep_order(schedule.boundaries, count, i)
-  }
-}

@@ -1,5 +1,5 @@
-// Lemmas that show that laying a schedule's own timeline out again never overflows. None of it
-// runs.
+// The lemmas that the calls' own proofs use. Most show that laying a schedule's own timeline out
+// again never overflows. None of it runs.
 
 part of prorate
 
@@ -98,4 +98,23 @@ proof fn extended_shares_fit(schedule: Schedule, ends: [Int]) {
 proof fn amount_is_due_after_the_last_period(schedule: Schedule, time: Int) {
   require time >= schedule.boundaries[schedule.periods.size]
   claim schedule.timeline.due_at(time) == schedule.timeline.last().curve.terms.amount
+}
+
+proof fn boundaries_keep_order(boundaries: [Int], i: Int, j: Int) {
+  require are_rising(boundaries), 0 <= i <= j < boundaries.size
+  claim i == j or boundaries[i] < boundaries[j]
+}
+
+proof fn periods_after_the_end_are_spare(schedule: Schedule, count: Int) {
+  require max(schedule.closed_count, 1) <= count <= schedule.periods.size
+  require count > schedule.closed_count or not schedule.has_open_correction()
+  require schedule.timeline.ends_by(schedule.boundaries[count])
+  claim schedule.running_total(count) == schedule.terms().amount
+  claim if schedule.can_spare(count - 1) {
+    schedule.timeline.ends_by(schedule.boundaries[count - 1])
+  }
+
+  claim every i in count..schedule.periods.size { schedule.can_spare(i) } by {
+    boundaries_keep_order(schedule.boundaries, count, i)
+  }
 }
