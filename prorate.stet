@@ -7,7 +7,11 @@ pub module
 must not panic
 must terminate
 
-part calendar, change_laws, laws, lemmas, saved, specs, trim_laws
+part calendar, lemmas, saved, specs
+
+// The laws are what a schedule promises over several calls. None of them runs.
+part laws/changes, laws/closing, laws/dividing, laws/extending, laws/in_step, laws/pauses
+part laws/revising, laws/rounding, laws/saving, laws/trimming, laws/unchanged_terms
 
 import json { Json }
 import time { Date }

@@ -1,4 +1,4 @@
-// What a schedule promises about trimming. None of it runs.
+// What a schedule promises about trimming.
 
 part of prorate
 
@@ -37,16 +37,6 @@ pub proof fn trimming_twice_is_trimming_once(schedule: Schedule) {
   if schedule.trimmed() returns once {
     nothing_to_trim_changes_nothing(once)  // The first call left no spare period at the end.
   }
-}
-
-// So the periods that remain get what they would have got without it, whatever follows.
-pub proof fn trimming_stays_in_step(schedule: Schedule) {
-  claim if schedule.trimmed() returns trimmed { are_in_step(schedule, trimmed) }
-}
-
-pub proof fn trimming_leaves_it_unrevised(schedule: Schedule) {
-  require schedule.is_unrevised()
-  claim if schedule.trimmed() returns trimmed { trimmed.is_unrevised() }
 }
 
 // Says that not even a span that a change has replaced runs past the last period.

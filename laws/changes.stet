@@ -1,4 +1,4 @@
-// What a schedule promises about dated changes, and what's earned by a date. None of it runs.
+// What a schedule promises about dated changes, and what's earned by a date.
 
 part of prorate
 
@@ -79,8 +79,7 @@ pub proof fn nothing_is_earned_after_cancelling(schedule: Schedule, date: Int, l
   }
 }
 
-// Nor does news that's dated earlier charge or credit them for that time, while the cancellation
-// stands.
+// While a cancellation stands, news that's dated earlier charges or credits nothing after it.
 pub proof fn late_news_earns_nothing_after_a_cancellation(
   schedule: Schedule,
   i: Int,
@@ -192,14 +191,6 @@ pub proof fn revision_drops_the_changes(
   }
 }
 
-// Passing the current terms again never loses a change that's still to come, or moves its money.
-pub proof fn unchanged_terms_keep_future_changes(schedule: Schedule, terms: Terms, i: Int) {
-  require terms.is_equivalent_to(schedule.terms())
-  require 1 <= i < schedule.timeline.plans.size
-  require schedule.timeline.plans[i].origin.time > schedule.boundaries[schedule.closed_count]
-  claim if schedule.revised(terms, :spread_forward) returns again { are_alike(schedule, again) }
-}
-
 // The exact claim on `changed_from` depends on the rounding rule. This one needs only what a caller
 // knows: the terms make sense and undo no cancellation, some `time` from the date on has weight, a
 // period is open, and no total is near the limits of an Int.
@@ -249,36 +240,4 @@ proof fn small_totals_fit(schedule: Schedule, date: Int, terms: Terms) {
     due_stays_in_range(terms, Origin { time: date, total: timeline.due_at(date) }, time)
     if date < time { due_moves_one_way(in_force, date, time) }
   }
-}
-
-// So dividing a period changes no other, whatever changes follow.
-pub proof fn changing_stays_in_step(a: Schedule, b: Schedule, date: Int, terms: Terms) {
-  require are_in_step(a, b)
-  claim if a.changed_from(date, terms) returns new_a and b.changed_from(date, terms) returns new_b {
-    are_in_step(new_a, new_b)
-  }
-
-  equivalent_timelines_are_due_alike(a.timeline, b.timeline)
-  prove a.timeline.position_at(date) == b.timeline.position_at(date)
-  prove terms.is_equivalent_to(a.timeline.terms_at(date))
-    == terms.is_equivalent_to(b.timeline.terms_at(date))
-}
-
-pub proof fn cancelling_stays_in_step(a: Schedule, b: Schedule, date: Int) {
-  require are_in_step(a, b)
-  claim if a.cancelled_from(date) returns new_a and b.cancelled_from(date) returns new_b {
-    are_in_step(new_a, new_b)
-  }
-
-  equivalent_timelines_are_due_alike(a.timeline, b.timeline)
-  prove a.timeline.position_at(date) == b.timeline.position_at(date)
-  (cut_a, cut_b) = (a.terms_cut_at(date), b.terms_cut_at(date))
-  prove every time in cut_a.span.start..cut_a.span.end {
-    cut_a.weight_at(time) == a.timeline.terms_at(date).weight_at(time)
-      and cut_b.weight_at(time) == b.timeline.terms_at(date).weight_at(time)
-  }
-
-  prove cut_a.is_equivalent_to(cut_b)
-  prove cut_a.is_equivalent_to(a.timeline.terms_at(date))
-    == cut_b.is_equivalent_to(b.timeline.terms_at(date))
 }

@@ -1,0 +1,125 @@
+// What a schedule promises about being saved and read back.
+
+part of prorate
+
+// The checks on reading never turn away a real schedule.
+pub proof fn saved_schedule_reads_back(schedule: Schedule) {
+  claim if schedule.stand_in() returns saved and Schedule.from_stand_in(saved) returns read_back {
+    read_back is some(it)
+      and it.terms() == schedule.terms()
+      and it.changes() == schedule.changes()
+      and are_alike(schedule, it)
+  }
+
+  if schedule.stand_in() returns saved {
+    real_fields_are_restored(schedule, saved, schedule.settled_count, schedule.origin_count)
+  }
+}
+
+// The checks never turn away a real schedule that was saved in the old form, which was before there
+// were changes or a remembered time.
+pub proof fn old_save_reads_back(schedule: Schedule) {
+  require schedule.has_no_trace_of_changes()
+  claim if schedule.stand_in() returns saved
+      and Schedule.from_stand_in(Saved {
+        ..saved,
+        settled: none,
+        closed_ahead: none,
+      }) returns read_back {
+    read_back is some(it)
+      and it.terms() == schedule.terms()
+      and it.periods == schedule.periods
+      and it.closed_count == schedule.closed_count
+      and it.closed_ahead is none
+  }
+
+  is_whole = schedule.timeline.first().is_whole()
+  count = if is_whole { schedule.closed_count } else { schedule.settled_count }
+
+  if schedule.stand_in() returns saved {
+    real_fields_are_restored(
+      Schedule { ..schedule, closed_ahead: none },
+      Saved { ..saved, settled: none, closed_ahead: none },
+      count,
+      count,
+    )
+  }
+}
+
+// Whatever is done to a save's periods and its closed count, no period that was open at the last
+// revision is read with another share or correction.
+pub proof fn damage_never_changes_a_period(
+  schedule: Schedule,
+  periods: List<Period>,
+  closed_count: Size,
+  i: Int,
+) {
+  require schedule.settled_count <= i < min(schedule.periods.size, periods.size)
+  require periods[i].span == schedule.periods[i].span
+  claim if schedule.stand_in() returns saved
+      and Schedule.from_stand_in(Saved { ..saved, periods, closed_count }) returns some(it) {
+    it.periods[i] == schedule.periods[i]
+  }
+
+  if schedule.stand_in() returns saved
+      and Schedule.from_stand_in(Saved { ..saved, periods, closed_count }) returns some(it) {
+    equivalent_timelines_are_due_alike(it.timeline, schedule.timeline)
+    prove it.settled_count == schedule.settled_count
+    prove follows(it.timeline, it.periods[i]) and follows(schedule.timeline, schedule.periods[i])
+    prove (i == it.settled_count) or it.periods[i].correction == 0
+    prove it.periods[i].correction == schedule.periods[i].correction
+  }
+}
+
+// The JSON text loses no saved field. That `json` joins the two steps is only tested.
+pub proof fn saved_fields_survive_json(schedule: Schedule) {
+  claim if schedule.stand_in() returns saved { json.try_decode<Saved>(json.encode(saved)) == saved }
+}
+
+proof fn real_fields_are_restored(
+  schedule: Schedule,
+  saved: Saved,
+  count: Size,
+  origin_count: Size,
+) {
+  require is_saved_as(schedule, saved), settled_count_of(saved, schedule.boundaries) == count
+  require schedule.settled_count <= count <= schedule.closed_count
+  require saved.settled is not none or saved.changes is none
+  require origin_count == (saved.settled?.origin_count else count), origin_count <= count
+  require is_anchored(
+    schedule.timeline.first(),
+    schedule.boundaries,
+    schedule.periods[..origin_count],
+  )
+  claim if restore(saved) returns read_back {
+    read_back is some(it) and it.boundaries == schedule.boundaries
+  }
+
+  own_shares_fit(schedule, count)
+  if boundaries_of(schedule.periods) returns some(boundaries) {
+    prove boundaries == schedule.boundaries
+    if plans_of(saved) returns some(plans) {
+      prove every i in 0..plans.size {
+        plans[i].curve.terms == schedule.timeline.plans[i].curve.terms
+          and plans[i].origin == schedule.timeline.plans[i].origin
+      }
+
+      prove are_chained(plans)
+      if Timeline.chained(plans) returns some(timeline) {
+        equivalent_timelines_are_due_alike(timeline, schedule.timeline)
+        prove timeline.totals_at(boundaries[count..])
+          == schedule.timeline.totals_at(boundaries[count..])
+        if lay_out(
+          timeline,
+          boundaries,
+          schedule.periods[..count],
+          count,
+          origin_count,
+        ) returns again {
+          prove every i in count..schedule.periods.size { again.periods[i] == schedule.periods[i] }
+          prove again.periods == schedule.periods
+        }
+      }
+    }
+  }
+}
