@@ -79,6 +79,8 @@ pub proof fn unrevised_schedule_is_fair(schedule: Schedule, i: Int) {
   due_moves_one_way(schedule.timeline.first(), schedule.boundaries[i], schedule.boundaries[i + 1])
 }
 
+// This only joins `new_schedule_is_unrevised` to `unrevised_schedule_is_fair`, as a shortcut that a
+// caller's proof may cite.
 pub proof fn new_schedule_never_drifts(terms: Terms, boundaries: [Int], i: Int) {
   require 0 <= i < boundaries.size - 1
   claim if Schedule.new(terms, boundaries) returns schedule {
@@ -92,20 +94,19 @@ pub proof fn new_schedule_never_drifts(terms: Terms, boundaries: [Int], i: Int) 
       )
   }
 
-  if Schedule.new(terms, boundaries) returns schedule {
-    due_is_fair(schedule.timeline.first(), boundaries[i + 1])
-  }
+  new_schedule_is_unrevised(terms, boundaries)
+  if Schedule.new(terms, boundaries) returns schedule { unrevised_schedule_is_fair(schedule, i) }
 }
 
+// Like `new_schedule_never_drifts`, this is a shortcut that a caller's proof may cite.
 pub proof fn charge_never_becomes_a_credit(terms: Terms, boundaries: [Int], i: Int) {
   require 0 <= i < boundaries.size - 1
   claim if Schedule.new(terms, boundaries) returns schedule {
     min(terms.amount, 0) <= schedule.periods[i].share <= max(terms.amount, 0)
   }
 
-  if Schedule.new(terms, boundaries) returns schedule {
-    due_moves_one_way(schedule.timeline.first(), boundaries[i], boundaries[i + 1])
-  }
+  new_schedule_is_unrevised(terms, boundaries)
+  if Schedule.new(terms, boundaries) returns schedule { unrevised_schedule_is_fair(schedule, i) }
 }
 
 pub proof fn refund_mirrors_its_charge(charge: Terms, refund: Terms, boundaries: [Int], i: Int) {
