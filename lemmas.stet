@@ -21,7 +21,7 @@ proof fn new_shares_fit(timeline: Timeline, boundaries: [Int]) {
   plan = timeline.first()
   if are_rising(boundaries) {
     prove every i in 1..boundaries.size {
-      fits(timeline.due_at(boundaries[i]) - timeline.due_at(boundaries[i - 1]))
+      fits(timeline.spec_due_by(boundaries[i]) - timeline.spec_due_by(boundaries[i - 1]))
     } by {
       due_moves_one_way(plan, boundaries[i - 1], boundaries[i])
     }
@@ -39,8 +39,8 @@ proof fn own_shares_fit(schedule: Schedule, first: Int) {
       == given + schedule.periods[first].share
     prove every i in first + 1..schedule.periods.size {
       schedule.periods[i].share
-        == schedule.timeline.due_at(schedule.boundaries[i + 1])
-          - schedule.timeline.due_at(schedule.boundaries[i])
+        == schedule.timeline.spec_due_by(schedule.boundaries[i + 1])
+          - schedule.timeline.spec_due_by(schedule.boundaries[i])
     }
   }
 }
@@ -59,8 +59,8 @@ proof fn divided_shares_fit(schedule: Schedule, index: Int, time: Int, divided: 
   totals = schedule.timeline.totals_at(divided[first..])
   before = schedule.timeline.totals_at(schedule.boundaries[first..])
   at = index - first
-  prove totals == before[..at] + [schedule.timeline.due_at(time)] + before[at..]
-  prove totals[at] == schedule.timeline.due_at(time)
+  prove totals == before[..at] + [schedule.timeline.spec_due_by(time)] + before[at..]
+  prove totals[at] == schedule.timeline.spec_due_by(time)
 }
 
 // With no changes, the running total at `time` is between those at its period's ends.
@@ -72,8 +72,9 @@ proof fn one_plan_divides_anywhere(schedule: Schedule, index: Int, time: Int) {
 
   (start, end) = (schedule.boundaries[index - 1], schedule.boundaries[index])
   plan = schedule.timeline.first()
-  prove schedule.running_total(index) == plan.due_at(end)
-  prove schedule.periods[index - 1].share == plan.due_at(end) - schedule.running_total(index - 1)
+  prove schedule.running_total(index) == plan.spec_due_by(end)
+  prove schedule.periods[index - 1].share
+    == plan.spec_due_by(end) - schedule.running_total(index - 1)
   due_moves_one_way(plan, start, time)
   due_moves_one_way(plan, time, end)
 }
@@ -88,7 +89,7 @@ proof fn extended_shares_fit(schedule: Schedule, ends: [Int]) {
   all = schedule.boundaries + ends
   if are_rising(all) {
     prove every i in schedule.periods.size..all.size {
-      schedule.timeline.due_at(all[i]) == schedule.timeline.last().curve.terms.amount
+      schedule.timeline.spec_due_by(all[i]) == schedule.timeline.last().curve.terms.amount
     } by {
       amount_is_due_after_the_last_period(schedule, all[i])
     }
@@ -97,7 +98,7 @@ proof fn extended_shares_fit(schedule: Schedule, ends: [Int]) {
 
 proof fn amount_is_due_after_the_last_period(schedule: Schedule, time: Int) {
   require time >= schedule.boundaries[schedule.periods.size]
-  claim schedule.timeline.due_at(time) == schedule.timeline.last().curve.terms.amount
+  claim schedule.timeline.spec_due_by(time) == schedule.timeline.last().curve.terms.amount
 }
 
 proof fn boundaries_keep_order(boundaries: [Int], i: Int, j: Int) {

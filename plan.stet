@@ -23,9 +23,9 @@ pub spec fn Plan.is_whole(self) -> Bool {
   @origin == (Origin { time: @curve.terms.span.start, total: 0 })
 }
 
-pub spec fn Plan.knows(self, time: Int) -> Bool { @is_whole() or time >= @origin.time }
+pub spec fn Plan.spec_knows(self, time: Int) -> Bool { @is_whole() or time >= @origin.time }
 
-pub spec fn Plan.due_at(self, time: Int) -> Int { due(@curve.terms, @origin, time) }
+pub spec fn Plan.spec_due_by(self, time: Int) -> Int { due(@curve.terms, @origin, time) }
 
 // The running total at `time`, by the rule that `Plan.due_by` has to follow.
 pub spec fn due(terms: Terms, origin: Origin, time: Int) -> Int {
@@ -78,7 +78,7 @@ pub fn Plan.from(origin: Origin, take curve: Curve) -> Plan fails Problem {
 pub fn Plan.restated(self, take curve: Curve) -> Plan {
   proved require curve.terms.is_equivalent_to(@curve.terms)
   claim result.curve.terms == curve.terms and result.origin == @origin
-  claim every time: Int { result.due_at(time) == @due_at(time) }
+  claim every time: Int { result.spec_due_by(time) == @spec_due_by(time) }
 
   proof equivalent_terms_weigh_the_same(curve.terms, @curve.terms, @origin.time)
 
@@ -87,8 +87,8 @@ pub fn Plan.restated(self, take curve: Curve) -> Plan {
 
 // Says whether the plan can tell what was due by `time`. One that spreads forward knows the total
 // at its origin, and not how that came about.
-pub fn Plan.reaches(self, time: Int) -> Bool {
-  claim result == @knows(time)
+pub fn Plan.knows(self, time: Int) -> Bool {
+  claim result == @spec_knows(time)
 
   time >= @origin.time or @origin == (Origin { time: @curve.terms.span.start, total: 0 })
 }
@@ -124,7 +124,7 @@ pub proof fn equivalent_terms_are_due_alike(a: Terms, b: Terms, origin: Origin, 
 
 pub proof fn all_is_due_by_the_end(plan: Plan, time: Int) {
   require time >= plan.curve.terms.span.end
-  claim plan.due_at(time) == plan.curve.terms.amount
+  claim plan.spec_due_by(time) == plan.curve.terms.amount
 
   weight_is_at_most_the_whole(plan.curve.terms, time)
 }
@@ -141,9 +141,15 @@ pub proof fn due_stays_in_range(terms: Terms, origin: Origin, time: Int) {
 pub proof fn due_moves_one_way(plan: Plan, early: Int, late: Int) {
   require early <= late
   claim if plan.origin.total <= plan.curve.terms.amount {
-    plan.origin.total <= plan.due_at(early) <= plan.due_at(late) <= plan.curve.terms.amount
+    plan.origin.total
+      <= plan.spec_due_by(early)
+      <= plan.spec_due_by(late)
+      <= plan.curve.terms.amount
   } else {
-    plan.origin.total >= plan.due_at(early) >= plan.due_at(late) >= plan.curve.terms.amount
+    plan.origin.total
+      >= plan.spec_due_by(early)
+      >= plan.spec_due_by(late)
+      >= plan.curve.terms.amount
   }
 
   terms = plan.curve.terms

@@ -66,7 +66,7 @@ pub type Schedule {
   }
 
   // Adding up the shares in order never overflows, in `closed_total` or in a caller's code.
-  claim totals_fit(@periods)
+  claim spec_totals_fit(@periods)
 
   // The periods add up to the current amount.
   claim @periods.sum(period => period.share) == @timeline.last().curve.terms.amount
@@ -76,7 +76,7 @@ pub type Schedule {
 
   // The timeline starts where a revision could have started it, even in a schedule that was read
   // back.
-  claim is_anchored(@timeline.first(), @boundaries, @periods[..@origin_count])
+  claim spec_is_anchored(@timeline.first(), @boundaries, @periods[..@origin_count])
 
 // Spreads an amount over the periods between `boundaries`, which have to rise and cover its span.
 pub fn Schedule.new(take terms: Terms, boundaries: [Int]) -> Schedule fails Problem {
@@ -217,7 +217,7 @@ pub fn Schedule.changed_from(self, date: Int, take terms: Terms) -> Schedule fai
   // Nothing is refused without one of these reasons.
   claim succeeds
     == (terms.is_well_formed()
-      and @timeline.first().knows(date)
+      and @timeline.first().spec_knows(date)
       and not @timeline.undoes_cancellation(date, terms.span)
       and not @timeline.repeats_cancellation(date, terms)
       and (is_restated or @has_room_for(date, terms)))
@@ -238,7 +238,7 @@ pub fn Schedule.changed_from(self, date: Int, take terms: Terms) -> Schedule fai
 
   // If no change was dropped or added, this isn't a revision.
   count = @timeline.plans.size
-  if @timeline.count_before(date) == count - 1 and timeline.plans.size == count {
+  if @timeline.position_at(date) == count - 1 and timeline.plans.size == count {
     proof equivalent_timelines_are_due_alike(timeline, @timeline)
     return Schedule { ..copy self, timeline }
   }
@@ -260,12 +260,12 @@ pub fn Schedule.cancelled_from(self, date: Int) -> Schedule fails Problem {
   }
 
   claim succeeds
-    == (@timeline.first().knows(date)
+    == (@timeline.first().spec_knows(date)
       and not @timeline.is_cancelled_before(date)
       and (@is_restated_from(date, cut) or @has_room_for(date, cut)))
 
   @timeline.check_not_cancelled(date)
-  terms = @timeline.plans[@timeline.count_before(date)].curve.terms
+  terms = @timeline.plans[@timeline.position_at(date)].curve.terms
   span = Span { ..terms.span, end: date.clamp(terms.span.start, terms.span.end) }
   @changed_from(date, Terms { ..terms, amount: @earned_by(date), span })
 }
@@ -382,8 +382,8 @@ pub fn Schedule.changes(self) -> List<Change> {
 // Returns the rounded running total that a boundary at `date` would have, before any correction. It
 // refuses a date before the point that the schedule last spread forward from.
 pub fn Schedule.earned_by(self, date: Int) -> Int fails Problem {
-  claim succeeds == @timeline.first().knows(date)
-  claim if succeeds { result == @timeline.due_at(date) }
+  claim succeeds == @timeline.first().spec_knows(date)
+  claim if succeeds { result == @timeline.spec_due_by(date) }
 
   @timeline.earned_by(date)
 }
@@ -426,7 +426,7 @@ fn Schedule.has_open_correction(self) -> Bool {
 fn Schedule.with_timeline(self, take timeline: Timeline, origin_count: Size) -> Schedule
     fails Problem {
   proved require origin_count <= @closed_count
-  proved require is_anchored(timeline.first(), @boundaries, @periods[..origin_count])
+  proved require spec_is_anchored(timeline.first(), @boundaries, @periods[..origin_count])
 
   schedule = lay_out(timeline, @boundaries, @closed_periods(), @closed_count, origin_count)
   Schedule { ..schedule, closed_ahead: @closed_ahead }
@@ -441,11 +441,11 @@ fn lay_out(
   settled_count: Size,
   origin_count: Size,
 ) -> Schedule fails Problem {
-  proved require totals_fit(closed)
+  proved require spec_totals_fit(closed)
   proved require are_between(closed, boundaries) or closed.size == 0
   proved require origin_count <= settled_count <= closed.size
   proved require closed.size == 0 or are_planned(timeline, boundaries, closed, settled_count)
-  proved require is_anchored(timeline.first(), boundaries, closed[..origin_count])
+  proved require spec_is_anchored(timeline.first(), boundaries, closed[..origin_count])
   spec given = closed.sum(period => period.share)
   claim succeeds
     == (are_rising(boundaries)
@@ -484,8 +484,8 @@ fn lay_out(
 
     // The total falls short of the timeline by just the correction that hasn't been placed yet.
     invariant total == periods.sum(period => period.share)
-    invariant total + correction == timeline.due_at(boundaries[i])
-    invariant total == if i == closed.size { given } else { timeline.due_at(boundaries[i]) }
+    invariant total + correction == timeline.spec_due_by(boundaries[i])
+    invariant total == if i == closed.size { given } else { timeline.spec_due_by(boundaries[i]) }
 
     span = Span { start: boundaries[i], end: boundaries[i + 1] }
     due_by_end = timeline.due_by(span.end)

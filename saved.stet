@@ -59,7 +59,7 @@ fn restore(saved: Saved) -> Schedule? {
   count = try settled_count_of(saved, boundaries)
   if count > saved.closed_count or saved.closed_count > saved.periods.size { return none }
   settled = saved.periods[..count]
-  if not can_add_up(settled) { return none }
+  if not totals_fit(settled) { return none }
   if saved.settled is some(it) and it.total != total_of(settled) { return none }
 
   // No save in the old form has changes.
@@ -67,7 +67,7 @@ fn restore(saved: Saved) -> Schedule? {
   timeline = try Timeline.chained(try plans_of(saved))
   origin_count = saved.settled?.origin_count else count
   if origin_count > count { return none }
-  if not has_real_origin(timeline.first(), boundaries, settled[..origin_count]) { return none }
+  if not is_anchored(timeline.first(), boundaries, settled[..origin_count]) { return none }
 
   schedule = lay_out(timeline, boundaries, settled, count, origin_count) catch _ { return none }
   if schedule.periods != saved.periods { return none }
@@ -134,8 +134,8 @@ fn boundaries_of(periods: [Period]) -> List<Int>? {
   [first.span.start] + periods.map(period => period.span.end)
 }
 
-fn can_add_up(periods: [Period]) -> Bool {
-  claim result == totals_fit(periods)
+fn totals_fit(periods: [Period]) -> Bool {
+  claim result == spec_totals_fit(periods)
 
   var total = 0
   for period in periods { total = total.checked_add(period.share) else return false }
@@ -144,9 +144,9 @@ fn can_add_up(periods: [Period]) -> Bool {
 }
 
 // Any other origin would move money between the periods after it, and still add up.
-fn has_real_origin(plan: Plan, boundaries: [Int], settled: [Period]) -> Bool {
+fn is_anchored(plan: Plan, boundaries: [Int], settled: [Period]) -> Bool {
   proved require settled.size < boundaries.size
-  claim result == is_anchored(plan, boundaries, settled)
+  claim result == spec_is_anchored(plan, boundaries, settled)
 
   if plan.origin == (Origin { time: plan.curve.terms.span.start, total: 0 }) { return true }
   plan.origin.time == boundaries[settled.size] and plan.origin.total == wide_total_of(settled)

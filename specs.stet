@@ -1,4 +1,21 @@
 // The spec functions that the claims on a schedule and its calls are written in. None of it runs.
+//
+// In every file, a function `f` runs, and `spec_f` says what its answer has to be. The two share no
+// code, so that one slip can't change both. The spec functions of `Terms` and `Span` are public and
+// have no prefix. What runs for those has the same name, on `Curve` or in timeline.stet.
+//
+// Five words say how close two things are:
+// - Two terms are *equivalent* if they have the same amount and span, and the same weight for each
+//   unit of time in it, however that's listed. Two timelines are equivalent if their plans have the
+//   same origins and equivalent terms.
+// - The terms that are passed to a call are *unchanged* if they're equivalent to those in force.
+//   It's the only one of these words that README.md uses.
+// - A call *restates* a schedule if its terms are unchanged, and it has no correction to spread and
+//   no change to drop. It replaces only the listing of the terms. Catching up never restates.
+// - Two schedules are *in step* if their timelines are equivalent, and their closed periods end at
+//   the same time with the same total. Their boundaries may differ.
+// - Two schedules are *alike* if they're in step and also have the same periods and record of
+//   closing. They differ at most in how their terms are listed, as after restating.
 
 part of prorate
 
@@ -11,7 +28,7 @@ spec fn Schedule.running_total(self, count: Int) -> Int {
 
 spec fn fits(number: Int) -> Bool { Int.min_value() <= number <= Int.max_value() }
 
-spec fn totals_fit(periods: [Period]) -> Bool {
+spec fn spec_totals_fit(periods: [Period]) -> Bool {
   every count in 0..=periods.size { fits(periods[..count].sum(period => period.share)) }
 }
 
@@ -27,7 +44,7 @@ spec fn are_between(periods: [Period], boundaries: [Int]) -> Bool {
 
 spec fn follows(timeline: Timeline, period: Period) -> Bool {
   period.share - period.correction
-    == timeline.due_at(period.span.end) - timeline.due_at(period.span.start)
+    == timeline.spec_due_by(period.span.end) - timeline.spec_due_by(period.span.start)
 }
 
 // Says that the running total at the end of each period from `first` on is the timeline's, and that
@@ -35,7 +52,7 @@ spec fn follows(timeline: Timeline, period: Period) -> Bool {
 // the timeline and its own span.
 spec fn are_planned(timeline: Timeline, boundaries: [Int], periods: [Period], first: Int) -> Bool {
   0 <= first <= periods.size < boundaries.size and every i in first..periods.size {
-    periods[..i + 1].sum(period => period.share) == timeline.due_at(boundaries[i + 1])
+    periods[..i + 1].sum(period => period.share) == timeline.spec_due_by(boundaries[i + 1])
       and follows(timeline, periods[i])
       and (i == first or periods[i].correction == 0)
   }
@@ -43,7 +60,7 @@ spec fn are_planned(timeline: Timeline, boundaries: [Int], periods: [Period], fi
 
 // Says that the plan spreads the whole amount over the whole span, or else that it spreads forward
 // from the running total at the end of the settled periods.
-spec fn is_anchored(plan: Plan, boundaries: [Int], settled: [Period]) -> Bool {
+spec fn spec_is_anchored(plan: Plan, boundaries: [Int], settled: [Period]) -> Bool {
   if plan.is_whole() { return true }
   settled.size < boundaries.size
     and plan.origin.time == boundaries[settled.size]
@@ -142,7 +159,11 @@ spec fn Schedule.has_room_for(self, date: Int, terms: Terms) -> Bool {
 spec fn Schedule.terms_cut_at(self, date: Int) -> Terms {
   terms = @timeline.terms_at(date)
   end = max(terms.span.start, min(terms.span.end, date))
-  Terms { ..terms, amount: @timeline.due_at(date), span: Span { start: terms.span.start, end } }
+  Terms {
+    ..terms,
+    amount: @timeline.spec_due_by(date),
+    span: Span { start: terms.span.start, end },
+  }
 }
 
 // Says that both parts of the open period that holds `time` would fit in an Int. They may not if a
@@ -154,8 +175,8 @@ spec fn Schedule.parts_fit(self, time: Int) -> Bool {
 }
 
 spec fn Schedule.parts_fit_in(self, i: Int, time: Int) -> Bool {
-  fits(@timeline.due_at(time) - @running_total(i))
-    and fits(@running_total(i + 1) - @timeline.due_at(time))
+  fits(@timeline.spec_due_by(time) - @running_total(i))
+    and fits(@running_total(i + 1) - @timeline.spec_due_by(time))
 }
 
 // Says that trimming has no reason to keep period `i`, unless it keeps a later one.
@@ -164,6 +185,6 @@ spec fn Schedule.can_spare(self, i: Int) -> Bool {
     and @boundaries[i] >= @timeline.last().curve.terms.span.end
     and @periods[i].correction == 0
     and every time in @boundaries[i]..=@boundaries[i + 1] {
-      @timeline.due_at(time) == @timeline.due_at(@boundaries[i + 1])
+      @timeline.spec_due_by(time) == @timeline.spec_due_by(@boundaries[i + 1])
     }
 }

@@ -15,22 +15,24 @@ pub type Timeline { pub readonly plans: List<Plan> }
 
 pub spec fn are_chained(plans: [Plan]) -> Bool {
   plans.size > 0 and every j in 1..plans.size {
-    plans[0].knows(plans[j].origin.time)
+    plans[0].spec_knows(plans[j].origin.time)
       and (every i in 1..j { plans[i].origin.time < plans[j].origin.time })
-      and plans[j].origin.total == plans[j - 1].due_at(plans[j].origin.time)
+      and plans[j].origin.total == plans[j - 1].spec_due_by(plans[j].origin.time)
       and not plans[j].curve.terms.is_equivalent_to(plans[j - 1].curve.terms)
   }
 }
 
 // The position of the plan in force for a date: the latest that's dated earlier, or else the first.
-pub spec fn Timeline.position_at(self, date: Int) -> Int {
+pub spec fn Timeline.spec_position_at(self, date: Int) -> Int {
   claim 0 <= result < @plans.size
   claim every i in 1..@plans.size { (i <= result) == (@plans[i].origin.time < date) }
 
   @plans.find_last_where(plan => plan.origin.time < date) else 0
 }
 
-pub spec fn Timeline.terms_at(self, date: Int) -> Terms { @plans[@position_at(date)].curve.terms }
+pub spec fn Timeline.terms_at(self, date: Int) -> Terms {
+  @plans[@spec_position_at(date)].curve.terms
+}
 
 // Says that plan `i` is a change whose span holds no time from its own date on.
 pub spec fn Timeline.is_cancellation(self, i: Int) -> Bool {
@@ -38,7 +40,7 @@ pub spec fn Timeline.is_cancellation(self, i: Int) -> Bool {
 }
 
 pub spec fn Timeline.is_cancelled_before(self, date: Int) -> Bool {
-  @is_cancellation(@position_at(date))
+  @is_cancellation(@spec_position_at(date))
 }
 
 // Says that a change to `terms` would list a cancellation straight after another.
@@ -57,41 +59,46 @@ pub spec fn Timeline.undoes_cancellation(self, date: Int, span: Span) -> Bool {
   }
 }
 
-pub spec fn Timeline.due_at(self, time: Int) -> Int {
+pub spec fn Timeline.spec_due_by(self, time: Int) -> Int {
   claim Int.min_value() <= result <= Int.max_value() by {
-    due_stays_in_range(@terms_at(time), @plans[@position_at(time)].origin, time)
+    due_stays_in_range(@terms_at(time), @plans[@spec_position_at(time)].origin, time)
   }
 
-  @plans[@position_at(time)].due_at(time)
+  @plans[@spec_position_at(time)].spec_due_by(time)
 }
 
 // Says that the running total stays at the current amount from `time` on.
 pub spec fn Timeline.is_all_earned_by(self, time: Int) -> Bool {
-  every later: Int { later < time or @due_at(later) == @last().curve.terms.amount }
+  every later: Int {
+    later < time or @spec_due_by(later) == @last().curve.terms.amount
+  }
 }
 
 // The running total at `time`, by the rule that a change to `terms` from `date` has to follow.
 pub spec fn Timeline.due_after(self, date: Int, terms: Terms, time: Int) -> Int {
-  if time <= date { return @due_at(time) }
-  if terms.is_equivalent_to(@terms_at(date)) { return @plans[@position_at(date)].due_at(time) }
-  due(terms, Origin { time: date, total: @due_at(date) }, time)
+  if time <= date { return @spec_due_by(time) }
+  if terms.is_equivalent_to(@terms_at(date)) {
+    return @plans[@spec_position_at(date)].spec_due_by(time)
+  }
+
+  due(terms, Origin { time: date, total: @spec_due_by(date) }, time)
 }
 
 // Says that the terms are unchanged, or that they have weight after `date` for whatever is left.
 pub spec fn Timeline.can_change(self, date: Int, terms: Terms) -> Bool {
   terms.is_equivalent_to(@terms_at(date))
-    or can_spread(terms, Origin { time: date, total: @due_at(date) })
+    or can_spread(terms, Origin { time: date, total: @spec_due_by(date) })
 }
 
 // Says that `later` has the plans that are dated before `date`, and then one for `terms` unless
 // they're unchanged. The last plan lists them as they were given.
 pub spec fn Timeline.changes_to(self, later: Timeline, date: Int, terms: Terms) -> Bool {
   is_unchanged = terms.is_equivalent_to(@terms_at(date))
-  count = @position_at(date) + if is_unchanged { 0 } else { 1 }
+  count = @spec_position_at(date) + if is_unchanged { 0 } else { 1 }
   origin = if is_unchanged {
     @plans[count].origin
   } else {
-    Origin { time: date, total: @due_at(date) }
+    Origin { time: date, total: @spec_due_by(date) }
   }
 
   later.plans.size == count + 1
@@ -100,7 +107,9 @@ pub spec fn Timeline.changes_to(self, later: Timeline, date: Int, terms: Terms) 
     and later.plans[count].origin == origin
 }
 
-pub spec fn Timeline.totals_at(self, times: [Int]) -> [Int] { times.map(time => @due_at(time)) }
+pub spec fn Timeline.totals_at(self, times: [Int]) -> [Int] {
+  times.map(time => @spec_due_by(time))
+}
 
 // Says that two timelines differ at most in how their terms are listed.
 pub spec fn Timeline.is_equivalent_to(self, other: Timeline) -> Bool {
@@ -113,11 +122,11 @@ pub spec fn Timeline.is_equivalent_to(self, other: Timeline) -> Bool {
 // Returns a timeline with no changes.
 pub fn Timeline.of(take plan: Plan) -> Timeline {
   claim result.plans.size == 1 and identical(result.plans[0], plan)
-  claim every time: Int { result.due_at(time) == plan.due_at(time) }
+  claim every time: Int { result.spec_due_by(time) == plan.spec_due_by(time) }
   claim result.is_all_earned_by(plan.curve.terms.span.end)
 
   prove every time: Int {
-    time < plan.curve.terms.span.end or plan.due_at(time) == plan.curve.terms.amount
+    time < plan.curve.terms.span.end or plan.spec_due_by(time) == plan.curve.terms.amount
   } by {
     if time >= plan.curve.terms.span.end { all_is_due_by_the_end(plan, time) }
   }
@@ -133,7 +142,7 @@ pub fn Timeline.chained(take plans: List<Plan>) -> Timeline? {
   if plans.is_empty() { return none }
   for i in 1..plans.size {
     Origin { time, total } = plans[i].origin
-    if not plans[0].reaches(time) or (i > 1 and time <= plans[i - 1].origin.time) { return none }
+    if not plans[0].knows(time) or (i > 1 and time <= plans[i - 1].origin.time) { return none }
     if total != plans[i - 1].due_by(time) { return none }
     if plans[i].curve.is_equivalent_to(plans[i - 1].curve) { return none }
   }
@@ -145,10 +154,10 @@ pub fn Timeline.first(self) -> read Plan { @plans[0] }
 
 pub fn Timeline.last(self) -> read Plan { @plans[@plans.size - 1] }
 
-// Returns how many changes are dated before `date`, which is the position of the plan in force.
-pub fn Timeline.count_before(self, date: Int) -> Int {
+// Returns the position of the plan in force, which is how many changes are dated before `date`.
+pub fn Timeline.position_at(self, date: Int) -> Int {
   claim 0 <= result < @plans.size
-  claim result == @position_at(date)
+  claim result == @spec_position_at(date)
 
   @plans[1..].partition_point(plan => plan.origin.time < date)
 }
@@ -167,7 +176,7 @@ pub fn Timeline.ends_by(self, time: Int) -> Bool {
 
   // Each plan moves the total one way, so it's enough to look at where the later ones start.
   terms = @last().curve.terms
-  count = @count_before(time)
+  count = @position_at(time)
   proof later_origins_show_what_is_earned(self, time)
   terms.span.end <= time
     and @plans[count].due_by(time) == terms.amount
@@ -176,18 +185,18 @@ pub fn Timeline.ends_by(self, time: Int) -> Bool {
 
 // Returns the running total at `time`, rounded to the nearest whole number.
 pub fn Timeline.due_by(self, time: Int) -> Int {
-  claim result == @due_at(time)
+  claim result == @spec_due_by(time)
   claim if @ends_by(time) { result == @last().curve.terms.amount }
 
-  @plans[@count_before(time)].due_by(time)
+  @plans[@position_at(time)].due_by(time)
 }
 
 // This is `due_by` for a date that a caller chose, which may be before the history that's kept.
 pub fn Timeline.earned_by(self, date: Int) -> Int fails Problem {
-  claim succeeds == @first().knows(date)
-  claim if succeeds { result == @due_at(date) }
+  claim succeeds == @first().spec_knows(date)
+  claim if succeeds { result == @spec_due_by(date) }
 
-  if not @first().reaches(date) { fail :no_history(date, @first().origin.time) }
+  if not @first().knows(date) { fail :no_history(date, @first().origin.time) }
   @due_by(date)
 }
 
@@ -203,7 +212,7 @@ pub fn Timeline.restated(self, take curve: Curve) -> Timeline {
 // Returns the timeline with `curve` in force from `date`, in place of any changes from then on.
 pub fn Timeline.changed_from(self, date: Int, take curve: Curve) -> Timeline fails Problem {
   claim succeeds
-    == (@first().knows(date)
+    == (@first().spec_knows(date)
       and not @undoes_cancellation(date, curve.terms.span)
       and not @repeats_cancellation(date, curve.terms)
       and @can_change(date, curve.terms))
@@ -211,7 +220,7 @@ pub fn Timeline.changed_from(self, date: Int, take curve: Curve) -> Timeline fai
 
   origin = Origin { time: date, total: @earned_by(date) }
   @check_later_cancellations(date, curve.terms.span)
-  count = @count_before(date)
+  count = @position_at(date)
   in_force = @plans[count]
 
   // A new origin would round what's left afresh, and that moves shares.
@@ -227,7 +236,7 @@ pub fn Timeline.changed_from(self, date: Int, take curve: Curve) -> Timeline fai
 pub fn Timeline.check_not_cancelled(self, date: Int) fails Problem {
   claim fails == @is_cancelled_before(date)
 
-  count = @count_before(date)
+  count = @position_at(date)
   from = @plans[count].origin.time
   if count > 0 and has_ended(@plans[count].curve.terms.span, from) { fail :already_cancelled(from) }
 }
@@ -236,7 +245,7 @@ pub fn Timeline.check_not_cancelled(self, date: Int) fails Problem {
 fn Timeline.check_later_cancellations(self, date: Int, span: Span) fails Problem {
   claim fails == @undoes_cancellation(date, span)
 
-  for i in @count_before(date) + 1..@plans.size {
+  for i in @position_at(date) + 1..@plans.size {
     from = @plans[i].origin.time
     if date < from and has_ended(@plans[i].curve.terms.span, from) and not has_ended(span, from) {
       fail :later_cancellation(from)
@@ -254,22 +263,22 @@ pub proof fn ended_timeline_stays_ended(timeline: Timeline, time: Int, later: In
 
 proof fn later_origins_show_what_is_earned(timeline: Timeline, time: Int) {
   spec amount = timeline.last().curve.terms.amount
-  spec next = timeline.position_at(time) + 1
-  spec is_level = timeline.due_at(time) == amount
+  spec next = timeline.spec_position_at(time) + 1
+  spec is_level = timeline.spec_due_by(time) == amount
     and every i in next..timeline.plans.size { timeline.plans[i].origin.total == amount }
   claim timeline.is_all_earned_by(time) == is_level
 
   plans = timeline.plans
   prove every i in next..plans.size {
-    timeline.due_at(plans[i].origin.time) == plans[i].origin.total
+    timeline.spec_due_by(plans[i].origin.time) == plans[i].origin.total
   } by {
-    prove timeline.position_at(plans[i].origin.time) == i - 1
+    prove timeline.spec_position_at(plans[i].origin.time) == i - 1
   }
 
   if is_level {
-    prove every later: Int { later < time or timeline.due_at(later) == amount } by {
+    prove every later: Int { later < time or timeline.spec_due_by(later) == amount } by {
       if later >= time {
-        i = timeline.position_at(later)
+        i = timeline.spec_position_at(later)
         due_moves_one_way(plans[i], time, later)
         if i + 1 < plans.size { due_moves_one_way(plans[i], later, plans[i + 1].origin.time) }
       }
@@ -279,8 +288,8 @@ proof fn later_origins_show_what_is_earned(timeline: Timeline, time: Int) {
 
 pub proof fn equivalent_timelines_are_due_alike(a: Timeline, b: Timeline) {
   require a.is_equivalent_to(b)
-  claim every time: Int { a.due_at(time) == b.due_at(time) } by {
-    i = a.position_at(time)
+  claim every time: Int { a.spec_due_by(time) == b.spec_due_by(time) } by {
+    i = a.spec_position_at(time)
     equivalent_terms_are_due_alike(
       a.plans[i].curve.terms,
       b.plans[i].curve.terms,
@@ -292,10 +301,12 @@ pub proof fn equivalent_timelines_are_due_alike(a: Timeline, b: Timeline) {
 
 pub proof fn change_follows_its_rule(earlier: Timeline, later: Timeline, date: Int, terms: Terms) {
   require earlier.changes_to(later, date, terms)
-  claim every time: Int { later.due_at(time) == earlier.due_after(date, terms, time) } by {
+  claim every time: Int {
+    later.spec_due_by(time) == earlier.due_after(date, terms, time)
+  } by {
     // The same plan is in force up to the date, and the last one after it.
-    prove later.position_at(time)
-      == if time <= date { earlier.position_at(time) } else { later.plans.size - 1 }
+    prove later.spec_position_at(time)
+      == if time <= date { earlier.spec_position_at(time) } else { later.plans.size - 1 }
     if terms.is_equivalent_to(earlier.terms_at(date)) {
       equivalent_terms_are_due_alike(terms, earlier.terms_at(date), later.last().origin, time)
     }
@@ -314,7 +325,7 @@ pub proof fn change_within_the_end_keeps_it(
 
   change_follows_its_rule(earlier, later, date, terms)
   if terms.span.end <= end {
-    prove every time: Int { time < end or later.due_at(time) == terms.amount } by {
+    prove every time: Int { time < end or later.spec_due_by(time) == terms.amount } by {
       // A change that's dated after its own span can't have had anything to spread.
       if time >= end { all_is_due_by_the_end(later.last(), max(time, date)) }
     }
@@ -324,14 +335,14 @@ pub proof fn change_within_the_end_keeps_it(
 // The unit of time that starts at `time` is governed by the changes that are dated up to its start.
 pub proof fn idle_time_earns_nothing(timeline: Timeline, start: Int, end: Int) {
   require start <= end, every time in start..end { timeline.terms_at(time + 1).is_idle_at(time) }
-  claim timeline.due_at(end) == timeline.due_at(start)
+  claim timeline.spec_due_by(end) == timeline.spec_due_by(start)
   decreases end - start
 
   if start < end {
     idle_time_earns_nothing(timeline, start, end - 1)
-    plan = timeline.plans[timeline.position_at(end)]
+    plan = timeline.plans[timeline.spec_position_at(end)]
 
     // If that plan takes over at `end - 1`, it starts from the total that the one before it had.
-    prove plan.due_at(end - 1) == timeline.due_at(end - 1)
+    prove plan.spec_due_by(end - 1) == timeline.spec_due_by(end - 1)
   }
 }

@@ -30,8 +30,8 @@ pub proof fn amount_is_earned_in_the_end(schedule: Schedule, date: Int) {
 
 // Says that two schedules have earned the same by `date`, or that both refuse it.
 spec fn earn_alike(a: Schedule, b: Schedule, date: Int) -> Bool {
-  a.timeline.first().knows(date) == b.timeline.first().knows(date)
-    and a.timeline.due_at(date) == b.timeline.due_at(date)
+  a.timeline.first().spec_knows(date) == b.timeline.first().spec_knows(date)
+    and a.timeline.spec_due_by(date) == b.timeline.spec_due_by(date)
 }
 
 pub proof fn what_was_earned_stands(schedule: Schedule, date: Int, terms: Terms, earlier: Int) {
@@ -108,11 +108,11 @@ pub proof fn accepted_cancellation_is_the_one_that_counts(
   terms: Terms,
 ) {
   claim if schedule.cancelled_from(date) returns cancelled {
-    not cancelled.timeline.is_cancellation(cancelled.timeline.position_at(date))
+    not cancelled.timeline.is_cancellation(cancelled.timeline.spec_position_at(date))
   }
 
   claim if schedule.changed_from(date, terms) returns changed {
-    in_force = changed.timeline.position_at(date)
+    in_force = changed.timeline.spec_position_at(date)
     if changed.timeline.is_cancellation(in_force + 1) {
       not changed.timeline.is_cancellation(in_force)
     }
@@ -135,12 +135,12 @@ pub proof fn mistake_can_be_withdrawn(schedule: Schedule, date: Int, mistake: Te
   if schedule.changed_from(date, mistake) returns mistaken {
     own_shares_fit(schedule, schedule.closed_count)
     change_follows_its_rule(schedule.timeline, mistaken.timeline, date, mistake)
-    prove schedule.timeline.position_at(date) == last
-      and mistaken.timeline.position_at(date) == last
+    prove schedule.timeline.spec_position_at(date) == last
+      and mistaken.timeline.spec_position_at(date) == last
     prove schedule.terms().is_equivalent_to(mistaken.timeline.terms_at(date))
     prove every time_after: Int {
       mistaken.timeline.due_after(date, schedule.terms(), time_after)
-        == schedule.timeline.due_at(time_after)
+        == schedule.timeline.spec_due_by(time_after)
     }
 
     prove mistaken.has_room_for(date, schedule.terms())
@@ -148,8 +148,8 @@ pub proof fn mistake_can_be_withdrawn(schedule: Schedule, date: Int, mistake: Te
 
   if schedule.changed_from(date, mistake) returns mistaken
       and mistaken.changed_from(date, schedule.terms()) returns withdrawn {
-    prove schedule.timeline.position_at(date) == last
-      and mistaken.timeline.position_at(date) == last
+    prove schedule.timeline.spec_position_at(date) == last
+      and mistaken.timeline.spec_position_at(date) == last
     equivalent_timelines_are_due_alike(withdrawn.timeline, schedule.timeline)
     same_books_give_the_same_periods(schedule, withdrawn)
   }
@@ -217,10 +217,10 @@ pub proof fn ordinary_cancellation_is_accepted(schedule: Schedule, date: Int) {
 }
 
 spec fn Schedule.is_ordinary_at(self, date: Int) -> Bool {
-  @timeline.first().knows(date)
+  @timeline.first().spec_knows(date)
     and @closed_count < @periods.size
     and @running_total(@closed_count).abs() < 1 << 62
-    and every time: Int { @timeline.due_at(time).abs() < 1 << 62 }
+    and every time: Int { @timeline.spec_due_by(time).abs() < 1 << 62 }
 }
 
 proof fn small_totals_fit(schedule: Schedule, date: Int, terms: Terms) {
@@ -233,11 +233,11 @@ proof fn small_totals_fit(schedule: Schedule, date: Int, terms: Terms) {
   )
 
   timeline = schedule.timeline
-  in_force = timeline.plans[timeline.position_at(date)]
+  in_force = timeline.plans[timeline.spec_position_at(date)]
   prove every time in schedule.boundaries {
     timeline.due_after(date, terms, time).abs() < 1 << 62
   } by {
-    due_stays_in_range(terms, Origin { time: date, total: timeline.due_at(date) }, time)
+    due_stays_in_range(terms, Origin { time: date, total: timeline.spec_due_by(date) }, time)
     if date < time { due_moves_one_way(in_force, date, time) }
   }
 }

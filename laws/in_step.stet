@@ -75,7 +75,7 @@ pub proof fn changing_stays_in_step(a: Schedule, b: Schedule, date: Int, terms: 
   }
 
   equivalent_timelines_are_due_alike(a.timeline, b.timeline)
-  prove a.timeline.position_at(date) == b.timeline.position_at(date)
+  prove a.timeline.spec_position_at(date) == b.timeline.spec_position_at(date)
   prove terms.is_equivalent_to(a.timeline.terms_at(date))
     == terms.is_equivalent_to(b.timeline.terms_at(date))
 }
@@ -87,7 +87,7 @@ pub proof fn cancelling_stays_in_step(a: Schedule, b: Schedule, date: Int) {
   }
 
   equivalent_timelines_are_due_alike(a.timeline, b.timeline)
-  prove a.timeline.position_at(date) == b.timeline.position_at(date)
+  prove a.timeline.spec_position_at(date) == b.timeline.spec_position_at(date)
   (cut_a, cut_b) = (a.terms_cut_at(date), b.terms_cut_at(date))
   prove every time in cut_a.span.start..cut_a.span.end {
     cut_a.weight_at(time) == a.timeline.terms_at(date).weight_at(time)
@@ -102,7 +102,7 @@ pub proof fn cancelling_stays_in_step(a: Schedule, b: Schedule, date: Int) {
 proof fn open_correction_is_the_shortfall(schedule: Schedule) {
   claim schedule.has_open_correction()
     == (schedule.running_total(schedule.closed_count)
-      != schedule.timeline.due_at(schedule.closed_until()))
+      != schedule.timeline.spec_due_by(schedule.closed_until()))
 }
 
 proof fn same_books_give_the_same_periods(a: Schedule, b: Schedule) {

@@ -50,7 +50,7 @@ pub proof fn unchanged_terms_leave_it_unrevised(schedule: Schedule, terms: Terms
   claim if schedule.revised(terms, :spread_forward) returns again { again.is_unrevised() }
 
   prove every time: Int {
-    due(terms, schedule.timeline.first().origin, time) == schedule.timeline.due_at(time)
+    due(terms, schedule.timeline.first().origin, time) == schedule.timeline.spec_due_by(time)
   } by {
     equivalent_terms_are_due_alike(terms, schedule.terms(), schedule.timeline.first().origin, time)
   }
@@ -123,16 +123,16 @@ pub proof fn refund_mirrors_its_charge(charge: Terms, refund: Terms, boundaries:
     new_schedule_is_unrevised(charge, boundaries)
     new_schedule_is_unrevised(refund, boundaries)
     prove a.periods[i].share
-      == a.timeline.due_at(boundaries[i + 1]) - a.timeline.due_at(boundaries[i])
+      == a.timeline.spec_due_by(boundaries[i + 1]) - a.timeline.spec_due_by(boundaries[i])
     prove b.periods[i].share
-      == b.timeline.due_at(boundaries[i + 1]) - b.timeline.due_at(boundaries[i])
+      == b.timeline.spec_due_by(boundaries[i + 1]) - b.timeline.spec_due_by(boundaries[i])
   }
 }
 
 proof fn due_is_fair(plan: Plan, time: Int) {
   require plan.curve.terms.weight_before(plan.origin.time) <= plan.curve.terms.weight_before(time)
   claim is_fair(
-    plan.due_at(time) - plan.origin.total,
+    plan.spec_due_by(time) - plan.origin.total,
     plan.curve.terms.amount - plan.origin.total,
     plan.curve.terms,
     plan.origin.time,
@@ -144,7 +144,7 @@ proof fn due_is_fair(plan: Plan, time: Int) {
 
 proof fn unrevised_total_is_due(schedule: Schedule, count: Int) {
   require schedule.is_unrevised(), 0 <= count <= schedule.periods.size
-  claim schedule.running_total(count) == schedule.timeline.due_at(schedule.boundaries[count])
+  claim schedule.running_total(count) == schedule.timeline.spec_due_by(schedule.boundaries[count])
   decreases count
 
   if count > 0 { unrevised_total_is_due(schedule, count - 1) }

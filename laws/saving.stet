@@ -86,7 +86,7 @@ proof fn real_fields_are_restored(
   require schedule.settled_count <= count <= schedule.closed_count
   require saved.settled is not none or saved.changes is none
   require origin_count == (saved.settled?.origin_count else count), origin_count <= count
-  require is_anchored(
+  require spec_is_anchored(
     schedule.timeline.first(),
     schedule.boundaries,
     schedule.periods[..origin_count],
