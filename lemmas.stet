@@ -15,7 +15,7 @@ spec fn Schedule.fits_between(self, boundaries: [Int], first: Int) -> Bool {
 
 // Every running total is between 0 and the amount.
 proof fn new_shares_fit(timeline: Timeline, boundaries: [Int]) {
-  require timeline.plans.size == 1, timeline.first().is_whole()
+  require timeline.plans.size == 1, timeline.first().spec_is_whole()
   claim if are_rising(boundaries) { shares_fit(timeline.totals_at(boundaries), 0) }
 
   plan = timeline.first()

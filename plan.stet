@@ -3,10 +3,15 @@
 
 import json { Json }
 import ./curve { Curve }
-import ./terms { Problem, Terms, equivalent_terms_weigh_the_same, weight_is_at_most_the_whole }
+import ./terms {
+  Problem, Span, Terms, equivalent_terms_weigh_the_same, weight_is_at_most_the_whole,
+}
 
 // The point from which a plan spreads what's left: a time, and the running total at that time.
 pub data Origin is Json { time: Int, total: Int }
+
+// Returns the origin at the span's start, with nothing given.
+pub fn Origin.at_start_of(span: Span) -> Origin { Origin { time: span.start, total: 0 } }
 
 pub type Plan { pub readonly curve: Curve, pub readonly origin: Origin, skipped_weight: i128 }
   claim @skipped_weight == @curve.terms.weight_before(@origin.time)
@@ -19,11 +24,11 @@ pub spec fn can_spread(terms: Terms, origin: Origin) -> Bool {
 }
 
 // Says that the plan spreads the whole amount over the whole span.
-pub spec fn Plan.is_whole(self) -> Bool {
+pub spec fn Plan.spec_is_whole(self) -> Bool {
   @origin == (Origin { time: @curve.terms.span.start, total: 0 })
 }
 
-pub spec fn Plan.spec_knows(self, time: Int) -> Bool { @is_whole() or time >= @origin.time }
+pub spec fn Plan.spec_knows(self, time: Int) -> Bool { @spec_is_whole() or time >= @origin.time }
 
 pub spec fn Plan.spec_due_by(self, time: Int) -> Int { due(@curve.terms, @origin, time) }
 
@@ -58,7 +63,7 @@ proof fn nearest_is_unique(numerator: Int, denominator: Int, rounded: Int) {
 
 // Returns a plan that spreads the whole amount over the whole span.
 pub fn Plan.whole(take curve: Curve) -> Plan fails Problem {
-  origin = Origin { time: curve.terms.span.start, total: 0 }
+  origin = Origin.at_start_of(curve.terms.span)
   Plan.from(origin, curve)
 }
 
@@ -85,12 +90,18 @@ pub fn Plan.restated(self, take curve: Curve) -> Plan {
   Plan { curve, origin: @origin, skipped_weight: @skipped_weight }
 }
 
+pub fn Plan.is_whole(self) -> Bool {
+  claim result == @spec_is_whole()
+
+  @origin == Origin.at_start_of(@curve.terms.span)
+}
+
 // Says whether the plan can tell what was due by `time`. One that spreads forward knows the total
 // at its origin, and not how that came about.
 pub fn Plan.knows(self, time: Int) -> Bool {
   claim result == @spec_knows(time)
 
-  time >= @origin.time or @origin == (Origin { time: @curve.terms.span.start, total: 0 })
+  time >= @origin.time or @is_whole()
 }
 
 // Returns the running total at `time`, rounded to the nearest whole number.

@@ -86,7 +86,7 @@ pub fn Schedule.new(take terms: Terms, boundaries: [Int]) -> Schedule fails Prob
 
   claim if succeeds {
     result.timeline.plans.size == 1
-      and result.timeline.first().is_whole()
+      and result.timeline.first().spec_is_whole()
       and result.settled_count == 0
   }
 

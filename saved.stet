@@ -109,10 +109,7 @@ fn plan_of(terms: Terms, origin: Origin) -> Plan? {
 // Otherwise it may have caught up just before it was saved.
 fn settled_count_of(saved: Saved, boundaries: [Int]) -> Size? {
   if saved.settled is some(settled) { return settled.count }
-  if saved.origin == (Origin { time: saved.terms.span.start, total: 0 }) {
-    return saved.closed_count
-  }
-
+  if saved.origin == Origin.at_start_of(saved.terms.span) { return saved.closed_count }
   try boundaries.find(saved.origin.time)
 }
 
@@ -148,7 +145,7 @@ fn is_anchored(plan: Plan, boundaries: [Int], settled: [Period]) -> Bool {
   proved require settled.size < boundaries.size
   claim result == spec_is_anchored(plan, boundaries, settled)
 
-  if plan.origin == (Origin { time: plan.curve.terms.span.start, total: 0 }) { return true }
+  if plan.is_whole() { return true }
   plan.origin.time == boundaries[settled.size] and plan.origin.total == wide_total_of(settled)
 }
 

@@ -61,7 +61,7 @@ spec fn are_planned(timeline: Timeline, boundaries: [Int], periods: [Period], fi
 // Says that the plan spreads the whole amount over the whole span, or else that it spreads forward
 // from the running total at the end of the settled periods.
 spec fn spec_is_anchored(plan: Plan, boundaries: [Int], settled: [Period]) -> Bool {
-  if plan.is_whole() { return true }
+  if plan.spec_is_whole() { return true }
   settled.size < boundaries.size
     and plan.origin.time == boundaries[settled.size]
     and plan.origin.total == settled.sum(period => period.share)

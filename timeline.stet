@@ -35,12 +35,12 @@ pub spec fn Timeline.terms_at(self, date: Int) -> Terms {
 }
 
 // Says that plan `i` is a change whose span holds no time from its own date on.
-pub spec fn Timeline.is_cancellation(self, i: Int) -> Bool {
+pub spec fn Timeline.spec_is_cancellation(self, i: Int) -> Bool {
   1 <= i < @plans.size and not @plans[i].curve.terms.span.holds_time_from(@plans[i].origin.time)
 }
 
 pub spec fn Timeline.is_cancelled_before(self, date: Int) -> Bool {
-  @is_cancellation(@spec_position_at(date))
+  @spec_is_cancellation(@spec_position_at(date))
 }
 
 // Says that a change to `terms` would list a cancellation straight after another.
@@ -53,7 +53,7 @@ pub spec fn Timeline.repeats_cancellation(self, date: Int, terms: Terms) -> Bool
 // Says that `span` holds time on or after the date of a cancellation that's later than `date`.
 pub spec fn Timeline.undoes_cancellation(self, date: Int, span: Span) -> Bool {
   any i in 1..@plans.size {
-    @is_cancellation(i)
+    @spec_is_cancellation(i)
       and date < @plans[i].origin.time
       and span.holds_time_from(@plans[i].origin.time)
   }
@@ -228,7 +228,8 @@ pub fn Timeline.changed_from(self, date: Int, take curve: Curve) -> Timeline fai
     return Timeline { plans: @plans[..count] + [in_force.restated(curve)] }
   }
 
-  if has_ended(curve.terms.span, date) { @check_not_cancelled(date) }
+  // With no time left in its span, this change would be listed as a cancellation.
+  if not holds_time_from(curve.terms.span, date) { @check_not_cancelled(date) }
   Timeline { plans: @plans[..count + 1] + [Plan.from(origin, curve)] }
 }
 
@@ -236,9 +237,8 @@ pub fn Timeline.changed_from(self, date: Int, take curve: Curve) -> Timeline fai
 pub fn Timeline.check_not_cancelled(self, date: Int) fails Problem {
   claim fails == @is_cancelled_before(date)
 
-  count = @position_at(date)
-  from = @plans[count].origin.time
-  if count > 0 and has_ended(@plans[count].curve.terms.span, from) { fail :already_cancelled(from) }
+  position = @position_at(date)
+  if @is_cancellation(position) { fail :already_cancelled(@plans[position].origin.time) }
 }
 
 // A change drops the later ones. That mustn't bring back a customer who has left.
@@ -247,14 +247,24 @@ fn Timeline.check_later_cancellations(self, date: Int, span: Span) fails Problem
 
   for i in @position_at(date) + 1..@plans.size {
     from = @plans[i].origin.time
-    if date < from and has_ended(@plans[i].curve.terms.span, from) and not has_ended(span, from) {
+    if date < from and @is_cancellation(i) and holds_time_from(span, from) {
       fail :later_cancellation(from)
     }
   }
 }
 
-// An empty span has no time left, even before it starts.
-fn has_ended(span: Span, date: Int) -> Bool { span.end <= date or span.end <= span.start }
+fn Timeline.is_cancellation(self, i: Int) -> Bool {
+  require 0 <= i < @plans.size
+  claim result == @spec_is_cancellation(i)
+
+  i > 0 and not holds_time_from(@plans[i].curve.terms.span, @plans[i].origin.time)
+}
+
+fn holds_time_from(span: Span, date: Int) -> Bool {
+  claim result == span.holds_time_from(date)
+
+  date < span.end and span.start < span.end
+}
 
 pub proof fn ended_timeline_stays_ended(timeline: Timeline, time: Int, later: Int) {
   require timeline.ends_by(time), time <= later

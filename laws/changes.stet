@@ -14,7 +14,7 @@ pub proof fn correction_is_what_is_earned_less_what_is_closed(schedule: Schedule
 }
 
 pub proof fn nothing_is_earned_before_any_span(schedule: Schedule, date: Int) {
-  require schedule.timeline.first().is_whole()
+  require schedule.timeline.first().spec_is_whole()
   require every plan in schedule.timeline.plans { date <= plan.curve.terms.span.start }
   claim schedule.earned_by(date) == 0
 
@@ -87,7 +87,7 @@ pub proof fn late_news_earns_nothing_after_a_cancellation(
   terms: Terms,
   later: Int,
 ) {
-  require schedule.timeline.is_cancellation(i)
+  require schedule.timeline.spec_is_cancellation(i)
   require date < schedule.timeline.plans[i].origin.time <= later
 
   spec left = schedule.timeline.plans[i].origin.time
@@ -108,13 +108,13 @@ pub proof fn accepted_cancellation_is_the_one_that_counts(
   terms: Terms,
 ) {
   claim if schedule.cancelled_from(date) returns cancelled {
-    not cancelled.timeline.is_cancellation(cancelled.timeline.spec_position_at(date))
+    not cancelled.timeline.spec_is_cancellation(cancelled.timeline.spec_position_at(date))
   }
 
   claim if schedule.changed_from(date, terms) returns changed {
     in_force = changed.timeline.spec_position_at(date)
-    if changed.timeline.is_cancellation(in_force + 1) {
-      not changed.timeline.is_cancellation(in_force)
+    if changed.timeline.spec_is_cancellation(in_force + 1) {
+      not changed.timeline.spec_is_cancellation(in_force)
     }
   }
 }

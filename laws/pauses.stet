@@ -20,7 +20,7 @@ pub proof fn paused_period_gets_only_its_correction(schedule: Schedule, i: Int) 
 // After spreading forward, a paused period has no correction either. An origin at the start of the
 // span with a total of 0 could also be a catch-up's.
 pub proof fn pause_stays_empty_after_spreading_forward(schedule: Schedule, i: Int) {
-  require schedule.has_no_trace_of_changes(), not schedule.timeline.first().is_whole()
+  require schedule.has_no_trace_of_changes(), not schedule.timeline.first().spec_is_whole()
   require 0 <= i < schedule.closed_count,
     schedule.boundaries[i] >= schedule.timeline.first().origin.time
   require every time in schedule.periods[i].span.start..schedule.periods[i].span.end {

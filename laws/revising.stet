@@ -54,7 +54,7 @@ pub proof fn correction_is_what_the_closed_periods_missed(schedule: Schedule) {
       schedule.boundaries[schedule.closed_count],
     )
 
-  if schedule.timeline.first().is_whole() {
+  if schedule.timeline.first().spec_is_whole() {
     due_is_fair(schedule.timeline.first(), schedule.boundaries[schedule.closed_count])
   }
 }

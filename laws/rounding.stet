@@ -14,7 +14,7 @@ spec fn is_fair(rounded: Int, amount: Int, terms: Terms, from: Int, to: Int) -> 
 // Says that every period, closed or open, has what the whole plan gives it.
 spec fn Schedule.is_unrevised(self) -> Bool {
   @timeline.plans.size == 1
-    and @timeline.first().is_whole()
+    and @timeline.first().spec_is_whole()
     and @timeline.first().curve.terms.span.start >= @boundaries[0]
     and every i in 0..@periods.size {
       @periods[i].correction == 0 and follows(@timeline, @periods[i])

@@ -33,7 +33,7 @@ pub proof fn old_save_reads_back(schedule: Schedule) {
       and it.closed_ahead is none
   }
 
-  is_whole = schedule.timeline.first().is_whole()
+  is_whole = schedule.timeline.first().spec_is_whole()
   count = if is_whole { schedule.closed_count } else { schedule.settled_count }
 
   if schedule.stand_in() returns saved {
