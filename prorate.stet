@@ -22,7 +22,7 @@ import ./plan {
 }
 import ./terms { steady_weight_multiplies, weight_is_at_most_the_whole }
 import ./timeline {
-  Timeline, are_chained, change_follows_its_rule, change_within_the_end_keeps_it,
+  Changed, Timeline, are_chained, change_follows_its_rule, change_within_the_end_keeps_it,
   ended_timeline_stays_ended, equivalent_timelines_are_due_alike, idle_time_earns_nothing,
 }
 
@@ -210,9 +210,9 @@ pub fn Schedule.changed_from(self, date: Int, take terms: Terms) -> Schedule fai
   claim if succeeds { result.closed_ahead == @closed_ahead }
   claim if succeeds { @timeline.changes_to(result.timeline, date, terms) }
 
-  spec is_restated = @is_restated_from(date, old terms)
-  claim if succeeds and not is_restated { result.settled_count == @closed_count }
-  claim if succeeds and is_restated { are_alike(self, result) }
+  spec restates = @timeline.is_restated_from(date, old terms)
+  claim if succeeds and not restates { result.settled_count == @closed_count }
+  claim if succeeds and restates { are_alike(self, result) }
 
   // Nothing is refused without one of these reasons.
   claim succeeds
@@ -220,9 +220,9 @@ pub fn Schedule.changed_from(self, date: Int, take terms: Terms) -> Schedule fai
       and @timeline.first().spec_knows(date)
       and not @timeline.undoes_cancellation(date, terms.span)
       and not @timeline.repeats_cancellation(date, terms)
-      and (is_restated or @has_room_for(date, terms)))
+      and (restates or @has_room_for(date, terms)))
 
-  timeline = @timeline.changed_from(date, Curve.new(terms))
+  Changed { timeline, is_restated } = @timeline.changed_from(date, Curve.new(terms))
   proof change_follows_its_rule(@timeline, timeline, date, old terms)
   proof change_within_the_end_keeps_it(
     @timeline,
@@ -237,8 +237,7 @@ pub fn Schedule.changed_from(self, date: Int, take terms: Terms) -> Schedule fai
     == ((old terms).span.end <= @boundaries[@periods.size])
 
   // If no change was dropped or added, this isn't a revision.
-  count = @timeline.plans.size
-  if @timeline.position_at(date) == count - 1 and timeline.plans.size == count {
+  if is_restated {
     proof equivalent_timelines_are_due_alike(timeline, @timeline)
     return Schedule { ..copy self, timeline }
   }
@@ -262,7 +261,7 @@ pub fn Schedule.cancelled_from(self, date: Int) -> Schedule fails Problem {
   claim succeeds
     == (@timeline.first().spec_knows(date)
       and not @timeline.is_cancelled_before(date)
-      and (@is_restated_from(date, cut) or @has_room_for(date, cut)))
+      and (@timeline.is_restated_from(date, cut) or @has_room_for(date, cut)))
 
   @timeline.check_not_cancelled(date)
   terms = @timeline.plans[@timeline.position_at(date)].curve.terms

@@ -137,12 +137,6 @@ spec fn Schedule.loses_future_change(self, terms: Terms, method: Method) -> Bool
     }
 }
 
-// Says that a call of `changed_from` has no change to add or to drop.
-spec fn Schedule.is_restated_from(self, date: Int, terms: Terms) -> Bool {
-  (every i in 1..@timeline.plans.size { @timeline.plans[i].origin.time < date })
-    and terms.is_equivalent_to(@timeline.last().curve.terms)
-}
-
 // Says that a change has weight, periods and large enough numbers for what it would spread.
 spec fn Schedule.has_room_for(self, date: Int, terms: Terms) -> Bool {
   given = @running_total(@closed_count)

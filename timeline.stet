@@ -13,6 +13,9 @@ import ./terms { Problem, Span, Terms, weight_is_at_most_the_whole }
 pub type Timeline { pub readonly plans: List<Plan> }
   claim are_chained(@plans)
 
+// What a dated change leaves. `is_restated` is true if it added no plan and dropped none.
+pub data Changed { timeline: Timeline, is_restated: Bool }
+
 pub spec fn are_chained(plans: [Plan]) -> Bool {
   plans.size > 0 and every j in 1..plans.size {
     plans[0].spec_knows(plans[j].origin.time)
@@ -82,6 +85,12 @@ pub spec fn Timeline.due_after(self, date: Int, terms: Terms, time: Int) -> Int 
   }
 
   due(terms, Origin { time: date, total: @spec_due_by(date) }, time)
+}
+
+// Says that a call of `changed_from` has no change to add or to drop.
+pub spec fn Timeline.is_restated_from(self, date: Int, terms: Terms) -> Bool {
+  (every i in 1..@plans.size { @plans[i].origin.time < date })
+    and terms.is_equivalent_to(@last().curve.terms)
 }
 
 // Says that the terms are unchanged, or that they have weight after `date` for whatever is left.
@@ -176,11 +185,11 @@ pub fn Timeline.ends_by(self, time: Int) -> Bool {
 
   // Each plan moves the total one way, so it's enough to look at where the later ones start.
   terms = @last().curve.terms
-  count = @position_at(time)
+  position = @position_at(time)
   proof later_origins_show_what_is_earned(self, time)
   terms.span.end <= time
-    and @plans[count].due_by(time) == terms.amount
-    and @plans[count + 1..].all(plan => plan.origin.total == terms.amount)
+    and @plans[position].due_by(time) == terms.amount
+    and @plans[position + 1..].all(plan => plan.origin.total == terms.amount)
 }
 
 // Returns the running total at `time`, rounded to the nearest whole number.
@@ -210,27 +219,30 @@ pub fn Timeline.restated(self, take curve: Curve) -> Timeline {
 }
 
 // Returns the timeline with `curve` in force from `date`, in place of any changes from then on.
-pub fn Timeline.changed_from(self, date: Int, take curve: Curve) -> Timeline fails Problem {
+pub fn Timeline.changed_from(self, date: Int, take curve: Curve) -> Changed fails Problem {
   claim succeeds
     == (@first().spec_knows(date)
       and not @undoes_cancellation(date, curve.terms.span)
       and not @repeats_cancellation(date, curve.terms)
       and @can_change(date, curve.terms))
-  claim if succeeds { @changes_to(result, date, curve.terms) }
+  claim if succeeds { @changes_to(result.timeline, date, curve.terms) }
+  claim if succeeds { result.is_restated == @is_restated_from(date, curve.terms) }
 
   origin = Origin { time: date, total: @earned_by(date) }
   @check_later_cancellations(date, curve.terms.span)
-  count = @position_at(date)
-  in_force = @plans[count]
+  position = @position_at(date)
+  in_force = @plans[position]
 
   // A new origin would round what's left afresh, and that moves shares.
   if curve.is_equivalent_to(in_force.curve) {
-    return Timeline { plans: @plans[..count] + [in_force.restated(curve)] }
+    timeline = Timeline { plans: @plans[..position] + [in_force.restated(curve)] }
+    return Changed { timeline, is_restated: position == @plans.size - 1 }
   }
 
   // With no time left in its span, this change would be listed as a cancellation.
   if not holds_time_from(curve.terms.span, date) { @check_not_cancelled(date) }
-  Timeline { plans: @plans[..count + 1] + [Plan.from(origin, curve)] }
+  timeline = Timeline { plans: @plans[..position + 1] + [Plan.from(origin, curve)] }
+  Changed { timeline, is_restated: false }
 }
 
 // Nothing is earned under a cancellation's terms, so a second one couldn't move the end later.

@@ -121,7 +121,7 @@ pub proof fn accepted_cancellation_is_the_one_that_counts(
 
 // Changing back to the terms that were in force leaves no trace in what's earned.
 pub proof fn mistake_can_be_withdrawn(schedule: Schedule, date: Int, mistake: Terms, time: Int) {
-  require schedule.is_restated_from(date, schedule.terms())
+  require schedule.timeline.is_restated_from(date, schedule.terms())
   claim if schedule.changed_from(date, mistake) returns mistaken {
     not (mistaken.changed_from(date, schedule.terms()) fails _)
   }
