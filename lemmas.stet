@@ -30,7 +30,7 @@ proof fn new_shares_fit(timeline: Timeline, boundaries: [Int]) {
 
 // The shares that it would work out are those that the schedule already holds.
 proof fn own_shares_fit(schedule: Schedule, first: Int) {
-  require schedule.settled_count <= first <= schedule.periods.size
+  require schedule.closing.settled_count <= first <= schedule.periods.size
   claim schedule.fits_between(schedule.boundaries, first)
 
   given = schedule.periods[..first].sum(period => period.share)

@@ -44,24 +44,19 @@ pub type Method = catch_up | spread_forward
 // Terms that apply from a date on. Their amount is the total for the whole contract.
 pub data Change { date: Int, terms: Terms }
 
-// The first `closed_count` periods are closed, and the rest are open. The first `settled_count` had
-// already closed at the last revision, or when a change was last added or dropped, so the timeline
-// can't vouch for them. The first `origin_count` had closed when its first plan was made.
-// `closed_ahead` is the latest time that it was closed through and that no period has reached.
+// The first `closed_count` periods are closed, and the rest are open.
 pub type Schedule {
   timeline: Timeline,
   pub readonly boundaries: List<Int>,
   pub readonly periods: List<Period>,
   pub readonly closed_count: Size,
-  settled_count: Size,
-  origin_count: Size,
-  closed_ahead: Int? = none,
+  closing: Closing,
 }
-  claim @origin_count <= @settled_count <= @closed_count <= @periods.size
+  claim @closing.settled_count <= @closed_count <= @periods.size
   claim @periods.size == @boundaries.size - 1
   claim are_rising(@boundaries) and are_between(@periods, @boundaries)
   claim @timeline.ends_by(@boundaries[@periods.size])
-  claim if @closed_ahead is some(time) {
+  claim if @closing.closed_ahead is some(time) {
     @closed_count == @periods.size and @boundaries[@periods.size] < time
   }
 
@@ -72,11 +67,23 @@ pub type Schedule {
   claim @periods.sum(period => period.share) == @timeline.last().curve.terms.amount
 
   // Every period after the settled ones, closed or open, holds what the timeline gave it.
-  claim are_planned(@timeline, @boundaries, @periods, @settled_count)
+  claim are_planned(@timeline, @boundaries, @periods, @closing.settled_count)
 
   // The timeline starts where a revision could have started it, even in a schedule that was read
   // back.
-  claim spec_is_anchored(@timeline.first(), @boundaries, @periods[..@origin_count])
+  claim spec_is_anchored(@timeline.first(), @boundaries, @periods[..@closing.origin_count])
+
+// What a schedule records about closing, besides how many periods are closed.
+type Closing {
+  // How many periods had closed when the timeline's first plan was made.
+  origin_count: Size = 0,
+  // How many had closed at the last revision, or when a change was last added or dropped. The
+  // timeline can't vouch for those.
+  settled_count: Size = 0,
+  // The latest time that the schedule was closed through and that no period has reached.
+  closed_ahead: Int? = none,
+}
+  claim @origin_count <= @settled_count
 
 // Spreads an amount over the periods between `boundaries`, which have to rise and cover its span.
 pub fn Schedule.new(take terms: Terms, boundaries: [Int]) -> Schedule fails Problem {
@@ -87,7 +94,7 @@ pub fn Schedule.new(take terms: Terms, boundaries: [Int]) -> Schedule fails Prob
   claim if succeeds {
     result.timeline.plans.size == 1
       and result.timeline.first().spec_is_whole()
-      and result.settled_count == 0
+      and result.closing.settled_count == 0
   }
 
   // Nothing is refused without one of these reasons.
@@ -100,7 +107,7 @@ pub fn Schedule.new(take terms: Terms, boundaries: [Int]) -> Schedule fails Prob
 
   timeline = Timeline.of(Plan.whole(Curve.new(terms)))
   proof new_shares_fit(timeline, boundaries)
-  schedule = lay_out(timeline, boundaries, [], 0, 0)
+  schedule = lay_out(timeline, boundaries, [], Closing {})
   if schedule.terms().span.start < boundaries[0] { fail :span_not_covered }
   schedule
 }
@@ -110,10 +117,10 @@ pub fn Schedule.new(take terms: Terms, boundaries: [Int]) -> Schedule fails Prob
 pub fn Schedule.closed_through(take self, time: Int) -> Schedule {
   claim result.has_history_of(self)
   claim result.boundaries == @boundaries and result.periods == @periods
-  claim if time > (@closed_ahead else @boundaries[@periods.size]) {
-    result.closed_ahead == time
+  claim if time > (@closing.closed_ahead else @boundaries[@periods.size]) {
+    result.closing.closed_ahead == time
   } else {
-    result.closed_ahead == @closed_ahead
+    result.closing.closed_ahead == @closing.closed_ahead
   }
 
   claim every i in 0..@periods.size {
@@ -123,9 +130,9 @@ pub fn Schedule.closed_through(take self, time: Int) -> Schedule {
   var count = @closed_count
   while count < @periods.size and @periods[count].span.end <= time { count += 1 }
 
-  latest = max(time, @closed_ahead else time)
+  latest = max(time, @closing.closed_ahead else time)
   closed_ahead = if latest > @boundaries[@periods.size] { latest } else { none }
-  Schedule { ..self, closed_count: count, closed_ahead }
+  Schedule { ..self, closed_count: count, closing: Closing { ..@closing, closed_ahead } }
 }
 
 // Returns a schedule for new terms, with the same closed periods and no dated changes. Spreading
@@ -138,15 +145,15 @@ pub fn Schedule.revised(self, take terms: Terms, method: Method) -> Schedule fai
   }
 
   claim if succeeds {
-    result.boundaries == @boundaries and result.closed_ahead == @closed_ahead
+    result.boundaries == @boundaries and result.closing.closed_ahead == @closing.closed_ahead
   }
 
   spec is_restated = @is_restated_by(old terms, method)
   claim if succeeds and not is_restated {
     result.timeline.plans.size == 1
       and result.timeline.first().origin == origin_for(self, terms, method)
-      and result.settled_count == @closed_count
-      and result.origin_count == @closed_count
+      and result.closing.settled_count == @closed_count
+      and result.closing.origin_count == @closed_count
   }
 
   claim if succeeds and is_restated {
@@ -190,7 +197,8 @@ pub fn Schedule.revised(self, take terms: Terms, method: Method) -> Schedule fai
     :spread_forward => Plan.from(Origin { time: @closed_until(), total: @closed_total() }, curve)
   }
 
-  @with_timeline(Timeline.of(plan), @closed_count)
+  closing = Closing { ..@closing, settled_count: @closed_count, origin_count: @closed_count }
+  lay_out(Timeline.of(plan), @boundaries, @closed_periods(), closing)
 }
 
 // Returns a schedule in which what was earned by `date` stands, and the rest of the new amount is
@@ -204,14 +212,14 @@ pub fn Schedule.changed_from(self, date: Int, take terms: Terms) -> Schedule fai
   }
 
   claim if succeeds {
-    result.boundaries == @boundaries and result.origin_count == @origin_count
+    result.boundaries == @boundaries and result.closing.origin_count == @closing.origin_count
   }
 
-  claim if succeeds { result.closed_ahead == @closed_ahead }
+  claim if succeeds { result.closing.closed_ahead == @closing.closed_ahead }
   claim if succeeds { @timeline.changes_to(result.timeline, date, terms) }
 
   spec restates = @timeline.is_restated_from(date, old terms)
-  claim if succeeds and not restates { result.settled_count == @closed_count }
+  claim if succeeds and not restates { result.closing.settled_count == @closed_count }
   claim if succeeds and restates { are_alike(self, result) }
 
   // Nothing is refused without one of these reasons.
@@ -242,7 +250,8 @@ pub fn Schedule.changed_from(self, date: Int, take terms: Terms) -> Schedule fai
     return Schedule { ..copy self, timeline }
   }
 
-  @with_timeline(timeline, @origin_count)
+  closing = Closing { ..@closing, settled_count: @closed_count }
+  lay_out(timeline, @boundaries, @closed_periods(), closing)
 }
 
 // Returns the schedule changed from `date` to the terms in force, with their amount cut to what was
@@ -309,7 +318,7 @@ pub fn Schedule.divided_at(self, time: Int) -> Schedule fails Problem {
   proof if @has_no_trace_of_changes() { one_plan_divides_anywhere(self, index, time) }
   prove every i in 0..@boundaries.size { (@boundaries[i] < time) == (i < index) }
   prove @parts_fit(time) == @parts_fit_in(index - 1, time)
-  lay_out(copy @timeline, boundaries, @closed_periods(), @settled_count, @origin_count)
+  lay_out(copy @timeline, boundaries, @closed_periods(), @closing)
 }
 
 // Returns the schedule with more periods after its last, which end at `ends`. They get nothing
@@ -320,16 +329,16 @@ pub fn Schedule.extended(self, ends: [Int]) -> Schedule fails Problem {
     result.periods[..@closed_count] == @closed_periods() and result.terms() == @terms()
   }
 
-  claim if succeeds and @closed_ahead is none {
-    result.closed_count == @closed_count and result.closed_ahead is none
+  claim if succeeds and @closing.closed_ahead is none {
+    result.closed_count == @closed_count and result.closing.closed_ahead is none
   }
 
-  claim if succeeds and @closed_ahead is some(time) {
+  claim if succeeds and @closing.closed_ahead is some(time) {
     result.closed_count >= @closed_count
       and (every i in 0..result.periods.size {
         (i < result.closed_count) == (result.periods[i].span.end <= time)
       })
-      and result.closed_ahead
+      and result.closing.closed_ahead
         == if time > result.boundaries[result.periods.size] { time } else { none }
   }
 
@@ -338,9 +347,7 @@ pub fn Schedule.extended(self, ends: [Int]) -> Schedule fails Problem {
   claim succeeds == are_rising(@boundaries + ends)
 
   proof extended_shares_fit(self, ends)
-  longer =
-    lay_out(copy @timeline, @boundaries + ends, @closed_periods(), @settled_count, @origin_count)
-  if @closed_ahead is some(time) { longer.closed_through(time) } else { longer }
+  lay_out(copy @timeline, @boundaries + ends, @closed_periods(), @closing)
 }
 
 // Returns the schedule without the periods that start at or after the end of its span. It stops at
@@ -421,30 +428,21 @@ fn Schedule.has_open_correction(self) -> Bool {
   @closed_count < @periods.size and @periods[@closed_count].correction != 0
 }
 
-// Lays the open periods out again after a revision or a change, which settles the closed ones.
-fn Schedule.with_timeline(self, take timeline: Timeline, origin_count: Size) -> Schedule
-    fails Problem {
-  proved require origin_count <= @closed_count
-  proved require spec_is_anchored(timeline.first(), @boundaries, @periods[..origin_count])
-
-  schedule = lay_out(timeline, @boundaries, @closed_periods(), @closed_count, origin_count)
-  Schedule { ..schedule, closed_ahead: @closed_ahead }
-}
-
 // Every share is worked out here. It keeps the closed periods, and gives each open one what it
-// takes to bring the running total up to the timeline's.
+// takes to bring the running total up to the timeline's. If `closing` remembers a time, it then
+// closes those that have ended by that time.
 fn lay_out(
   take timeline: Timeline,
   boundaries: [Int],
   closed: [Period],
-  settled_count: Size,
-  origin_count: Size,
+  closing: Closing,
 ) -> Schedule fails Problem {
   proved require spec_totals_fit(closed)
   proved require are_between(closed, boundaries) or closed.size == 0
-  proved require origin_count <= settled_count <= closed.size
-  proved require closed.size == 0 or are_planned(timeline, boundaries, closed, settled_count)
-  proved require spec_is_anchored(timeline.first(), boundaries, closed[..origin_count])
+  proved require closing.settled_count <= closed.size
+  proved require closed.size == 0
+    or are_planned(timeline, boundaries, closed, closing.settled_count)
+  proved require spec_is_anchored(timeline.first(), boundaries, closed[..closing.origin_count])
   spec given = closed.sum(period => period.share)
   claim succeeds
     == (are_rising(boundaries)
@@ -455,14 +453,24 @@ fn lay_out(
   claim if succeeds {
     identical(result.timeline, timeline)
       and result.boundaries == boundaries
-      and result.settled_count == settled_count
-      and result.origin_count == origin_count
+      and result.closing.settled_count == closing.settled_count
+      and result.closing.origin_count == closing.origin_count
   }
 
   claim if succeeds {
-    result.closed_count == closed.size
-      and result.closed_periods() == closed
-      and result.closed_ahead is none
+    result.closed_count >= closed.size and result.periods[..closed.size] == closed
+  }
+
+  claim if succeeds and closing.closed_ahead is none {
+    result.closed_count == closed.size and result.closing.closed_ahead is none
+  }
+
+  claim if succeeds and closing.closed_ahead is some(time) {
+    (every i in closed.size..result.periods.size {
+      (i < result.closed_count) == (result.periods[i].span.end <= time)
+    })
+      and result.closing.closed_ahead
+        == if time > boundaries[boundaries.size - 1] { time } else { none }
   }
 
   check_boundaries(boundaries)
@@ -479,7 +487,7 @@ fn lay_out(
     invariant periods.size == i
       and periods[..closed.size] == closed
       and are_between(periods, boundaries)
-    invariant are_planned(timeline, boundaries, periods, settled_count)
+    invariant are_planned(timeline, boundaries, periods, closing.settled_count)
 
     // The total falls short of the timeline by just the correction that hasn't been placed yet.
     invariant total == periods.sum(period => period.share)
@@ -493,7 +501,16 @@ fn lay_out(
     correction = 0
   }
 
-  Schedule { timeline, boundaries, periods, closed_count: closed.size, settled_count, origin_count }
+  // A schedule can't remember a time while it has open periods, so closing puts that back.
+  schedule = Schedule {
+    timeline,
+    boundaries,
+    periods,
+    closed_count: closed.size,
+    closing: Closing { ..closing, closed_ahead: none },
+  }
+
+  if closing.closed_ahead is some(time) { schedule.closed_through(time) } else { schedule }
 }
 
 fn total_of(periods: [Period]) -> Int {

@@ -28,9 +28,13 @@ pub Schedule is StandIn {
     claim is_saved_as(self, result)
 
     settled = Settled {
-      count: @settled_count,
-      total: total_of(@periods[..@settled_count]),
-      origin_count: if @origin_count < @settled_count { @origin_count } else { none },
+      count: @closing.settled_count,
+      total: total_of(@periods[..@closing.settled_count]),
+      origin_count: if @closing.origin_count < @closing.settled_count {
+        @closing.origin_count
+      } else {
+        none
+      },
     }
 
     changes =
@@ -42,7 +46,7 @@ pub Schedule is StandIn {
       closed_count: @closed_count,
       settled,
       changes: if changes.is_empty() { none } else { changes },
-      closed_ahead: @closed_ahead,
+      closed_ahead: @closing.closed_ahead,
     }
   }
 
@@ -69,9 +73,6 @@ fn restore(saved: Saved) -> Schedule? {
   if origin_count > count { return none }
   if not is_anchored(timeline.first(), boundaries, settled[..origin_count]) { return none }
 
-  schedule = lay_out(timeline, boundaries, settled, count, origin_count) catch _ { return none }
-  if schedule.periods != saved.periods { return none }
-
   // A time is remembered only if it's past the last period, so it has closed them all.
   if saved.closed_ahead is some(time) {
     if time <= boundaries[saved.periods.size] or saved.closed_count < saved.periods.size {
@@ -79,7 +80,10 @@ fn restore(saved: Saved) -> Schedule? {
     }
   }
 
-  Schedule { ..schedule, closed_count: saved.closed_count, closed_ahead: saved.closed_ahead }
+  closing = Closing { origin_count, settled_count: count, closed_ahead: saved.closed_ahead }
+  schedule = lay_out(timeline, boundaries, settled, closing) catch _ { return none }
+  if schedule.periods != saved.periods { return none }
+  Schedule { ..schedule, closed_count: saved.closed_count }
 }
 
 // Returns the first plan, and then each change's.
@@ -141,12 +145,13 @@ fn totals_fit(periods: [Period]) -> Bool {
 }
 
 // Any other origin would move money between the periods after it, and still add up.
-fn is_anchored(plan: Plan, boundaries: [Int], settled: [Period]) -> Bool {
-  proved require settled.size < boundaries.size
-  claim result == spec_is_anchored(plan, boundaries, settled)
+fn is_anchored(plan: Plan, boundaries: [Int], before_origin: [Period]) -> Bool {
+  proved require before_origin.size < boundaries.size
+  claim result == spec_is_anchored(plan, boundaries, before_origin)
 
   if plan.is_whole() { return true }
-  plan.origin.time == boundaries[settled.size] and plan.origin.total == wide_total_of(settled)
+  plan.origin.time == boundaries[before_origin.size]
+    and plan.origin.total == wide_total_of(before_origin)
 }
 
 spec fn is_plan(terms: Terms, origin: Origin) -> Bool {
@@ -167,10 +172,10 @@ spec fn is_saved_as(schedule: Schedule, saved: Saved) -> Bool {
   are_saved_as(schedule.timeline.plans, saved)
     and schedule.periods == saved.periods
     and schedule.closed_count == saved.closed_count
-    and schedule.closed_ahead == saved.closed_ahead
+    and schedule.closing.closed_ahead == saved.closed_ahead
     and if saved.settled is some(settled) {
-      schedule.settled_count == settled.count
+      schedule.closing.settled_count == settled.count
         and schedule.running_total(settled.count) == settled.total
-        and schedule.origin_count == (settled.origin_count else settled.count)
+        and schedule.closing.origin_count == (settled.origin_count else settled.count)
     }
 }

@@ -59,12 +59,12 @@ spec fn are_planned(timeline: Timeline, boundaries: [Int], periods: [Period], fi
 }
 
 // Says that the plan spreads the whole amount over the whole span, or else that it spreads forward
-// from the running total at the end of the settled periods.
-spec fn spec_is_anchored(plan: Plan, boundaries: [Int], settled: [Period]) -> Bool {
+// from the running total at the end of the periods before its origin.
+spec fn spec_is_anchored(plan: Plan, boundaries: [Int], before_origin: [Period]) -> Bool {
   if plan.spec_is_whole() { return true }
-  settled.size < boundaries.size
-    and plan.origin.time == boundaries[settled.size]
-    and plan.origin.total == settled.sum(period => period.share)
+  before_origin.size < boundaries.size
+    and plan.origin.time == boundaries[before_origin.size]
+    and plan.origin.total == before_origin.sum(period => period.share)
 }
 
 // --- Histories, and comparing two schedules ---
@@ -72,14 +72,14 @@ spec fn spec_is_anchored(plan: Plan, boundaries: [Int], settled: [Period]) -> Bo
 // Says that no change stands, and that none was withdrawn after more periods had closed. It's true
 // of a new or newly revised schedule, and only `changed_from` can make it false.
 spec fn Schedule.has_no_trace_of_changes(self) -> Bool {
-  @timeline.plans.size == 1 and @origin_count == @settled_count
+  @timeline.plans.size == 1 and @closing.origin_count == @closing.settled_count
 }
 
 // Says that two schedules have had the same revisions and changes.
 spec fn Schedule.has_history_of(self, other: Schedule) -> Bool {
   identical(@timeline, other.timeline)
-    and @settled_count == other.settled_count
-    and @origin_count == other.origin_count
+    and @closing.settled_count == other.closing.settled_count
+    and @closing.origin_count == other.closing.origin_count
 }
 
 // Says that two schedules have equivalent terms and the same books, whatever their other
@@ -96,9 +96,7 @@ spec fn are_alike(a: Schedule, b: Schedule) -> Bool {
     and a.periods == b.periods
     and a.boundaries == b.boundaries
     and a.closed_count == b.closed_count
-    and a.closed_ahead == b.closed_ahead
-    and a.settled_count == b.settled_count
-    and a.origin_count == b.origin_count
+    and a.closing == b.closing
 }
 
 // --- What each call accepts and does ---

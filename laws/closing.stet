@@ -18,7 +18,7 @@ pub proof fn closing_and_extending_go_in_either_order(schedule: Schedule, time: 
       and extended.closed_through(time) returns extended_first {
     same_periods_extend_alike(closed, schedule, ends)
     prove closed_first.periods == extended_first.periods
-    prove closed_first.closed_ahead == extended_first.closed_ahead
+    prove closed_first.closing.closed_ahead == extended_first.closing.closed_ahead
     prove every i in 0..extended.periods.size {
       (i < closed_first.closed_count) == (i < extended_first.closed_count)
     } by {
@@ -38,10 +38,16 @@ pub proof fn other_calls_keep_the_closed_time(
   terms: Terms,
   method: Method,
 ) {
-  spec ahead = schedule.closed_ahead
-  claim if schedule.revised(terms, method) returns revised { revised.closed_ahead == ahead }
-  claim if schedule.changed_from(time, terms) returns changed { changed.closed_ahead == ahead }
-  claim if schedule.cancelled_from(time) returns cancelled { cancelled.closed_ahead == ahead }
-  claim if schedule.divided_at(time) returns divided { divided.closed_ahead == ahead }
-  claim if schedule.trimmed() returns trimmed { trimmed.closed_ahead == ahead }
+  spec ahead = schedule.closing.closed_ahead
+  claim if schedule.revised(terms, method) returns revised { revised.closing.closed_ahead == ahead }
+  claim if schedule.changed_from(time, terms) returns changed {
+    changed.closing.closed_ahead == ahead
+  }
+
+  claim if schedule.cancelled_from(time) returns cancelled {
+    cancelled.closing.closed_ahead == ahead
+  }
+
+  claim if schedule.divided_at(time) returns divided { divided.closing.closed_ahead == ahead }
+  claim if schedule.trimmed() returns trimmed { trimmed.closing.closed_ahead == ahead }
 }

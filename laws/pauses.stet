@@ -6,7 +6,7 @@ part of prorate
 // may have closed since the last revision, even in a schedule that was read back. Each unit of time
 // goes by the terms that are in force at its end.
 pub proof fn paused_period_gets_only_its_correction(schedule: Schedule, i: Int) {
-  require schedule.settled_count <= i < schedule.periods.size
+  require schedule.closing.settled_count <= i < schedule.periods.size
   require every time in schedule.periods[i].span.start..schedule.periods[i].span.end {
     schedule.timeline.terms_at(time + 1).is_idle_at(time)
   }

@@ -12,7 +12,9 @@ pub proof fn saved_schedule_reads_back(schedule: Schedule) {
   }
 
   if schedule.stand_in() returns saved {
-    real_fields_are_restored(schedule, saved, schedule.settled_count, schedule.origin_count)
+    real_fields_are_restored(
+      schedule, saved, schedule.closing.settled_count, schedule.closing.origin_count,
+    )
   }
 }
 
@@ -30,15 +32,15 @@ pub proof fn old_save_reads_back(schedule: Schedule) {
       and it.terms() == schedule.terms()
       and it.periods == schedule.periods
       and it.closed_count == schedule.closed_count
-      and it.closed_ahead is none
+      and it.closing.closed_ahead is none
   }
 
   is_whole = schedule.timeline.first().spec_is_whole()
-  count = if is_whole { schedule.closed_count } else { schedule.settled_count }
+  count = if is_whole { schedule.closed_count } else { schedule.closing.settled_count }
 
   if schedule.stand_in() returns saved {
     real_fields_are_restored(
-      Schedule { ..schedule, closed_ahead: none },
+      Schedule { ..schedule, closing: Closing { ..schedule.closing, closed_ahead: none } },
       Saved { ..saved, settled: none, closed_ahead: none },
       count,
       count,
@@ -54,7 +56,7 @@ pub proof fn damage_never_changes_a_period(
   closed_count: Size,
   i: Int,
 ) {
-  require schedule.settled_count <= i < min(schedule.periods.size, periods.size)
+  require schedule.closing.settled_count <= i < min(schedule.periods.size, periods.size)
   require periods[i].span == schedule.periods[i].span
   claim if schedule.stand_in() returns saved
       and Schedule.from_stand_in(Saved { ..saved, periods, closed_count }) returns some(it) {
@@ -64,9 +66,9 @@ pub proof fn damage_never_changes_a_period(
   if schedule.stand_in() returns saved
       and Schedule.from_stand_in(Saved { ..saved, periods, closed_count }) returns some(it) {
     equivalent_timelines_are_due_alike(it.timeline, schedule.timeline)
-    prove it.settled_count == schedule.settled_count
+    prove it.closing.settled_count == schedule.closing.settled_count
     prove follows(it.timeline, it.periods[i]) and follows(schedule.timeline, schedule.periods[i])
-    prove (i == it.settled_count) or it.periods[i].correction == 0
+    prove (i == it.closing.settled_count) or it.periods[i].correction == 0
     prove it.periods[i].correction == schedule.periods[i].correction
   }
 }
@@ -83,7 +85,7 @@ proof fn real_fields_are_restored(
   origin_count: Size,
 ) {
   require is_saved_as(schedule, saved), settled_count_of(saved, schedule.boundaries) == count
-  require schedule.settled_count <= count <= schedule.closed_count
+  require schedule.closing.settled_count <= count <= schedule.closed_count
   require saved.settled is not none or saved.changes is none
   require origin_count == (saved.settled?.origin_count else count), origin_count <= count
   require spec_is_anchored(
@@ -109,13 +111,11 @@ proof fn real_fields_are_restored(
         equivalent_timelines_are_due_alike(timeline, schedule.timeline)
         prove timeline.totals_at(boundaries[count..])
           == schedule.timeline.totals_at(boundaries[count..])
-        if lay_out(
-          timeline,
-          boundaries,
-          schedule.periods[..count],
-          count,
+        if lay_out(timeline, boundaries, schedule.periods[..count], Closing {
           origin_count,
-        ) returns again {
+          settled_count: count,
+          closed_ahead: saved.closed_ahead,
+        }) returns again {
           prove every i in count..schedule.periods.size { again.periods[i] == schedule.periods[i] }
           prove again.periods == schedule.periods
         }
