@@ -514,12 +514,13 @@ fn lay_out(
 }
 
 fn total_of(periods: [Period]) -> Int {
-  proved require Int.min_value() <= periods.sum(period => period.share) <= Int.max_value()
+  proved require spec_totals_fit(periods)
+  claim result == periods.sum(period => period.share)
 
-  Int(wide_total_of(periods))
+  var total = 0
+  for period in periods { total += period.share }
+  total
 }
-
-fn wide_total_of(periods: [Period]) -> i128 { periods.sum(period => i128(period.share)) }
 
 // This can only overflow after a revision or a change, between huge totals of opposite signs.
 fn difference(owed: Int, total: Int) -> Int fails Problem {

@@ -53,37 +53,92 @@ pub Schedule is StandIn {
   fn from_stand_in(take saved: Saved) -> Schedule? { restore(saved) }
 }
 
-// The periods after the settled ones are worked out again and compared, so that damage isn't
-// mistaken for a revision.
+// Makes the checks that README.md lists under "What's checked when a save is read", in that order.
 fn restore(saved: Saved) -> Schedule? {
   // Nothing is repaired: a schedule is read as it was written, or not at all.
   claim if result is some(schedule) { is_saved_as(schedule, saved) }
 
   boundaries = try boundaries_of(saved.periods)
-  count = try settled_count_of(saved, boundaries)
-  if count > saved.closed_count or saved.closed_count > saved.periods.size { return none }
-  settled = saved.periods[..count]
-  if not totals_fit(settled) { return none }
-  if saved.settled is some(it) and it.total != total_of(settled) { return none }
+  if not totals_fit(saved.periods) { return none }
+  if not saved.could_have_closed(boundaries) { return none }
 
-  // No save in the old form has changes.
-  if saved.settled is none and saved.changes is not none { return none }
+  settled = try (saved.settled else settled_of_old_save(saved, boundaries))
+  closing = try closing_of(saved, settled)
   timeline = try Timeline.chained(try plans_of(saved))
-  origin_count = saved.settled?.origin_count else count
-  if origin_count > count { return none }
-  if not is_anchored(timeline.first(), boundaries, settled[..origin_count]) { return none }
+  before_origin = saved.periods[..closing.origin_count]
+  if not is_anchored(timeline.first(), boundaries, before_origin) { return none }
 
-  // A time is remembered only if it's past the last period, so it has closed them all.
-  if saved.closed_ahead is some(time) {
-    if time <= boundaries[saved.periods.size] or saved.closed_count < saved.periods.size {
-      return none
-    }
-  }
-
-  closing = Closing { origin_count, settled_count: count, closed_ahead: saved.closed_ahead }
-  schedule = lay_out(timeline, boundaries, settled, closing) catch _ { return none }
+  // The periods after the settled ones are worked out again and compared, so that damage isn't
+  // mistaken for a revision. Laying them out also checks that the timeline ends by the last one.
+  settled_periods = saved.periods[..closing.settled_count]
+  schedule = lay_out(timeline, boundaries, settled_periods, closing) catch _ { return none }
   if schedule.periods != saved.periods { return none }
   Schedule { ..schedule, closed_count: saved.closed_count }
+}
+
+// Returns none unless there's a period, and each starts where the one before it ends.
+fn boundaries_of(periods: [Period]) -> List<Int>? {
+  claim if result is some(boundaries) {
+    boundaries.size == periods.size + 1 and are_between(periods, boundaries)
+  }
+
+  claim (result is not none)
+    == (periods.size > 0
+      and every i in 1..periods.size { periods[i].span.start == periods[i - 1].span.end })
+
+  first = try periods.first()
+  for i in 1..periods.size {
+    if periods[i].span.start != periods[i - 1].span.end { return none }
+  }
+
+  [first.span.start] + periods.map(period => period.span.end)
+}
+
+// A save's shares may be anything, so this has to pass before `total_of` can add them up.
+fn totals_fit(periods: [Period]) -> Bool {
+  claim result == spec_totals_fit(periods)
+
+  var total = 0
+  for period in periods { total = total.checked_add(period.share) else return false }
+
+  true
+}
+
+// Says whether some close could have left the closed count and the remembered time. A time is
+// remembered only if it's past the last period, so it has closed them all.
+fn Saved.could_have_closed(self, boundaries: [Int]) -> Bool {
+  proved require boundaries.size == @periods.size + 1
+
+  time = @closed_ahead else return @closed_count <= @periods.size
+  @closed_count == @periods.size and time > boundaries[@periods.size]
+}
+
+// Works out the `settled` field that an old save lacks. If it spread forward, its origin shows when
+// it was last revised. Otherwise it may have caught up just before it was saved.
+fn settled_of_old_save(saved: Saved, boundaries: [Int]) -> Settled? {
+  proved require boundaries.size == saved.periods.size + 1, saved.closed_count <= saved.periods.size
+  proved require spec_totals_fit(saved.periods)
+
+  // The old form is from before there were changes.
+  if saved.changes is not none { return none }
+
+  count = if saved.origin == Origin.at_start_of(saved.terms.span) {
+    saved.closed_count
+  } else {
+    try boundaries.find(saved.origin.time)
+  }
+
+  Settled { count, total: total_of(saved.periods[..count]) }
+}
+
+// Returns none unless the counts are in order, and the settled periods hold the total that's given.
+fn closing_of(saved: Saved, settled: Settled) -> Closing? {
+  proved require saved.closed_count <= saved.periods.size, spec_totals_fit(saved.periods)
+
+  origin_count = settled.origin_count else settled.count
+  if not (origin_count <= settled.count <= saved.closed_count) { return none }
+  if settled.total != total_of(saved.periods[..settled.count]) { return none }
+  Closing { origin_count, settled_count: settled.count, closed_ahead: saved.closed_ahead }
 }
 
 // Returns the first plan, and then each change's.
@@ -109,49 +164,14 @@ fn plan_of(terms: Terms, origin: Origin) -> Plan? {
   Plan.from(origin, Curve.new(terms)) catch _ { return none }
 }
 
-// An old save doesn't say when it was last revised. If it spread forward, its origin shows that.
-// Otherwise it may have caught up just before it was saved.
-fn settled_count_of(saved: Saved, boundaries: [Int]) -> Size? {
-  if saved.settled is some(settled) { return settled.count }
-  if saved.origin == Origin.at_start_of(saved.terms.span) { return saved.closed_count }
-  try boundaries.find(saved.origin.time)
-}
-
-// Returns none unless there's a period, and each starts where the one before it ends.
-fn boundaries_of(periods: [Period]) -> List<Int>? {
-  claim if result is some(boundaries) {
-    boundaries.size == periods.size + 1 and are_between(periods, boundaries)
-  }
-
-  claim (result is not none)
-    == (periods.size > 0
-      and every i in 1..periods.size { periods[i].span.start == periods[i - 1].span.end })
-
-  first = try periods.first()
-  for i in 1..periods.size {
-    if periods[i].span.start != periods[i - 1].span.end { return none }
-  }
-
-  [first.span.start] + periods.map(period => period.span.end)
-}
-
-fn totals_fit(periods: [Period]) -> Bool {
-  claim result == spec_totals_fit(periods)
-
-  var total = 0
-  for period in periods { total = total.checked_add(period.share) else return false }
-
-  true
-}
-
 // Any other origin would move money between the periods after it, and still add up.
 fn is_anchored(plan: Plan, boundaries: [Int], before_origin: [Period]) -> Bool {
-  proved require before_origin.size < boundaries.size
+  proved require before_origin.size < boundaries.size, spec_totals_fit(before_origin)
   claim result == spec_is_anchored(plan, boundaries, before_origin)
 
   if plan.is_whole() { return true }
   plan.origin.time == boundaries[before_origin.size]
-    and plan.origin.total == wide_total_of(before_origin)
+    and plan.origin.total == total_of(before_origin)
 }
 
 spec fn is_plan(terms: Terms, origin: Origin) -> Bool {

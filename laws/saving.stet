@@ -84,7 +84,8 @@ proof fn real_fields_are_restored(
   count: Size,
   origin_count: Size,
 ) {
-  require is_saved_as(schedule, saved), settled_count_of(saved, schedule.boundaries) == count
+  require is_saved_as(schedule, saved)
+  require (saved.settled else settled_of_old_save(saved, schedule.boundaries))?.count == count
   require schedule.closing.settled_count <= count <= schedule.closed_count
   require saved.settled is not none or saved.changes is none
   require origin_count == (saved.settled?.origin_count else count), origin_count <= count
