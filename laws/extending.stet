@@ -28,6 +28,19 @@ pub proof fn added_periods_get_nothing(schedule: Schedule, ends: [Int], i: Int) 
   }
 }
 
+// It closes periods only if the whole amount has been given.
+proof fn extending_keeps_the_closed_total(schedule: Schedule, ends: [Int]) {
+  claim if schedule.extended(ends) returns extended {
+    extended.running_total(extended.closed_count) == schedule.running_total(schedule.closed_count)
+  }
+
+  if schedule.extended(ends) returns extended and extended.closed_count > schedule.closed_count {
+    prove schedule.closed_count == schedule.periods.size
+    boundaries_keep_order(extended.boundaries, schedule.periods.size, extended.closed_count)
+    amount_is_due_after_the_last_period(schedule, extended.boundaries[extended.closed_count])
+  }
+}
+
 proof fn same_periods_extend_alike(a: Schedule, b: Schedule, ends: [Int]) {
   require a.periods == b.periods, a.boundaries == b.boundaries
   claim if a.extended(ends) returns new_a and b.extended(ends) returns new_b {

@@ -36,6 +36,9 @@ pub proof fn extending_both_stays_in_step(a: Schedule, b: Schedule, a_ends: [Int
   claim if a.extended(a_ends) returns new_a and b.extended(b_ends) returns new_b {
     if new_a.closed_until() == new_b.closed_until() { are_in_step(new_a, new_b) }
   }
+
+  extending_keeps_the_closed_total(a, a_ends)
+  extending_keeps_the_closed_total(b, b_ends)
 }
 
 pub proof fn trimming_stays_in_step(schedule: Schedule) {

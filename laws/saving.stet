@@ -69,7 +69,14 @@ pub proof fn damage_never_changes_a_period(
     prove it.closing.settled_count == schedule.closing.settled_count
     prove follows(it.timeline, it.periods[i]) and follows(schedule.timeline, schedule.periods[i])
     prove (i == it.closing.settled_count) or it.periods[i].correction == 0
-    prove it.periods[i].correction == schedule.periods[i].correction
+    prove it.periods[i].correction == schedule.periods[i].correction by {
+      // The first has what was due by its start, less the settled total, and both of those agree.
+      if i == it.closing.settled_count {
+        prove it.running_total(i) == schedule.running_total(i)
+        prove it.running_total(i + 1) == schedule.running_total(i + 1)
+        prove it.periods[i].share == schedule.periods[i].share
+      }
+    }
   }
 }
 
@@ -98,29 +105,74 @@ proof fn real_fields_are_restored(
     read_back is some(it) and it.boundaries == schedule.boundaries
   }
 
-  own_shares_fit(schedule, count)
-  if boundaries_of(schedule.periods) returns some(boundaries) {
-    prove boundaries == schedule.boundaries
-    if plans_of(saved) returns some(plans) {
-      prove every i in 0..plans.size {
-        plans[i].curve.terms == schedule.timeline.plans[i].curve.terms
-          and plans[i].origin == schedule.timeline.plans[i].origin
-      }
+  // The steps follow `restore`, and show that each of its checks passes.
+  prove spec_totals_fit(saved.periods)
 
-      prove are_chained(plans)
-      if Timeline.chained(plans) returns some(timeline) {
-        equivalent_timelines_are_due_alike(timeline, schedule.timeline)
-        prove timeline.totals_at(boundaries[count..])
-          == schedule.timeline.totals_at(boundaries[count..])
-        if lay_out(timeline, boundaries, schedule.periods[..count], Closing {
-          origin_count,
-          settled_count: count,
-          closed_ahead: saved.closed_ahead,
-        }) returns again {
-          prove every i in count..schedule.periods.size { again.periods[i] == schedule.periods[i] }
-          prove again.periods == schedule.periods
+  changes = saved.listed_changes()
+  prove every i in 0..changes.size { is_plan(changes[i].terms, changes[i].origin) } by {
+    prove changes[i].terms == schedule.timeline.plans[i + 1].curve.terms
+    prove changes[i].origin == schedule.timeline.plans[i + 1].origin
+  }
+
+  if boundaries_of(saved.periods) returns some(boundaries) {
+    prove boundaries == schedule.boundaries
+    prove saved.could_have_closed(boundaries)
+    found = saved.settled else settled_of_old_save(saved, boundaries)
+    prove found?.count == count
+    if found is some(settled) and closing_of(saved, settled) returns checked {
+      prove checked
+        == Closing { origin_count, settled_count: count, closed_ahead: saved.closed_ahead }
+      if checked is some(closing) and plans_of(saved) returns some(plans) {
+        prove every i in 0..plans.size {
+          plans[i].curve.terms == schedule.timeline.plans[i].curve.terms
+            and plans[i].origin == schedule.timeline.plans[i].origin
+        }
+
+        prove are_chained(plans)
+        if Timeline.chained(plans) returns some(timeline) {
+          prove spec_is_anchored(
+            timeline.first(),
+            boundaries,
+            saved.periods[..closing.origin_count],
+          )
+          periods = saved.periods[..closing.settled_count]
+          same_periods_are_laid_out(schedule, timeline, boundaries, periods, closing)
+          prove not (lay_out(timeline, boundaries, periods, closing) fails _)
+          if lay_out(timeline, boundaries, periods, closing) returns again {
+            prove again.periods == saved.periods and again.boundaries == boundaries
+          }
         }
       }
+    }
+  }
+}
+
+proof fn same_periods_are_laid_out(
+  schedule: Schedule,
+  timeline: Timeline,
+  boundaries: [Int],
+  settled: [Period],
+  closing: Closing,
+) {
+  require timeline.is_equivalent_to(schedule.timeline), boundaries == schedule.boundaries
+  require schedule.closing.settled_count <= closing.settled_count <= schedule.closed_count
+  require settled == schedule.periods[..closing.settled_count]
+  require spec_totals_fit(settled)
+  require spec_is_anchored(timeline.first(), boundaries, settled[..closing.origin_count])
+  claim not (lay_out(timeline, boundaries, settled, closing) fails _)
+  claim if lay_out(timeline, boundaries, settled, closing) returns again {
+    again.periods == schedule.periods
+  }
+
+  count = settled.size
+  own_shares_fit(schedule, count)
+  equivalent_timelines_are_due_alike(timeline, schedule.timeline)
+  prove timeline.totals_at(boundaries[count..]) == schedule.timeline.totals_at(boundaries[count..])
+  if lay_out(timeline, boundaries, settled, closing) returns again {
+    prove every i in count..schedule.periods.size { again.periods[i] == schedule.periods[i] } by {
+      prove again.running_total(i) == schedule.running_total(i)
+      prove again.running_total(i + 1) == schedule.running_total(i + 1)
+      prove again.periods[i].share == schedule.periods[i].share
     }
   }
 }
