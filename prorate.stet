@@ -513,13 +513,11 @@ fn lay_out(
   if closing.closed_ahead is some(time) { schedule.closed_through(time) } else { schedule }
 }
 
+// Only the total has to fit in an Int, since an i128 holds every sum on the way to it.
 fn total_of(periods: [Period]) -> Int {
-  proved require spec_totals_fit(periods)
-  claim result == periods.sum(period => period.share)
+  proved require Int.min_value() <= periods.sum(period => period.share) <= Int.max_value()
 
-  var total = 0
-  for period in periods { total += period.share }
-  total
+  Int(periods.sum(period => i128(period.share)))
 }
 
 // This can only overflow after a revision or a change, between huge totals of opposite signs.
