@@ -283,17 +283,16 @@ A number is *ordinary* here if it's less than 2^62 from zero.
 A schedule that's read from JSON is refused unless it passes all of these checks:
 
 1. It has at least one period, and each starts where the one before it ends.
-2. Every running total of the shares fits in an Int.
-3. No more periods are closed than it has. A remembered time is past the last boundary, with every
+2. No more periods are closed than it has. A remembered time is past the last boundary, with every
    period closed.
-4. The periods that had closed at its last revision are still closed, and hold the total that was
-   saved for them.
-5. All of its terms are well formed, and have weight for what they spread. The changes are in order.
+3. The periods that had closed at its last revision are still closed. Their running totals fit in an
+   Int, and come to the total that was saved for them.
+4. All of its terms are well formed, and have weight for what they spread. The changes are in order.
    Each starts from what was earned by its date, and has other terms than those in force.
-6. It spreads the whole amount over the whole span, or else it spreads forward from a boundary in
+5. It spreads the whole amount over the whole span, or else it spreads forward from a boundary in
    closed time, and from what had been given by then.
-7. The boundaries rise, the current span ends by the last one, and nothing is earned after that.
-8. Every period that was open at its last revision has the share and the correction that this
+6. The boundaries rise, the current span ends by the last one, and nothing is earned after that.
+7. Every period that was open at its last revision has the share and the correction that this
    revision gave it. That includes the parts of a divided period and added periods. If there has
    been no revision, it goes for every period.
 

@@ -59,19 +59,16 @@ fn restore(saved: Saved) -> Schedule? {
   claim if result is some(schedule) { is_saved_as(schedule, saved) }
 
   boundaries = try boundaries_of(saved.periods)
-  if not totals_fit(saved.periods) { return none }
   if not saved.could_have_closed(boundaries) { return none }
-
-  settled = try (saved.settled else settled_of_old_save(saved, boundaries))
-  closing = try closing_of(saved, settled)
+  closing = try closing_of(saved, boundaries)
   timeline = try Timeline.chained(try plans_of(saved))
   before_origin = saved.periods[..closing.origin_count]
   if not is_anchored(timeline.first(), boundaries, before_origin) { return none }
 
   // The periods after the settled ones are worked out again and compared, so that damage isn't
   // mistaken for a revision. Laying them out also checks that the timeline ends by the last one.
-  settled_periods = saved.periods[..closing.settled_count]
-  schedule = lay_out(timeline, boundaries, settled_periods, closing) catch _ { return none }
+  settled = saved.periods[..closing.settled_count]
+  schedule = lay_out(timeline, boundaries, settled, closing) catch _ { return none }
   if schedule.periods != saved.periods { return none }
   Schedule { ..schedule, closed_count: saved.closed_count }
 }
@@ -94,16 +91,6 @@ fn boundaries_of(periods: [Period]) -> List<Int>? {
   [first.span.start] + periods.map(period => period.span.end)
 }
 
-// A save's shares may be anything, so this has to pass before `total_of` can add them up.
-fn totals_fit(periods: [Period]) -> Bool {
-  claim result == spec_totals_fit(periods)
-
-  var total = 0
-  for period in periods { total = total.checked_add(period.share) else return false }
-
-  true
-}
-
 // Says whether some close could have left the closed count and the remembered time. A time is
 // remembered only if it's past the last period, so it has closed them all.
 fn Saved.could_have_closed(self, boundaries: [Int]) -> Bool {
@@ -113,11 +100,21 @@ fn Saved.could_have_closed(self, boundaries: [Int]) -> Bool {
   @closed_count == @periods.size and time > boundaries[@periods.size]
 }
 
-// Works out the `settled` field that an old save lacks. If it spread forward, its origin shows when
-// it was last revised. Otherwise it may have caught up just before it was saved.
-fn settled_of_old_save(saved: Saved, boundaries: [Int]) -> Settled? {
-  proved require boundaries.size == saved.periods.size + 1, saved.closed_count <= saved.periods.size
-  proved require spec_totals_fit(saved.periods)
+// Returns none unless the counts are in order, and the settled periods hold the total that's given.
+fn closing_of(saved: Saved, boundaries: [Int]) -> Closing? {
+  proved require saved.closed_count <= saved.periods.size
+
+  settled = saved.settled else return closing_of_old_save(saved, boundaries)
+  origin_count = settled.origin_count else settled.count
+  if origin_count > settled.count or not saved.could_have_settled(settled.count) { return none }
+  if settled.total != total_of(saved.periods[..settled.count]) { return none }
+  Closing { origin_count, settled_count: settled.count, closed_ahead: saved.closed_ahead }
+}
+
+// An old save doesn't say when it was last revised. If it spread forward, its origin shows that.
+// Otherwise it may have caught up just before it was saved.
+fn closing_of_old_save(saved: Saved, boundaries: [Int]) -> Closing? {
+  proved require saved.closed_count <= saved.periods.size
 
   // The old form is from before there were changes.
   if saved.changes is not none { return none }
@@ -128,17 +125,24 @@ fn settled_of_old_save(saved: Saved, boundaries: [Int]) -> Settled? {
     try boundaries.find(saved.origin.time)
   }
 
-  Settled { count, total: total_of(saved.periods[..count]) }
+  if not saved.could_have_settled(count) { return none }
+  Closing { origin_count: count, settled_count: count, closed_ahead: saved.closed_ahead }
 }
 
-// Returns none unless the counts are in order, and the settled periods hold the total that's given.
-fn closing_of(saved: Saved, settled: Settled) -> Closing? {
-  proved require saved.closed_count <= saved.periods.size, spec_totals_fit(saved.periods)
+fn Saved.could_have_settled(self, count: Size) -> Bool {
+  proved require @closed_count <= @periods.size
 
-  origin_count = settled.origin_count else settled.count
-  if not (origin_count <= settled.count <= saved.closed_count) { return none }
-  if settled.total != total_of(saved.periods[..settled.count]) { return none }
-  Closing { origin_count, settled_count: settled.count, closed_ahead: saved.closed_ahead }
+  count <= @closed_count and totals_fit(@periods[..count])
+}
+
+// A save's shares may be anything, so this has to pass before `total_of` can add them up.
+fn totals_fit(periods: [Period]) -> Bool {
+  claim result == spec_totals_fit(periods)
+
+  var total = 0
+  for period in periods { total = total.checked_add(period.share) else return false }
+
+  true
 }
 
 // Returns the first plan, and then each change's.
@@ -166,7 +170,8 @@ fn plan_of(terms: Terms, origin: Origin) -> Plan? {
 
 // Any other origin would move money between the periods after it, and still add up.
 fn is_anchored(plan: Plan, boundaries: [Int], before_origin: [Period]) -> Bool {
-  proved require before_origin.size < boundaries.size, spec_totals_fit(before_origin)
+  proved require before_origin.size < boundaries.size,
+    fits(before_origin.sum(period => period.share))
   claim result == spec_is_anchored(plan, boundaries, before_origin)
 
   if plan.is_whole() { return true }

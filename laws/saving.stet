@@ -92,7 +92,14 @@ proof fn real_fields_are_restored(
   origin_count: Size,
 ) {
   require is_saved_as(schedule, saved)
-  require (saved.settled else settled_of_old_save(saved, schedule.boundaries))?.count == count
+  require if saved.settled is some(settled) {
+    count == settled.count
+  } else if schedule.timeline.first().spec_is_whole() {
+    count == schedule.closed_count
+  } else {
+    count == schedule.closing.origin_count
+  }
+
   require schedule.closing.settled_count <= count <= schedule.closed_count
   require saved.settled is not none or saved.changes is none
   require origin_count == (saved.settled?.origin_count else count), origin_count <= count
@@ -106,7 +113,7 @@ proof fn real_fields_are_restored(
   }
 
   // The steps follow `restore`, and show that each of its checks passes.
-  prove spec_totals_fit(saved.periods)
+  prove spec_totals_fit(saved.periods[..count])
 
   changes = saved.listed_changes()
   prove every i in 0..changes.size { is_plan(changes[i].terms, changes[i].origin) } by {
@@ -117,9 +124,7 @@ proof fn real_fields_are_restored(
   if boundaries_of(saved.periods) returns some(boundaries) {
     prove boundaries == schedule.boundaries
     prove saved.could_have_closed(boundaries)
-    found = saved.settled else settled_of_old_save(saved, boundaries)
-    prove found?.count == count
-    if found is some(settled) and closing_of(saved, settled) returns checked {
+    if closing_of(saved, boundaries) returns checked {
       prove checked
         == Closing { origin_count, settled_count: count, closed_ahead: saved.closed_ahead }
       if checked is some(closing) and plans_of(saved) returns some(plans) {
