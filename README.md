@@ -1,11 +1,19 @@
 # prorate
-A Stet package that spreads a whole amount, such as an annual fee in cents, over periods of any
-lengths. It goes by elapsed time or a weighting curve, passes over pauses, and can revise the amount
-or the span without touching closed periods. A contract can also change or be cancelled from any
-date. It rounds the running total at each boundary and takes the differences.
+This Stet package spreads a whole amount, such as an annual fee in cents, over periods of any
+lengths, such as months. It's for billing, revenue recognition, sales targets and meter readings.
+Each period gets a share for its time, and some of that time can be busier than usual, or paused.
+Later you can close the periods that are past, and revise, change or cancel the contract.
 
-Add it to a program with `stet add DIR acme/prorate`, where DIR is this folder and `acme` is any
-scope that you like.
+The package rounds the running total at each boundary and takes the differences. It's proved that
+the shares always add up to the amount exactly, that a closed period never changes, that dividing a
+period changes no other, and that an open period that's fully paused gets nothing but a correction.
+The date helpers, which error is reported, and the speed are only tested. The full lists are in
+[What's proved](#whats-proved) and [What's only tested](#whats-only-tested).
+
+## Getting started
+Make a program with `stet new fees tool empty`. In its folder, run `stet add DIR acme/prorate`,
+where DIR is this package's folder and `acme` is any scope that you like. Then save this example as
+src/main.stet, and run it with `stet run`. Its comments show what it prints.
 
 ```stet
 import acme/prorate { Schedule, Terms, days, month_boundaries }
@@ -29,13 +37,24 @@ fn main() {
 }
 ```
 
-demo/main.stet is a longer example, with a busy season.
+For a longer example with a busy season, run `stet run demo/main.stet` in this folder.
 
-## Terms
+## Everyday use
+
+### Times and dates
 Amounts and times are Ints, in units that you choose. An amount may be negative. A
-`Span { start, end }` includes its start and not its end. For dates, `days(first, last)` includes
-both days, and `month_boundaries(first, last)` gives the months that hold them. Both count in
+`Span { start, end }` includes its start and not its end.
+
+For dates, `days(first, last)` gives a span that includes both days, and
+`month_boundaries(first, last)` gives the boundaries of the months that hold them. Both count in
 `Date.day_number()`, and fail with `:backward_span` if `last` is before `first`.
+
+**A call that takes a day means the start of that day.** So closing through 31 January doesn't close
+January, and what's earned by 31 January leaves that day out. To include it, pass 1 February, which
+is the `end` of January's span. Only `last`, in those two helpers, stands for a whole day.
+
+### Terms
+`Terms` say what there is to spread.
 
 | Field of `Terms` | What it is |
 |-|-|
@@ -47,8 +66,9 @@ both days, and `month_boundaries(first, last)` gives the months that hold them. 
 A weight can't be negative, and building one that is panics. For a number from outside, use
 `Weight.of(number)`, which returns none instead.
 
-## Schedules
-Each of these calls returns a new schedule, or fails with a `Problem` that says why.
+### Schedules
+A `Schedule` holds the periods. Each of these calls returns a new one, or fails with a `Problem`
+that says why.
 
 | Call | What it does |
 |-|-|
@@ -62,34 +82,17 @@ Each of these calls returns a new schedule, or fails with a `Problem` that says 
 | `extended(ends)` | Adds periods at the end. Do this first if a revision or a change runs past the last period, or if all are closed. Those that end by a remembered time are closed at once. |
 | `trimmed()` | Removes the periods that start at or after the end of the span, but never a closed one or one with money in it. It can't fail. |
 
-**Closing through a far-off time closes later extensions too.** A schedule that's closed through a
-time past its last period remembers the latest such time, until its periods reach it. Added periods
-that have ended by then are closed at once, with nothing in them, and that can't be undone. So to
-close just the periods that it has, pass its last boundary, and not `Int.max_value()`. A time inside
-an open period isn't remembered, even if trimming then removes that period.
+You can read a schedule with `periods`, `shares()`, `boundaries`, `terms()`, `closed_count`,
+`closed_periods()`, `closed_until()`, `closed_total()`, `earned_by(date)` and `changes()`. A period
+has a `span`, a `share` and a `correction`. **The share includes the correction.**
 
-**Spreading forward with unchanged terms changes no period,** unless an open one holds a correction,
-which is then spread. Terms are unchanged if they have the schedule's amount and span, and give each
-unit of time in that span the same weight, however the stretches and pauses are listed. Such a call
-doesn't count as a revision, though `terms()` returns the terms as they were last passed.
+To keep a schedule for later, save it with `json.encode(schedule)`, and read it back with
+`json.decode<Schedule>(text)`.
 
-**Spread a correction before you record future changes.** Spreading it drops every change. So with
-unchanged terms and an open correction, a change that's dated after the first open period's start
-makes the call fail with `:future_change`, which gives the earliest such date.
+### Changes and cancellations
+A revision goes by the periods that are closed. A change or a cancellation goes by a date, which is
+any time in your units, and may be inside a period or in closed time.
 
-**Terms that differ at all are rounded afresh.** So spreading forward with slightly different terms
-after every period lets the rounding drift, by up to half a unit each time. Catching up never drifts.
-
-Read one with `periods`, `shares()`, `boundaries`, `terms()`, `closed_count`, `closed_periods()`,
-`closed_until()`, `closed_total()`, `earned_by(date)` and `changes()`. A period has a `span`, a
-`share` and a `correction`. **The share includes the correction.** To keep a schedule for later, use
-`json.encode(schedule)` and `json.decode<Schedule>(text)`.
-
-Closing takes time only for the periods that it closes, if you don't keep the old schedule. The
-other calls in the table work out the whole schedule again, in O(n log n) for n periods, changes,
-stretches and pauses. `earned_by` takes O(log n).
-
-## Changes and cancellations
 ```stet
 import acme/prorate { Schedule, Terms, days, month_boundaries }
 import time { Date }
@@ -121,8 +124,8 @@ fn main() {
 }
 ```
 
-A date is any time in your units. `earned_by(date)` is the rounded running total that a boundary
-there would have, before any correction. Catching up restates it from the start.
+`earned_by(date)` is the rounded running total that a boundary there would have, before any
+correction. Catching up works it out again from the start.
 
 **A change's amount is the new total for the whole contract.** What was earned by its date stands.
 The rest, which may be negative, is spread by the new terms' weight from that date on, so their
@@ -131,6 +134,38 @@ time, the first open period gets a correction: what's earned by its start, less 
 periods hold. `terms()` returns the terms just given, and `changes()` lists each
 `Change { date, terms }` that stands, in order.
 
+### How long the calls take
+Closing takes time only for the periods that it closes, if you don't keep the old schedule. The
+other calls in the table work out the whole schedule again, in O(n log n) for n periods, changes,
+stretches and pauses. `earned_by` takes O(log n).
+
+**`closed_total()` adds up the closed periods each time.** If you need that total after each of very
+many closes, keep your own.
+
+## The fine print
+
+### Closing past the last period
+**Closing through a far-off time closes later extensions too.** A schedule that's closed through a
+time past its last period remembers the latest such time, until its periods reach it. Added periods
+that have ended by then are closed at once, with nothing in them, and that can't be undone. So to
+close just the periods that it has, pass its last boundary, and not `Int.max_value()`. A time inside
+an open period isn't remembered, even if trimming then removes that period.
+
+### Spreading forward
+**Spreading forward with unchanged terms changes no period,** unless an open one holds a correction,
+which is then spread. Terms are unchanged if they have the schedule's amount and span, and give each
+unit of time in that span the same weight, however the stretches and pauses are listed. Such a call
+doesn't count as a revision, though `terms()` returns the terms as they were last passed.
+
+**Spread a correction before you record future changes.** Spreading it drops every change. So with
+unchanged terms and an open correction, a change that's dated after the first open period's start
+makes the call fail with `:future_change`, which gives the earliest such date.
+
+**Terms that differ at all are rounded afresh.** So spreading forward with slightly different terms
+after every period lets the rounding drift, by up to half a unit each time. Catching up never
+drifts.
+
+### How changes and cancellations combine
 - The *terms in force* for a date are those of the latest change that's dated earlier, or else those
   that the schedule was made or last revised with.
 - **A change drops any that are dated on or after its own date.** If its terms are unchanged from
@@ -172,7 +207,7 @@ fn main() {
 }
 ```
 
-## Trimming
+### Trimming
 `trimmed()` goes by the span of `terms()`. The period in which that ends stays whole, and so do all
 earlier ones, even if they're paused. The first period always stays. Trimming isn't a revision.
 
@@ -184,9 +219,51 @@ A revision or a change whose span runs past the new last period fails with `:spa
 you extend the schedule. That includes withdrawing a cancellation, and a cancellation under earlier
 terms whose span would still end that late.
 
+### What's checked when a save is read
+A schedule that's read from JSON is refused unless it passes all seven of these checks. Here, adding
+or dropping a change counts as a revision.
+
+1. It has at least one period, and each starts where the one before it ends.
+2. No more periods are closed than it has. A remembered time is past the last boundary, with every
+   period closed.
+3. The periods that had closed at its last revision are still closed. Their running totals fit in an
+   Int, and come to the total that was saved for them.
+4. All of its terms are well formed, and have weight for what they spread. The changes are in order.
+   Each starts from what was earned by its date, and has other terms than those in force.
+5. It spreads the whole amount over the whole span, or else it spreads forward from a boundary,
+   and from what had been given by then. Every period before that boundary had closed by its last
+   revision.
+6. The boundaries rise, the current span ends by the last one, and nothing is earned after that.
+7. Every period that was open at its last revision has the share and the correction that this
+   revision gave it. That includes the parts of a divided period and added periods. If there has
+   been no revision, it goes for every period. Their running totals fit in an Int too.
+
+These limits remain:
+- Periods that closed before the last revision are checked only by their totals, since the terms
+  that they closed under aren't saved. So reading can't detect money moved between them, even into a
+  pause, or a change to their corrections.
+- A save has no checksum, so one that's replaced by another valid one can't be detected. An example
+  is a `closed_count` that's lowered, though not to below what it was at the last revision.
+  Another is a save with no changes whose `settled` field is removed, which is then checked only as
+  an older one is. A third is an edit to the terms that moves no share, such as losing a pause. That
+  can still alter what's earned inside a period, and so what a cancellation charges. A fourth is a
+  remembered time that's removed, or moved to another past the last period.
+
+### Saved fields and older saves
+A save's `settled` field says how many periods had closed at the last revision, and their total. If
+a save has `changes`, its `terms` are those from before the first of them. A remembered time is
+saved as `closed_ahead`. Those last two fields are left out when there's nothing to put in them.
+
+An older save has no `settled` field and no `changes`, and still reads. If it last spread forward,
+it's checked from there. Otherwise, or if that was from the start of the span with nothing given, it
+counts as revised when it's read. So the periods that are open then are covered from then on.
+
+A save from before there was a `closed_ahead` field remembers no time, so close it again if it was
+closed past its last period.
+
 ## What's proved
-The claims are in prorate.stet, laws.stet, change_laws.stet, trim_laws.stet and saved.stet. They
-hold for every input and any series of calls.
+The claims are on the calls in prorate.stet and saved.stet, and in the laws in laws/. They hold for
+every input and any series of calls. `stet prove` checks them.
 
 **The shares**
 - The periods add up to the current amount exactly, and adding them in order never overflows.
@@ -271,58 +348,25 @@ A number is *ordinary* here if it's less than 2^62 from zero.
 - Every call ends, and none panics or overflows, as long as memory lasts.
 
 **Saves**
-- The fields that are saved of any schedule pass the checks below, and give that schedule back, with
-  its changes. Those fields also read back unchanged from their JSON text.
+- The fields that are saved of any schedule pass the checks on reading, and give that schedule back,
+  with its changes. Those fields also read back unchanged from their JSON text.
+- A save that fails any of the seven checks is never read. One that's read has just the terms,
+  changes and periods that its fields give, since nothing is repaired.
 - A schedule that has had no change also comes back from the older form of save, which has no
   `settled` field, with the same terms and periods.
 - If only a save's periods or closed count are edited and it's still read, each period that was open
   at the last revision, and has kept its place and its span, has kept its share and its correction.
-  Here and below, adding or dropping a change counts as a revision.
-
-## What's checked when a save is read
-A schedule that's read from JSON is refused unless it passes all of these checks:
-
-1. It has at least one period, and each starts where the one before it ends.
-2. No more periods are closed than it has. A remembered time is past the last boundary, with every
-   period closed.
-3. The periods that had closed at its last revision are still closed. Their running totals fit in an
-   Int, and come to the total that was saved for them.
-4. All of its terms are well formed, and have weight for what they spread. The changes are in order.
-   Each starts from what was earned by its date, and has other terms than those in force.
-5. It spreads the whole amount over the whole span, or else it spreads forward from a boundary in
-   closed time, and from what had been given by then.
-6. The boundaries rise, the current span ends by the last one, and nothing is earned after that.
-7. Every period that was open at its last revision has the share and the correction that this
-   revision gave it. That includes the parts of a divided period and added periods. If there has
-   been no revision, it goes for every period.
-
-These limits remain:
-- Periods that closed before the last revision are checked only by their totals, since the terms
-  that they closed under aren't saved. So reading can't detect money moved between them, even into a
-  pause, or a change to their corrections.
-- A save has no checksum, so one that's replaced by another valid one can't be detected. An example
-  is a `closed_count` that's lowered, though not to below what it was at the last revision.
-  Another is a save with no changes whose `settled` field is removed, which is then checked only as
-  an older one is. A third is an edit to the terms that moves no share, such as losing a pause. That
-  can still alter what's earned inside a period, and so what a cancellation charges. A fourth is a
-  remembered time that's removed, or moved to another past the last period.
-
-A save's `settled` field says how many periods had closed at the last revision, and their total. An
-older save has no such field, and still reads. If it last spread forward, it's checked from there.
-Otherwise, or if that was from the start of the span with nothing given, it counts as revised when
-it's read. So the periods that are open then are covered from then on.
-
-If a save has `changes`, its `terms` are those from before the first of them. A remembered time is
-saved as `closed_ahead`. Each of those fields is left out when there's nothing to put in it. An
-earlier save remembers no time, so close it again if it was closed past its last period.
+  Adding or dropping a change counts as a revision here.
 
 ## What's only tested
+`stet test --scripts` runs the tests. These things are tested, and not proved:
+
 - Which `Problem` is reported, the date that it gives, and its message.
 - The date helpers.
 - That `json.encode` and `json.decode` of a schedule go through its saved fields, and that the
   format stays the same.
 - That the claims mean what was intended. Generated histories are compared with a slow model that
-  shares no code with the package. They close, revise, change, cancel, restate the terms, divide,
+  shares no code with the package. They close, revise, change, cancel, list the terms anew, divide,
   extend, trim, and save and read back in either form, with each period damaged in turn. Their new
   spans may start before the first period, or run into or past the added ones.
 - A million periods, stretches and pauses go through every call in a few seconds, and so does a
