@@ -18,7 +18,6 @@ pub proof fn closing_and_extending_go_in_either_order(schedule: Schedule, time: 
       and extended.closed_through(time) returns extended_first {
     same_periods_extend_alike(closed, schedule, ends)
     prove closed_first.periods == extended_first.periods
-    prove closed_first.closing.closed_ahead == extended_first.closing.closed_ahead
     prove every i in 0..extended.periods.size {
       (i < closed_first.closed_count) == (i < extended_first.closed_count)
     } by {

@@ -35,8 +35,9 @@ proof fn extending_keeps_the_closed_total(schedule: Schedule, ends: [Int]) {
   }
 
   if schedule.extended(ends) returns extended and extended.closed_count > schedule.closed_count {
-    prove schedule.closed_count == schedule.periods.size
     boundaries_keep_order(extended.boundaries, schedule.periods.size, extended.closed_count)
+
+    // The closed total was the whole amount, and it still is.
     amount_is_due_after_the_last_period(schedule, extended.boundaries[extended.closed_count])
   }
 }

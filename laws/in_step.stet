@@ -38,7 +38,7 @@ pub proof fn extending_both_stays_in_step(a: Schedule, b: Schedule, a_ends: [Int
   }
 
   extending_keeps_the_closed_total(a, a_ends)
-  extending_keeps_the_closed_total(b, b_ends)
+  extending_keeps_the_closed_total(b, b_ends)  // So the two totals are still equal.
 }
 
 pub proof fn trimming_stays_in_step(schedule: Schedule) {

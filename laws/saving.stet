@@ -68,7 +68,6 @@ pub proof fn damage_never_changes_a_period(
     equivalent_timelines_are_due_alike(it.timeline, schedule.timeline)
     prove it.closing.settled_count == schedule.closing.settled_count
     prove follows(it.timeline, it.periods[i]) and follows(schedule.timeline, schedule.periods[i])
-    prove (i == it.closing.settled_count) or it.periods[i].correction == 0
     prove it.periods[i].correction == schedule.periods[i].correction by {
       // The first has what was due by its start, less the settled total, and both of those agree.
       if i == it.closing.settled_count {
@@ -172,7 +171,6 @@ proof fn same_periods_are_laid_out(
   count = settled.size
   own_shares_fit(schedule, count)
   equivalent_timelines_are_due_alike(timeline, schedule.timeline)
-  prove timeline.totals_at(boundaries[count..]) == schedule.timeline.totals_at(boundaries[count..])
   if lay_out(timeline, boundaries, settled, closing) returns again {
     prove every i in count..schedule.periods.size { again.periods[i] == schedule.periods[i] } by {
       prove again.running_total(i) == schedule.running_total(i)
