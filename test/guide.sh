@@ -8,6 +8,20 @@ complain() {
   status=1
 }
 
+# A word is taken for a path if it has a slash, or ends as the project's files do.
+paths=$(grep -oE '[[:alnum:]_./-]*[[:alnum:]/]' AGENTS.md |
+  grep -E '/|.\.(stet|tests|sh|md)$' | sort -u)
+
+for path in $paths; do
+  test -s "$path" || complain "names $path, which is missing or empty"
+done
+
+# The map has each of the package's top files, and each folder of code. Build output is left out.
+for place in *.stet $(dirname */*.stet */*.tests */*.sh | sort -u | sed 's|$|/|'); do
+  case $place in tmp/ | out/ | dist/) continue ;; esac
+  echo "$paths" | grep -q "^$place" || complain "leaves $place off its map"
+done
+
 # $1 is a programmer's job, and the rest are what the guide has to mention for it.
 job_needs() {
   job=$1
