@@ -374,3 +374,5 @@ A number is *ordinary* here if it's less than 2^62 from zero.
 - The examples above print what they say (test/examples.sh). They also run in a program that has
   added the package, and `stet add` warns of no panic or endless loop. That takes over a minute, so
   run `sh slow/caller.sh` by hand.
+- AGENTS.md, the guide for programmers, names only files that are there, and leaves no top source
+  file or folder of code off its map (test/guide.sh).
